@@ -1,0 +1,36 @@
+// These tests run the real main on a simulated network and clock.
+import server/scenarios { checkpoint, send_sigterm, write_bytes }
+import ./wire { request, summaries }
+
+fn with_server(scenario: fn()) {
+  scenarios.run(main, settings: ["--listen", "127.0.0.1:8090"], scenario)
+}
+
+// Sends lines on the named connection, which stays open, and summarizes what arrives.
+fn send(connection: Str, lines: [Text]) -> List<Text> {
+  text = lines.map(line => "{line}\n").join("")
+  summaries(write_bytes(connection, text, 1s).bytes().utf8_lossy())
+}
+
+test "a reply is one line of JSON" with scenarios {
+  with_server(() => {
+    reply = write_bytes("a", "{request(1, "add", "[2, 3]")}\r\n", 1s)
+    expect reply.bytes() == `{"jsonrpc":"2.0","id":1,"result":"5"}` + "\n"
+  })
+}
+
+test "a connection carries on after a line that isn't JSON" with scenarios {
+  with_server(() => {
+    expect send("a", ["[oops", request(1, "add", "[2, 3]")]) == ["null error -32700", `1 = "5"`]
+  })
+}
+
+test "a shutdown doesn't wait for an idle client" with scenarios {
+  with_server(() => {
+    expect send("a", [request(1, "add", "[2, 3]")]) == [`1 = "5"`]
+    since = checkpoint()
+    send_sigterm()
+    expect since.exit_codes() == [0]
+    expect checkpoint().at - since.at < 1000
+  })
+}

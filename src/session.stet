@@ -1,0 +1,37 @@
+// The rules of one connection. Lines come in and lines go out, and nothing here waits or touches a
+// socket, so a test can put the events in any order.
+import json
+import ./calls
+import ./rpc
+import ./work
+
+pub type Session { output: Text = "" }
+
+pub fn new() -> Session { Session {} }
+
+// Returns the lines that are ready for the client, and forgets them.
+pub fn Session.take_output(edit self) -> Text { replace(edit @output, "") }
+
+fn Session.send(edit self, message: Str) { @output.add("{message}\n") }
+
+// Answers a line that holds no request that could be read.
+pub fn Session.reject_line(edit self, error: rpc.Error) {
+  @send(rpc.error_reply(rpc.unknown_id, error))
+}
+
+pub fn Session.receive(edit self, line: [u8]) {
+  if line.trim().is_empty() { return }
+  document = rpc.parse(line) catch e { return @reject_line(e) }
+  if reply_to(document.root()) is some(reply) { @send(reply) }
+}
+
+fn reply_to(message: json.Node) -> Text? {
+  request = rpc.read_request(message) catch e {
+    return rpc.error_reply(rpc.read_id(message.at("id")) else rpc.unknown_id, e)
+  }
+
+  // Arithmetic changes nothing, so there's no point in doing it for a notification.
+  id = try request.id
+  call = calls.read_call(request) catch e { return rpc.error_reply(id, e) }
+  rpc.result_reply(id, json.quote(work.answer(call)))
+}

@@ -1,0 +1,45 @@
+import ./wire { request, summaries }
+
+// Returns all that a new session says to one line.
+fn replies(line: Str) -> List<Text> {
+  var session = new()
+  session.receive(line)
+  summaries(session.take_output())
+}
+
+test "operands are numbers or strings, by position or by name" {
+  expect replies(request(1, "add", `[2, "-5"]`)) == [`1 = "-3"`]
+  expect replies(request(1, "add", `{"b": "007", "a": -0}`)) == [`1 = "7"`]
+  expect replies(request(1, "add", "[{"9".repeat(400)}, 1]")) == ["1 = \"1{"0".repeat(400)}\""]
+}
+
+test "an id comes back as it was sent" {
+  id = each(`"a\"b"`, `"1"`, "-1.50", "123456789012345678901234567890", "null")
+  line = `{"jsonrpc":"2.0","method":"add","params":[1,2],"id":` + id + "}"
+  expect replies(line) == ["{id} = \"3\""]
+}
+
+test "a notification or a blank line gets no reply" {
+  expect replies(`{"jsonrpc":"2.0","method":"add","params":[1,2]}`) == []
+  expect replies(`{"jsonrpc":"2.0","method":"unknown"}`) == []
+  expect replies(" ") == []
+}
+
+test "a malformed message gets the standard's error" {
+  expect replies(`{"jsonrpc":"2.0","method":"foobar,"params":"bar","baz]`) == ["null error -32700"]
+  expect replies(`{"jsonrpc":"2.0","method":1,"params":"bar"}`) == ["null error -32600"]
+  expect replies(`{"jsonrpc":"2.0","method":"add","id":[1]}`) == ["null error -32600"]
+  expect replies(`{"jsonrpc":"1.0","method":"add","id":4}`) == ["4 error -32600"]
+  expect replies(request(4, "add", "null")) == ["4 error -32600"]
+  expect replies(request(4, "foobar", "[]")) == ["4 error -32601"]
+}
+
+test "an operand that isn't exact is refused" {
+  operand = each("1.5", "1e3", `""`, `"-"`, `"--1"`, `"+1"`, `" 1"`, `"0x10"`, `"٣"`, "null", "[1]")
+  expect replies(request(1, "add", "[1, {operand}]")) == ["1 error -32602"]
+}
+
+test "params that are missing or left over are refused" {
+  params = each("[]", "[1]", "[1, 2, 3]", `{"a": 1}`, `{"a": 1, "b": 2, "c": 3}`)
+  expect replies(request(1, "add", params)) == ["1 error -32602"]
+}

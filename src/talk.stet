@@ -1,0 +1,32 @@
+// Carries lines between one connection and its Session.
+import net
+import server/listener
+import ./rpc
+import ./session
+
+const max_line_size = 1 << 20
+
+pub const options: listener.Options = listener.Options {
+  shutdown_timeout: 4s,
+  files_per_connection: 0,
+}
+
+pub fn handle_connection(edit connection: listener.Connection) {
+  var state = session.new()
+  loop {
+    connection.send(state.take_output())
+    connection.mark_idle()
+    state.receive(connection.read_line(max_line_size))
+  }
+}
+
+// The listener calls this whenever a connection ends, unless handle_connection returned normally.
+pub fn send_goodbye(socket: net.Conn, reason: listener.EndReason) {
+  match reason {
+    :full => {
+      error = rpc.Error { kind: :full, detail: "try again later" }
+      _ = Net.write(socket, "{rpc.error_reply(rpc.unknown_id, error)}\n")
+    }
+    :draining | :idle | :too_long | :stopped(_) | :closed | :aborted => {}
+  }
+}

@@ -1,0 +1,19 @@
+// Helpers that write requests and summarize replies, for the other tests.
+import json
+
+// `params` is JSON text.
+pub fn request(id: Int, method: Str, params: Str) -> Text {
+  "\{\"jsonrpc\":\"2.0\",\"id\":{id},\"method\":\"{method}\",\"params\":{params}}"
+}
+
+// Returns a few words for each line of the server's, such as `1 = "5"` or `2 error -32601`.
+pub fn summaries(output: Str) -> List<Text> {
+  output.lines().map(line => summary(json.parse(line).root()))
+}
+
+fn summary(message: json.Node) -> Text {
+  expect message.at("jsonrpc").text() == "2.0"
+  id = message.get("id") else panic("a reply has no id")
+  if message.get("result") is some(value) { return "{id.json()} = {value.json()}" }
+  "{id.json()} error {message.at("error").at("code").int()}"
+}

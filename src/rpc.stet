@@ -21,8 +21,10 @@ pub data Error { kind: ErrorKind, detail: Text }
 // A request with no id is a notification, which is never answered.
 pub data Request { id: Id?, method: Str, params: json.Node }
 
+// A repeated name or deep nesting is a fault of one request, so it mustn't fail a whole batch here.
 pub fn parse(line: [u8]) -> json.Doc fails Error {
-  json.parse(line) catch e { fail Error { kind: :parse_error, detail: "{e}" } }
+  options = json.Options { allow_duplicates: true, keep_deeper_raw: true }
+  json.parse_with(line, options) catch e { fail Error { kind: :parse_error, detail: "{e}" } }
 }
 
 // Returns none unless the value is one that an id may be.
@@ -32,6 +34,7 @@ pub fn read_id(value: json.Node) -> Id? {
 
 pub fn read_request(message: json.Node) -> Request fails Error {
   if message.value() is not :object(_) { fail invalid_request("a request must be an object") }
+  if message.has_duplicate_names() { fail invalid_request("a name is repeated") }
   if message.at("jsonrpc").as_text() != "2.0" { fail invalid_request(`jsonrpc must be "2.0"`) }
   method = message.at("method").as_text() else fail invalid_request("method must be a string")
 
@@ -59,3 +62,5 @@ pub fn error_reply(id: Str, error: Error) -> Text {
     .put("data", error.detail)
   json.object().put("jsonrpc", "2.0").raw("id", id).object("error", body).finish()
 }
+
+pub fn batch_reply(replies: [Text]) -> Text { "[{replies.join(",")}]" }

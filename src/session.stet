@@ -5,6 +5,8 @@ import ./calls
 import ./rpc
 import ./work
 
+const max_batch_size = 1000
+
 pub type Session { output: Text = "" }
 
 pub fn new() -> Session { Session {} }
@@ -22,7 +24,17 @@ pub fn Session.reject_line(edit self, error: rpc.Error) {
 pub fn Session.receive(edit self, line: [u8]) {
   if line.trim().is_empty() { return }
   document = rpc.parse(line) catch e { return @reject_line(e) }
+  if document.root().as_list() is some(messages) { return @receive_batch(messages) }
   if reply_to(document.root()) is some(reply) { @send(reply) }
+}
+
+fn Session.receive_batch(edit self, messages: json.Items) {
+  if not (1 <= messages.count() <= max_batch_size) {
+    return @reject_line(rpc.invalid_request("a batch must have 1 to {max_batch_size} requests"))
+  }
+
+  replies = messages.filter_map(message => reply_to(message))
+  if not replies.is_empty() { @send(rpc.batch_reply(replies)) }
 }
 
 fn reply_to(message: json.Node) -> Text? {

@@ -1,4 +1,4 @@
-import ./wire { request, summaries }
+import ./wire { batch, request, summaries }
 
 // Returns all that a new session says to one line.
 fn replies(line: Str) -> List<Text> {
@@ -42,4 +42,32 @@ test "an operand that isn't exact is refused" {
 test "params that are missing or left over are refused" {
   params = each("[]", "[1]", "[1, 2, 3]", `{"a": 1}`, `{"a": 1, "b": 2, "c": 3}`)
   expect replies(request(1, "add", params)) == ["1 error -32602"]
+}
+
+test "a batch gets one array, with nothing for its notifications" {
+  notification = `{"jsonrpc":"2.0","method":"add","params":[1,2]}`
+  line = batch([request(1, "add", "[1, 2]"), notification, request(2, "add", "[3, 4]")])
+  expect replies(line) == [`[1 = "3", 2 = "7"]`]
+  expect replies(batch([notification, notification])) == []
+  expect replies("[1, []]") == ["[null error -32600, null error -32600]"]
+}
+
+test "a batch has 1 to 1000 requests" {
+  expect replies("[]") == ["null error -32600"]
+  expect replies(batch(List.filled(1000, request(1, "add", "[1, 2]"))))[0].count(`"3"`) == 1000
+  expect replies(batch(List.filled(1001, request(1, "add", "[1, 2]")))) == ["null error -32600"]
+}
+
+test "one bad call in a batch doesn't spoil the others" {
+  (bad, expected) = each(
+    (`{"foo":"boo"}`, "null error -32600"),
+    (request(2, "add", `{"a": 1, "a": 1, "b": 1}`), "2 error -32600"),
+    (request(2, "foobar", "[]"), "2 error -32601"),
+    (request(2, `\ud800`, "[]"), "2 error -32601"),
+    (request(2, "add", "[1e99999, 1]"), "2 error -32602"),
+    (request(2, "add", "[1, {"[".repeat(20_000)}{"]".repeat(20_000)}]"), "2 error -32602"),
+  )
+
+  line = batch([request(1, "add", "[1, 2]"), bad, request(3, "add", "[3, 4]")])
+  expect replies(line) == ["[1 = \"3\", {expected}, 3 = \"7\"]"]
 }

@@ -6,12 +6,16 @@ pub fn request(id: Int, method: Str, params: Str) -> Text {
   "\{\"jsonrpc\":\"2.0\",\"id\":{id},\"method\":\"{method}\",\"params\":{params}}"
 }
 
+pub fn batch(requests: [Text]) -> Text { "[{requests.join(",")}]" }
+
 // Returns a few words for each line of the server's, such as `1 = "5"` or `2 error -32601`.
 pub fn summaries(output: Str) -> List<Text> {
   output.lines().map(line => summary(json.parse(line).root()))
 }
 
 fn summary(message: json.Node) -> Text {
+  if message.as_list() is some(items) { return "[{items.map(item => summary(item)).join(", ")}]" }
+
   expect message.at("jsonrpc").text() == "2.0"
   id = message.get("id") else panic("a reply has no id")
   if message.get("result") is some(value) { return "{id.json()} = {value.json()}" }

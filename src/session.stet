@@ -45,5 +45,5 @@ fn reply_to(message: json.Node) -> Text? {
   // Arithmetic changes nothing, so there's no point in doing it for a notification.
   id = try request.id
   call = calls.read_call(request) catch e { return rpc.error_reply(id, e) }
-  rpc.result_reply(id, json.quote(work.answer(call)))
+  rpc.result_reply(id, json.quote(work.plan(call).finish()))
 }

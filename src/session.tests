@@ -71,3 +71,9 @@ test "one bad call in a batch doesn't spoil the others" {
   line = batch([request(1, "add", "[1, 2]"), bad, request(3, "add", "[3, 4]")])
   expect replies(line) == ["[1 = \"3\", {expected}, 3 = \"7\"]"]
 }
+
+test "a count has to be a whole number in its range" {
+  expect replies(request(1, "factorial", `{"n": "5"}`)) == [`1 = "120"`]
+  count = each("-1", "2.0", `"two"`, "1000000000000001", "9".repeat(30))
+  expect replies(request(1, "factorial", "[{count}]")) == ["1 error -32602"]
+}

@@ -1,0 +1,29 @@
+// What the operations on big numbers cost, in nanoseconds on an ordinary core. Sizes are in decimal
+// digits. The constants were measured, and only their proportions decide which call goes first.
+//
+// These are floats because a refused call's size can be far beyond any integer type. They never
+// affect an answer's digits.
+import big { Nat }
+
+pub type Cost = F64
+
+// Every step has to find its place and allocate, however small its numbers are.
+pub const overhead: Cost = 200.0
+
+pub fn digits(number: Nat) -> F64 { F64(number.bit_length()) * 0.30103 }
+
+pub fn add(a: F64, b: F64) -> Cost { overhead + 0.1 * max(a, b) }
+
+pub fn multiply(a: F64, b: F64) -> Cost { overhead + 0.65 * max(a, b) * min(a, b).pow(0.22) }
+
+// Converting from decimal.
+pub fn read(size: F64) -> Cost { 2.5 * multiply(size, size) }
+
+// Converting to decimal.
+pub fn print(size: F64) -> Cost { 8.0 * multiply(size, size) }
+
+// A power whose result has this size.
+pub fn power(size: F64) -> Cost { multiply(size, size) }
+
+// A factorial whose result has this size.
+pub fn factorial(size: F64) -> Cost { 3.0 * multiply(size, size) }

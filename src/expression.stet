@@ -1,0 +1,71 @@
+// A calculation on whole numbers that can be paused. It's a tree, and each step rewrites one node
+// into something with the same value, until only a number is left.
+import big { Integer, Nat }
+import ./calls { Digits }
+import ./cost { Cost }
+
+// A run of this many factors is multiplied out in one step.
+const short_run = 32
+
+pub type Expression =
+  | number(Integer)
+  | written(is_negative: Bool, digits: Digits)
+  | sum(Expression, Expression)
+  | product(Expression, Expression)
+  | square(Expression)
+  | power(base: Integer, exponent: Size)
+  | factors(after: Size, count: Size)  // (after + 1) * (after + 2) * … * (after + count)
+
+// Does at most one operation on big numbers, and returns what that cost.
+pub fn Expression.step(edit self) -> Cost {
+  (next, spent) = match edit self {
+    :number(_) => return 0.0
+    :written(is_negative, digits) => (read(is_negative, digits), cost.read(F64(digits.size)))
+    :sum(left, right) => {
+      :number(a) = left else return left.step()
+      :number(b) = right else return right.step()
+      (Expression.number(a.add(b)), cost.add(size(a), size(b)))
+    }
+    :product(left, right) => {
+      :number(a) = left else return left.step()
+      :number(b) = right else return right.step()
+      (Expression.number(a.mul(b)), cost.multiply(size(a), size(b)))
+    }
+    :square(inner) => {
+      :number(a) = inner else return inner.step()
+      (Expression.number(a.mul(a)), cost.multiply(size(a), size(a)))
+    }
+    :power(base, exponent) => (split_power(base, exponent), cost.overhead)
+    :factors(after, count) => (split_factors(after, count), 5.0 * cost.overhead)
+  }
+
+  self = next
+  spent
+}
+
+fn size(number: Integer) -> F64 { cost.digits(number.magnitude) }
+
+fn read(is_negative: Bool, digits: Digits) -> Expression {
+  magnitude = Nat.parse_decimal(digits, digits.size) else panic("Digits has only digits")
+  :number(Integer.from_sign_and_magnitude(is_negative, magnitude))
+}
+
+fn split_power(base: Integer, exponent: Size) -> Expression {
+  if exponent == 0 { return :number(Integer.from_int(1)) }
+  if exponent == 1 { return :number(base) }
+  even_part = Expression.square(:power(base, exponent / 2))
+  if exponent % 2 == 0 { even_part } else { :product(even_part, :number(base)) }
+}
+
+// Halving the run keeps the two sides of each product about the same size, which is much faster
+// than multiplying by one small factor at a time.
+fn split_factors(after: Size, count: Size) -> Expression {
+  if count > short_run {
+    half = count / 2
+    return :product(:factors(after, half), :factors(after + half, count - half))
+  }
+
+  var product = Integer.from_int(1)
+  for i in 0..count { product = product.mul_int(after + i + 1) }
+  :number(product)
+}

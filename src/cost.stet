@@ -16,6 +16,11 @@ pub fn add(a: F64, b: F64) -> Cost { overhead + 0.1 * max(a, b) }
 
 pub fn multiply(a: F64, b: F64) -> Cost { overhead + 0.65 * max(a, b) * min(a, b).pow(0.22) }
 
+pub fn divide(quotient: F64, divisor: F64) -> Cost { 5.0 * multiply(quotient, divisor) }
+
+// Cutting the last `low` digits off a number, which leaves `high`.
+pub fn split(low: F64, high: F64) -> Cost { power(low) + divide(high, low) }
+
 // Converting from decimal.
 pub fn read(size: F64) -> Cost { 2.5 * multiply(size, size) }
 

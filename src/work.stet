@@ -3,8 +3,13 @@
 import ./calls { Call, Operand }
 import ./cost { Cost }
 import ./expression { Expression }
+import ./printing { Printer }
 
-type Stage = evaluating(Expression, exponent: Size) | raising(Expression) | done(Text)
+type Stage =
+  | evaluating(Expression, exponent: Size)
+  | raising(Expression)
+  | printing(Printer)
+  | done(Text)
 
 pub type Work { stage: Stage, pub readonly spent: Cost = 0.0 }
 
@@ -47,8 +52,10 @@ fn Stage.step(edit self) -> Cost {
     }
     :raising(expression) => {
       :number(value) = expression else return expression.step()
-      :done(value.decimal())
+      sign = if value.negative { "-" } else { "" }
+      :printing(Printer([:text(sign), :number(value.magnitude, 1)]))
     }
+    :printing(printer) => :done(printer.text() else return printer.step())
     :done(_) => return 0.0
   }
 

@@ -32,3 +32,6 @@ pub fn power(size: F64) -> Cost { multiply(size, size) }
 
 // A factorial whose result has this size.
 pub fn factorial(size: F64) -> Cost { 3.0 * multiply(size, size) }
+
+// One step toward a common divisor, which takes `removed` digits off numbers of this size.
+pub fn gcd_step(size: F64, removed: F64) -> Cost { 4.0 * multiply(size, removed) + 300.0 * removed }

@@ -1,0 +1,123 @@
+// Finds a greatest common divisor in steps, which is the slow part of putting a fraction in lowest
+// terms.
+//
+// This is Euclid's algorithm with Lehmer's shortcut. The next many rounds depend only on the two
+// numbers' leading bits, so they're worked out on those alone, and then applied to the whole
+// numbers together. Any such move keeps the divisor, so a poor one can only waste time.
+import big { Integer, Nat }
+import ./cost { Cost }
+
+// One step removes at most about this many bits, so that it's short however long the numbers are.
+const bits_per_step = 1 << 16
+
+// A move that removes this many bits can be planned in an Int.
+const word_bits = 26
+
+// The leading bits that a plan looks at, beyond twice those that it removes.
+const margin_bits = 10
+
+// Two numbers that have the divisor that's being looked for. It's found when `smaller` is zero.
+pub type Search { larger: Nat, smaller: Nat }
+
+pub fn Search.new(take a: Nat, take b: Nat) -> Search {
+  if a.compare(b) >= 0 {
+    Search { larger: a, smaller: b }
+  } else {
+    Search { larger: b, smaller: a }
+  }
+}
+
+// Returns none until the search is over.
+pub fn Search.divisor(self) -> Nat? {
+  if @smaller.is_zero() { @larger } else { none }
+}
+
+// Makes the numbers smaller, and returns what that cost.
+pub fn Search.step(edit self) -> Cost {
+  if @smaller.is_zero() { return 0.0 }
+  before = cost.digits(@larger)
+  var move = @plan(min(@larger.bit_length() / 3, bits_per_step))
+  @apply(edit move)
+  cost.gcd_step(before, cost.digits(move.d.magnitude))
+}
+
+// Replaces two numbers x and y with a * x + b * y and c * x + d * y.
+type Move { a: Integer, b: Integer, c: Integer, d: Integer }
+
+fn Move.of_ints(a: Int, b: Int, c: Int, d: Int) -> Move {
+  Move {
+    a: Integer.from_int(a),
+    b: Integer.from_int(b),
+    c: Integer.from_int(c),
+    d: Integer.from_int(d),
+  }
+}
+
+fn Move.after(self, first: Move) -> Move {
+  Move {
+    a: @a.mul(first.a).add(@b.mul(first.c)),
+    b: @a.mul(first.b).add(@b.mul(first.d)),
+    c: @c.mul(first.a).add(@d.mul(first.c)),
+    d: @c.mul(first.b).add(@d.mul(first.d)),
+  }
+}
+
+// A move that was planned on leading bits can leave the numbers negative or out of order. This
+// mends them, and changes `move` to match.
+fn Search.apply(edit self, edit move: Move) {
+  x = @larger.to_integer()
+  y = @smaller.to_integer()
+  first = move.a.mul(x).add(move.b.mul(y))
+  second = move.c.mul(x).add(move.d.mul(y))
+
+  if first.negative { move = Move { ..move, a: move.a.neg(), b: move.b.neg() } }
+  if second.negative { move = Move { ..move, c: move.c.neg(), d: move.d.neg() } }
+  if first.magnitude.compare(second.magnitude) < 0 {
+    move = Move { a: move.c, b: move.d, c: move.a, d: move.b }
+  }
+
+  self = Search(first.magnitude, second.magnitude)
+}
+
+// Returns a move that makes at least one of Euclid's rounds, and removes about `bits` bits.
+fn Search.plan(self, bits: Int) -> Move {
+  size = @larger.bit_length()
+  if bits < margin_bits or size - @smaller.bit_length() >= bits { return @one_round() }
+
+  ignored = max(size - 2 * bits - margin_bits, 0)
+  var leading = Search { larger: @larger.shr(ignored), smaller: @smaller.shr(ignored) }
+  target = size - ignored - bits
+  if bits <= word_bits {
+    return plan_in_words(word(leading.larger), word(leading.smaller), target)
+  }
+
+  var move = Move.of_ints(1, 0, 0, 1)
+  while leading.smaller.bit_length() > target {
+    var next = leading.plan(min(max(bits / 2, word_bits), leading.larger.bit_length() - target))
+    leading.apply(edit next)
+    move = next.after(move)
+  }
+
+  move
+}
+
+fn Search.one_round(self) -> Move {
+  division = @larger.div_rem(@smaller) else panic("a finished search isn't planned")
+  Move { ..Move.of_ints(0, 1, 1, 0), d: division.quotient.to_integer().neg() }
+}
+
+fn word(number: Nat) -> Int {
+  Int(number.to_u64() else panic("the leading bits fit in a word"))
+}
+
+// Makes Euclid's rounds until the smaller number has at most `target` bits.
+fn plan_in_words(larger: Int, smaller: Int, target: Int) -> Move {
+  var x = larger, y = smaller, a = 1, b = 0, c = 0, d = 1
+  while (y >> target) > 0 {
+    quotient = x / y
+    (x, y) = (y, x % y)
+    (a, b, c, d) = (c, d, a - quotient * c, b - quotient * d)
+  }
+
+  Move.of_ints(a, b, c, d)
+}

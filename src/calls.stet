@@ -2,43 +2,71 @@
 import json
 import ./rpc
 
-pub type Digits = Text where not it.is_empty() and it.bytes.all(byte => byte.is_digit())
+// The digits of a whole number, with no leading zeros.
+pub type Digits = Text where is_digits(it)
 
-// A number as the client wrote it. Converting a long one to binary is slow, so that's left until
-// the call is worked on.
-pub data Operand { is_negative: Bool, digits: Digits }
+fn is_digits(text: Str) -> Bool {
+  text == "0" or (text.size > 0 and text[0] != '0' and text.bytes.all(byte => byte.is_digit()))
+}
 
-pub fn Operand.negated(self) -> Operand { Operand { ..self, is_negative: not @is_negative } }
+// A fraction as the client wrote it, whose denominator is 1 for a whole number and is never 0.
+// Converting long numbers to binary is slow, so that's left until the call is worked on.
+pub data Operand { is_negative: Bool, numerator: Digits, denominator: Digits }
+
+pub fn Operand.is_zero(self) -> Bool { @numerator == "0" }
+
+// Returns 1 divided by this number.
+fn Operand.inverted(self) -> Operand fails rpc.Error {
+  if @is_zero() { fail undefined("division by zero") }
+  Operand { ..self, numerator: @denominator, denominator: @numerator }
+}
+
+fn Operand.negated(self) -> Operand { Operand { ..self, is_negative: not @is_negative } }
 
 // An exponent or the like. It's far above any that could give an answer within the size limit.
 const max_count = 1_000_000_000_000_000
 
 pub type Count = Int where 0 <= it <= max_count
 
+// A subtraction is a sum, a division is a product, and a negative exponent inverts its base.
 pub type Call =
   | add(Operand, Operand)
-  | subtract(Operand, Operand)
   | multiply(Operand, Operand)
   | power(base: Operand, exponent: Count)
   | factorial(Count)
 
 pub fn read_call(request: rpc.Request) -> Call fails rpc.Error {
   match request.method {
-    "add" => read_pair(request, (a, b) => :add(a, b))
-    "subtract" => read_pair(request, (a, b) => :subtract(a, b))
-    "multiply" => read_pair(request, (a, b) => :multiply(a, b))
+    "add" => {
+      (a, b) = read_pair(request)
+      :add(a, b)
+    }
+    "subtract" => {
+      (a, b) = read_pair(request)
+      :add(a, b.negated())
+    }
+    "multiply" => {
+      (a, b) = read_pair(request)
+      :multiply(a, b)
+    }
+    "divide" => {
+      (a, b) = read_pair(request)
+      :multiply(a, b.inverted())
+    }
     "power" => {
       params = read_params(request, ["base", "exponent"])
-      :power(params.operand("base"), params.count("exponent", 0))
+      base = params.operand("base")
+      exponent = params.count("exponent", -max_count)
+      if exponent < 0 { :power(base.inverted(), -exponent) } else { :power(base, exponent) }
     }
     "factorial" => :factorial(read_params(request, ["n"]).count("n", 0))
     else => fail rpc.Error { kind: :method_not_found, detail: "there is no such method" }
   }
 }
 
-fn read_pair(request: rpc.Request, make: fn(Operand, Operand) -> Call) -> Call fails rpc.Error {
+fn read_pair(request: rpc.Request) -> (Operand, Operand) fails rpc.Error {
   params = read_params(request, ["a", "b"])
-  make(params.operand("a"), params.operand("b"))
+  (params.operand("a"), params.operand("b"))
 }
 
 // A request's params, which may have been given by position or by name.
@@ -73,7 +101,10 @@ fn Params.number_text(self, name: Str) -> Str fails rpc.Error {
 }
 
 fn Params.operand(self, name: Str) -> Operand fails rpc.Error {
-  parse_operand(@number_text(name)) else fail invalid_params("{name} must be a whole number")
+  operand = parse_operand(@number_text(name))
+    else fail invalid_params("{name} must be a whole number, or a fraction such as \"-2/3\"")
+  if operand.denominator == "0" { fail undefined("the denominator of {name} is zero") }
+  operand
 }
 
 fn Params.count(self, name: Str, least: Int) -> Int fails rpc.Error {
@@ -82,7 +113,19 @@ fn Params.count(self, name: Str, least: Int) -> Int fails rpc.Error {
 }
 
 fn parse_operand(text: Str) -> Operand? {
-  Operand { is_negative: text.starts_with("-"), digits: try Digits.of(text.trim_prefix("-")) }
+  (numerator, denominator) = (text.strip_prefix("-") else text).cut('/')
+  Operand {
+    is_negative: text.starts_with("-"),
+    numerator: try parse_digits(numerator),
+    denominator: try parse_digits(denominator else "1"),
+  }
 }
+
+fn parse_digits(text: Str) -> Digits? {
+  if text.is_empty() { return none }
+  Digits.of(text[min(text.bytes.skip(0, "0"), text.size - 1)..])
+}
+
+fn undefined(detail: Str) -> rpc.Error { rpc.Error { kind: :undefined, detail } }
 
 fn invalid_params(detail: Str) -> rpc.Error { rpc.Error { kind: :invalid_params, detail } }

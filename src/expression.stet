@@ -13,7 +13,8 @@ pub type Expression =
   | sum(Expression, Expression)
   | product(Expression, Expression)
   | square(Expression)
-  | power(base: Integer, exponent: Size)
+  | quotient(dividend: Nat, divisor: Nat)  // It's rounded down.
+  | power(base: Expression, exponent: Size)
   | factors(after: Size, count: Size)  // (after + 1) * (after + 2) * … * (after + count)
 
 // Does at most one operation on big numbers, and returns what that cost.
@@ -35,7 +36,11 @@ pub fn Expression.step(edit self) -> Cost {
       :number(a) = inner else return inner.step()
       (Expression.number(a.mul(a)), cost.multiply(size(a), size(a)))
     }
-    :power(base, exponent) => (split_power(base, exponent), cost.overhead)
+    :quotient(dividend, divisor) => divide(dividend, divisor)
+    :power(base, exponent) => {
+      :number(a) = base else return base.step()
+      (split_power(a, exponent), cost.overhead)
+    }
     :factors(after, count) => (split_factors(after, count), 5.0 * cost.overhead)
   }
 
@@ -50,10 +55,16 @@ fn read(is_negative: Bool, digits: Digits) -> Expression {
   :number(Integer.from_sign_and_magnitude(is_negative, magnitude))
 }
 
+fn divide(dividend: Nat, divisor: Nat) -> (Expression, Cost) {
+  quotient = (dividend.div_rem(divisor) else panic("a divisor is never zero")).quotient
+  spent = cost.divide(cost.digits(quotient), cost.digits(divisor))
+  (:number(quotient.to_integer()), spent)
+}
+
 fn split_power(base: Integer, exponent: Size) -> Expression {
   if exponent == 0 { return :number(Integer.from_int(1)) }
   if exponent == 1 { return :number(base) }
-  even_part = Expression.square(:power(base, exponent / 2))
+  even_part = Expression.square(:power(:number(base), exponent / 2))
   if exponent % 2 == 0 { even_part } else { :product(even_part, :number(base)) }
 }
 

@@ -14,7 +14,7 @@ test "a sum of products has the value of the same sum in an i128" (a: i32, b: i3
 test "a power is repeated multiplication" (base: Int, exponent: u8) {
   var expected = Integer.from_int(1)
   for _ in 0..exponent { expected = expected.mul_int(base) }
-  expect evaluate(:power(Integer.from_int(base), exponent)) == expected
+  expect evaluate(:power(:number(Integer.from_int(base)), exponent)) == expected
 }
 
 test "each factorial is the one before it times n" {

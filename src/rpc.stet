@@ -13,6 +13,7 @@ pub table ErrorKind | code: Int | message: Str {
   method_not_found  | -32601    | "Method not found"
   invalid_params    | -32602    | "Invalid params"
   full              | -32000    | "Too many connections"
+  undefined         | 1         | "Undefined result"
 }
 
 // Why a call has no result. `detail` is a sentence for the person who wrote the client.

@@ -77,3 +77,13 @@ test "a count has to be a whole number in its range" {
   count = each("-1", "2.0", `"two"`, "1000000000000001", "9".repeat(30))
   expect replies(request(1, "factorial", "[{count}]")) == ["1 error -32602"]
 }
+
+test "a malformed fraction is refused" {
+  operand = each("1/", "/2", "1/-2", "1/2/3", "1.5/2", "0é", "é")
+  expect replies(request(1, "add", "[1, \"{operand}\"]")) == ["1 error -32602"]
+}
+
+test "dividing by zero is undefined, however it's written" {
+  (method, params) = each(("divide", `[1, "-00/3"]`), ("add", `["1/00", 1]`), ("power", "[0, -1]"))
+  expect replies(request(1, method, params)) == ["1 error 1"]
+}

@@ -12,9 +12,48 @@ expect answer("power", "[0, 0]") == "1"
 expect answer("power", "[-1, 999999999999999]") == "-1"
 expect answer("factorial", "[0]") == "1"
 expect answer("factorial", "[25]") == "15511210043330985984000000"
+expect answer("add", `["1/2", "1/3"]`) == "5/6"
+expect answer("subtract", `["1/6", "4/6"]`) == "-1/2"
+expect answer("multiply", `["-0/5", "007/010"]`) == "0"
+expect answer("divide", `["-3/4", "-3/8"]`) == "2"
+expect answer("divide", "[6, -4]") == "-3/2"
+expect answer("power", `["-4/6", 2]`) == "4/9"
+expect answer("power", `["-4/6", -3]`) == "-27/8"
+
+// The plain version, in machine integers.
+fn lowest_terms(numerator: Int, denominator: Int) -> Text {
+  divisor = numerator.gcd(denominator) * denominator.sign()
+  whole = "{numerator / divisor}"
+  if denominator == divisor { whole } else { "{whole}/{denominator / divisor}" }
+}
+
+type Small = Int where -999 <= it <= 999
+type Positive = Int where 1 <= it <= 999
+
+test "fractions follow the school rules" (a: Small, b: Positive, c: Small, d: Positive) {
+  params = "[\"{a}/{b}\", \"{c}/{d}\"]"
+  expect answer("add", params) == lowest_terms(a * d + c * b, b * d)
+  expect answer("subtract", params) == lowest_terms(a * d - c * b, b * d)
+  expect answer("multiply", params) == lowest_terms(a * c, b * d)
+  if c != 0 {
+    expect answer("divide", params) == lowest_terms(a * d, b * c)
+  }
+
+  n = d % 6
+  expect answer("power", "[\"{a}/{b}\", {n}]") == lowest_terms(a.pow(n), b.pow(n))
+  if a != 0 {
+    expect answer("power", "[\"{a}/{b}\", {-n}]") == lowest_terms(b.pow(n), a.pow(n))
+  }
+}
 
 test "the answer is the same wherever the work is paused" (budgets: [u16]) {
-  for (method, params) in [("factorial", "[900]"), ("power", "[-7, 3001]")] {
+  examples = [
+    ("factorial", "[900]"),
+    ("power", `["-14/6", 3001]`),
+    ("divide", "[{"1234567".repeat(90)}, {"891".repeat(140)}]"),
+  ]
+
+  for (method, params) in examples {
     var work = plan(call(method, params))
     for budget in budgets { work.advance(F64(budget)) }
     expect work.finish() == answer(method, params)

@@ -1,5 +1,6 @@
 // The calls that a client can make, and how they're read from a request.
 import json
+import ./roots { Degree }
 import ./rpc
 
 // The digits of a whole number, with no leading zeros.
@@ -34,6 +35,7 @@ pub type Call =
   | multiply(Operand, Operand)
   | power(base: Operand, exponent: Count)
   | factorial(Count)
+  | root(radicand: Operand, degree: Degree, places: Count)
 
 pub fn read_call(request: rpc.Request) -> Call fails rpc.Error {
   match request.method {
@@ -60,6 +62,7 @@ pub fn read_call(request: rpc.Request) -> Call fails rpc.Error {
       if exponent < 0 { :power(base.inverted(), -exponent) } else { :power(base, exponent) }
     }
     "factorial" => :factorial(read_params(request, ["n"]).count("n", 0))
+    "root" => read_root(request)
     else => fail rpc.Error { kind: :method_not_found, detail: "there is no such method" }
   }
 }
@@ -67,6 +70,18 @@ pub fn read_call(request: rpc.Request) -> Call fails rpc.Error {
 fn read_pair(request: rpc.Request) -> (Operand, Operand) fails rpc.Error {
   params = read_params(request, ["a", "b"])
   (params.operand("a"), params.operand("b"))
+}
+
+fn read_root(request: rpc.Request) -> Call fails rpc.Error {
+  params = read_params(request, ["radicand", "degree", "places"])
+  radicand = params.operand("radicand")
+  degree = if params.has("degree") { params.count("degree", 1) } else { 2 }
+  places = if params.has("places") { params.count("places", 0) } else { 0 }
+  if radicand.is_negative and not radicand.is_zero() and degree % 2 == 0 {
+    fail undefined("a negative number has no even root")
+  }
+
+  :root(radicand, degree, places)
 }
 
 // A request's params, which may have been given by position or by name.
@@ -90,6 +105,8 @@ fn Params.get(self, name: Str) -> json.Node {
   if @given.value() is not :list(_) { return @given.at(name) }
   @given.item(@names.find(name) else panic("the method has no param of this name"))
 }
+
+fn Params.has(self, name: Str) -> Bool { @get(name).value() is not :missing }
 
 // Returns the text of a JSON number or string, exactly as the client wrote it.
 fn Params.number_text(self, name: Str) -> Str fails rpc.Error {

@@ -35,3 +35,9 @@ pub fn factorial(size: F64) -> Cost { 3.0 * multiply(size, size) }
 
 // One step toward a common divisor, which takes `removed` digits off numbers of this size.
 pub fn gcd_step(size: F64, removed: F64) -> Cost { 4.0 * multiply(size, removed) + 300.0 * removed }
+
+// One of Newton's steps toward a root of a number of this size.
+pub fn root_step(size: F64, degree: F64) -> Cost {
+  rest = size - size / degree
+  power(rest) + divide(size / degree, rest)
+}

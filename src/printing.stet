@@ -8,7 +8,8 @@ const short_bits = 4096
 
 pub type Piece =
   | text(Text)
-  | number(Nat, width: Int)  // It's padded with zeros to at least `width` digits.
+  | number(Nat, width: Int)         // It's padded with zeros to at least `width` digits.
+  | fixed_point(Nat, places: Size)  // A point goes before its last `places` digits.
 
 // `pending` is a stack, so its last piece is printed first.
 pub type Printer { output: Text, pending: List<Piece> }
@@ -39,6 +40,13 @@ pub fn Printer.step(edit self) -> Cost {
       (high, low) = split(value, places)
       @pending.push(:number(low, places))
       @pending.push(:number(high, width - places))
+      cost.split(F64(places), cost.digits(high))
+    }
+    :fixed_point(value, places) => {
+      (high, low) = split(value, places)
+      @pending.push(:number(low, places))
+      @pending.push(:text("."))
+      @pending.push(:number(high, 1))
       cost.split(F64(places), cost.digits(high))
     }
   }

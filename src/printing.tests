@@ -7,6 +7,7 @@ fn print(pieces: [Piece]) -> Text {
 }
 
 expect print([:text("-"), :number(Nat.from_u64(42), 5), :number(Nat.zero(), 1)]) == "-000420"
+expect print([:fixed_point(Nat.from_u64(42), 4)]) == "0.0042"
 
 // Long runs of zeros and nines put a split where a piece is empty, or full to the top.
 test "a number prints as it was written" (runs: [(u8, u8)]) {

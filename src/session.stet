@@ -45,5 +45,11 @@ fn reply_to(message: json.Node) -> Text? {
   // Arithmetic changes nothing, so there's no point in doing it for a notification.
   id = try request.id
   call = calls.read_call(request) catch e { return rpc.error_reply(id, e) }
-  rpc.result_reply(id, json.quote(work.plan(call).finish()))
+  rpc.result_reply(id, result_json(work.plan(call).finish()))
+}
+
+// Numbers are sent as strings, because many JSON readers round a long number.
+fn result_json(answer: work.Answer) -> Text {
+  is_exact = answer.is_exact else return json.quote(answer.digits)
+  json.object().put("root", answer.digits).put("exact", is_exact).finish()
 }

@@ -87,3 +87,10 @@ test "dividing by zero is undefined, however it's written" {
   (method, params) = each(("divide", `[1, "-00/3"]`), ("add", `["1/00", 1]`), ("power", "[0, -1]"))
   expect replies(request(1, method, params)) == ["1 error 1"]
 }
+
+test "a root's result says whether it's exact" {
+  expect replies(request(1, "root", `{"radicand": 2, "places": 3}`))
+    == [`1 = {"root":"1.414","exact":false}`]
+  expect replies(request(1, "root", "[-4]")) == ["1 error 1"]
+  expect replies(request(1, "root", "[4, 0]")) == ["1 error -32602"]
+}

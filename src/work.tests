@@ -1,6 +1,6 @@
 import ./examples { call }
 
-fn answer(method: Str, params: Str) -> Text { plan(call(method, params)).finish() }
+fn answer(method: Str, params: Str) -> Text { plan(call(method, params)).finish().digits }
 
 expect answer("subtract", "[3, 10]") == "-7"
 expect answer("subtract", "[-3, -3]") == "0"
@@ -19,6 +19,23 @@ expect answer("divide", `["-3/4", "-3/8"]`) == "2"
 expect answer("divide", "[6, -4]") == "-3/2"
 expect answer("power", `["-4/6", 2]`) == "4/9"
 expect answer("power", `["-4/6", -3]`) == "-27/8"
+
+test "a root is cut off toward zero, and says whether anything was lost" {
+  (params, digits, is_exact) = each(
+    ("[144]", "12", true),
+    ("[143]", "11", false),
+    ("[2, 2, 30]", "1.414213562373095048801688724209", false),
+    ("[-27, 3, 2]", "-3.00", true),
+    ("[-26, 3]", "-2", false),
+    (`["9/4", 2, 1]`, "1.5", true),
+    (`["9/2"]`, "2", false),
+    (`["2/3", 1, 4]`, "0.6666", false),
+    (`["-1/1000000", 3, 1]`, "0.0", false),
+    (`["-0", 2]`, "0", true),
+  )
+
+  expect plan(call("root", params)).finish() == Answer { digits, is_exact }
+}
 
 // The plain version, in machine integers.
 fn lowest_terms(numerator: Int, denominator: Int) -> Text {
@@ -49,6 +66,7 @@ test "fractions follow the school rules" (a: Small, b: Positive, c: Small, d: Po
 test "the answer is the same wherever the work is paused" (budgets: [u16]) {
   examples = [
     ("factorial", "[900]"),
+    ("root", `["2/3", 3, 1500]`),
     ("power", `["-14/6", 3001]`),
     ("divide", "[{"1234567".repeat(90)}, {"891".repeat(140)}]"),
   ]
@@ -56,6 +74,6 @@ test "the answer is the same wherever the work is paused" (budgets: [u16]) {
   for (method, params) in examples {
     var work = plan(call(method, params))
     for budget in budgets { work.advance(F64(budget)) }
-    expect work.finish() == answer(method, params)
+    expect work.finish().digits == answer(method, params)
   }
 }

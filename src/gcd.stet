@@ -35,10 +35,26 @@ pub fn Search.divisor(self) -> Nat? {
 // Makes the numbers smaller, and returns what that cost.
 pub fn Search.step(edit self) -> Cost {
   if @smaller.is_zero() { return 0.0 }
+  bits = min(@larger.bit_length() / 3, bits_per_step)
+  if not @has_shortcut(bits) {
+    division = @divide()
+    self = Search { larger: @smaller, smaller: division.remainder }
+    return cost.divide(cost.digits(division.quotient), cost.digits(@larger))
+  }
+
   before = cost.digits(@larger)
-  var move = @plan(min(@larger.bit_length() / 3, bits_per_step))
+  var move = @plan(bits)
   @apply(edit move)
   cost.gcd_step(before, cost.digits(move.d.magnitude))
+}
+
+// Leading bits don't help with a few bits, or with a quotient that's longer than they are.
+fn Search.has_shortcut(self, bits: Int) -> Bool {
+  bits >= margin_bits and @larger.bit_length() - @smaller.bit_length() < bits
+}
+
+fn Search.divide(self) -> big.NatDivision {
+  @larger.div_rem(@smaller) else panic("a finished search takes no more steps")
 }
 
 // Replaces two numbers x and y with a * x + b * y and c * x + d * y.
@@ -81,9 +97,11 @@ fn Search.apply(edit self, edit move: Move) {
 
 // Returns a move that makes at least one of Euclid's rounds, and removes about `bits` bits.
 fn Search.plan(self, bits: Int) -> Move {
-  size = @larger.bit_length()
-  if bits < margin_bits or size - @smaller.bit_length() >= bits { return @one_round() }
+  if not @has_shortcut(bits) {
+    return Move { ..Move.of_ints(0, 1, 1, 0), d: @divide().quotient.to_integer().neg() }
+  }
 
+  size = @larger.bit_length()
   ignored = max(size - 2 * bits - margin_bits, 0)
   var leading = Search { larger: @larger.shr(ignored), smaller: @smaller.shr(ignored) }
   target = size - ignored - bits
@@ -99,11 +117,6 @@ fn Search.plan(self, bits: Int) -> Move {
   }
 
   move
-}
-
-fn Search.one_round(self) -> Move {
-  division = @larger.div_rem(@smaller) else panic("a finished search isn't planned")
-  Move { ..Move.of_ints(0, 1, 1, 0), d: division.quotient.to_integer().neg() }
 }
 
 fn word(number: Nat) -> Int {

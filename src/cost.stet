@@ -25,7 +25,7 @@ pub fn split(low: F64, high: F64) -> Cost { power(low) + divide(high, low) }
 pub fn read(size: F64) -> Cost { 2.5 * multiply(size, size) }
 
 // Converting to decimal.
-pub fn print(size: F64) -> Cost { 8.0 * multiply(size, size) }
+pub fn print(size: F64) -> Cost { 16.0 * multiply(size, size) }
 
 // A power whose result has this size.
 pub fn power(size: F64) -> Cost { multiply(size, size) }
@@ -34,10 +34,24 @@ pub fn power(size: F64) -> Cost { multiply(size, size) }
 pub fn factorial(size: F64) -> Cost { 3.0 * multiply(size, size) }
 
 // One step toward a common divisor, which takes `removed` digits off numbers of this size.
-pub fn gcd_step(size: F64, removed: F64) -> Cost { 4.0 * multiply(size, removed) + 300.0 * removed }
+pub fn gcd_step(size: F64, removed: F64) -> Cost { 4.0 * multiply(size, removed) + 500.0 * removed }
 
 // One of Newton's steps toward a root of a number of this size.
 pub fn root_step(size: F64, degree: F64) -> Cost {
   rest = size - size / degree
   power(rest) + divide(size / degree, rest)
+}
+
+// All the steps toward a common divisor. The first is a division that evens out the sizes.
+pub fn gcd(a: F64, b: F64) -> Cost {
+  size = min(a, b)
+  steps = max(size / 20_000.0, 1.0)
+  divide(max(a, b) - size, size) + steps * gcd_step(0.6 * size, size / steps)
+}
+
+// All the steps toward a root. Its first bits, as many as the degree has, are found one at a time.
+pub fn root(size: F64, degree: F64) -> Cost {
+  bits = max(size * 3.33 / degree, 1.0)
+  slow_bits = min(bits, degree.log2() + 2.0)
+  (4.0 + slow_bits * slow_bits / bits) * root_step(size, degree)
 }

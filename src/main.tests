@@ -25,6 +25,13 @@ test "a connection carries on after a line that isn't JSON" with scenarios {
   })
 }
 
+test "the operator sets the size limit" with scenarios {
+  scenarios.run(main, settings: ["--listen", "127.0.0.1:8090", "--max-digits", "3"], () => {
+    lines = [request(1, "factorial", "[6]"), request(2, "factorial", "[7]")]
+    expect send("a", lines) == [`1 = "720"`, "2 error 2"]
+  })
+}
+
 test "a shutdown doesn't wait for an idle client" with scenarios {
   with_server(() => {
     expect send("a", [request(1, "add", "[2, 3]")]) == [`1 = "5"`]

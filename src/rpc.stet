@@ -14,6 +14,7 @@ pub table ErrorKind | code: Int | message: Str {
   invalid_params    | -32602    | "Invalid params"
   full              | -32000    | "Too many connections"
   undefined         | 1         | "Undefined result"
+  too_large         | 2         | "Result too large"
 }
 
 // Why a call has no result. `detail` is a sentence for the person who wrote the client.

@@ -2,7 +2,7 @@ import ./wire { batch, request, summaries }
 
 // Returns all that a new session says to one line.
 fn replies(line: Str) -> List<Text> {
-  var session = new()
+  var session = new(1_000_000)
   session.receive(line)
   summaries(session.take_output())
 }
@@ -62,6 +62,8 @@ test "one bad call in a batch doesn't spoil the others" {
   (bad, expected) = each(
     (`{"foo":"boo"}`, "null error -32600"),
     (request(2, "add", `{"a": 1, "a": 1, "b": 1}`), "2 error -32600"),
+    (request(2, "factorial", "[1000000000]"), "2 error 2"),
+    (request(2, "divide", "[1, 0]"), "2 error 1"),
     (request(2, "foobar", "[]"), "2 error -32601"),
     (request(2, `\ud800`, "[]"), "2 error -32601"),
     (request(2, "add", "[1e99999, 1]"), "2 error -32602"),

@@ -1,22 +1,24 @@
 // Carries lines between one connection and its Session.
 import net
 import server/listener
+import ./estimates { MaxDigits }
 import ./rpc
 import ./session
 
-const max_line_size = 1 << 20
+// There's room for two fractions whose parts are all at the size limit.
+fn max_line_size(max_digits: MaxDigits) -> Size { 4 * max_digits + (1 << 20) }
 
 pub const options: listener.Options = listener.Options {
   shutdown_timeout: 4s,
   files_per_connection: 0,
 }
 
-pub fn handle_connection(edit connection: listener.Connection) {
-  var state = session.new()
+pub fn handle_connection(edit connection: listener.Connection, max_digits: MaxDigits) {
+  var state = session.new(max_digits)
   loop {
     connection.send(state.take_output())
     connection.mark_idle()
-    state.receive(connection.read_line(max_line_size))
+    state.receive(connection.read_line(max_line_size(max_digits)))
   }
 }
 

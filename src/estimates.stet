@@ -1,0 +1,120 @@
+// Says how large a call's answer will be and how long it will take, without any big arithmetic.
+// It follows the stages in work.stet with logarithms in place of numbers.
+import math { tau }
+import ./calls { Call, Digits, Operand }
+import ./cost { Cost }
+import ./rpc
+
+// The size limit. Beyond this range a single step would take seconds.
+pub type MaxDigits = Int where 1 <= it <= 10_000_000
+
+// A root is found from a number `degree` times as long, so that may exceed the limit by this
+// factor.
+const working_factor = 4
+
+// No number in the answer has more than `result_digits` digits. `working_digits` is the same for
+// the fraction that the answer is worked out from.
+pub data Estimate { result_digits: F64, working_digits: F64, cost: Cost }
+
+// Fails if the call has to be refused.
+pub fn Estimate.check(self, max_digits: MaxDigits) fails rpc.Error {
+  require_at_most("the result", @result_digits, max_digits)
+  require_at_most("an intermediate number", @working_digits, working_factor * max_digits)
+}
+
+fn require_at_most(subject: Str, digits: F64, limit: Int) fails rpc.Error {
+  if digits <= F64(limit) { return }
+  detail = "{subject} is estimated at {digits} digits, and the limit is {limit}"
+  fail rpc.Error { kind: :too_large, detail }
+}
+
+// The base-10 logarithm of a number, or a little more. Zero counts as 1.
+type Logarithm = F64
+
+// The size of a fraction before it's reduced, and the cost of getting to it.
+type Shape { numerator: Logarithm, denominator: Logarithm, cost: Cost }
+
+pub fn estimate(call: Call) -> Estimate {
+  match call {
+    :add(a, b) => power(sum(written(a), written(b)), 1.0)
+    :multiply(a, b) => power(product(written(a), written(b)), 1.0)
+    :power(base, exponent) => power(written(base), F64(exponent))
+    :factorial(n) => {
+      size = factorial_logarithm(F64(n))
+      power(Shape { numerator: size, denominator: 0.0, cost: cost.factorial(size) }, 1.0)
+    }
+    :root(radicand, degree, places) => root(radicand, F64(degree), F64(places))
+  }
+}
+
+// The margin is far more than all the rounding of the floats that led here.
+fn digit_count(size: Logarithm) -> F64 { (size * (1.0 + 1e-12)).floor() + 1.0 }
+
+fn logarithm(digits: Digits) -> Logarithm {
+  leading = digits.first_bytes(15)
+  rest = digits.size - leading.size
+  value = leading.to_int() else panic("15 digits fit in an Int")
+  F64(max(if rest > 0 { value + 1 } else { value }, 1)).log10() + F64(rest)
+}
+
+// This is Stirling's series, stopped at a term that leaves it too high.
+fn factorial_logarithm(n: F64) -> Logarithm {
+  if n < 2.0 { return 0.0 }
+  (n * n.ln() - n + 0.5 * (tau * n).ln() + 1.0 / (12.0 * n)) / F64(10).ln()
+}
+
+fn written(operand: Operand) -> Shape {
+  numerator = logarithm(operand.numerator)
+  denominator = logarithm(operand.denominator)
+  Shape { numerator, denominator, cost: cost.read(numerator) + cost.read(denominator) }
+}
+
+fn sum(a: Shape, b: Shape) -> Shape {
+  left = a.numerator + b.denominator
+  right = b.numerator + a.denominator
+  Shape {
+    numerator: max(left, right) + (1.0 + F64(10).pow(-(left - right).abs())).log10(),
+    denominator: a.denominator + b.denominator,
+    cost: product(a, b).cost + cost.read(a.denominator) + cost.read(b.denominator),
+  }
+}
+
+fn product(a: Shape, b: Shape) -> Shape {
+  products = cost.multiply(a.numerator, b.numerator) + cost.multiply(a.denominator, b.denominator)
+  Shape {
+    numerator: a.numerator + b.numerator,
+    denominator: a.denominator + b.denominator,
+    cost: a.cost + b.cost + products,
+  }
+}
+
+fn power(base: Shape, exponent: F64) -> Estimate {
+  var total = base.cost + cost.gcd(base.numerator, base.denominator)
+  for part in [base.numerator, base.denominator] {
+    total += cost.print(part * exponent)
+    if exponent > 1.0 { total += cost.power(part * exponent) }
+  }
+
+  size = max(base.numerator, base.denominator)
+  Estimate {
+    result_digits: digit_count(size * exponent),
+    working_digits: digit_count(size),
+    cost: total,
+  }
+}
+
+fn root(radicand: Operand, degree: F64, places: F64) -> Estimate {
+  scale = degree * places
+  given = written(radicand)
+  scaled = product(given, Shape { numerator: scale, denominator: 0.0, cost: cost.power(scale) })
+
+  // The root is largest if the denominator is the smallest that its length allows.
+  whole_part = max(given.numerator - F64(radicand.denominator.size - 1), 0.0) / degree
+  size = whole_part + places
+  finding = cost.divide(size * degree, given.denominator) + cost.root(size * degree, degree)
+  Estimate {
+    result_digits: digit_count(whole_part) + places,
+    working_digits: digit_count(max(scaled.numerator, scaled.denominator)),
+    cost: scaled.cost + finding + cost.print(size),
+  }
+}

@@ -41,3 +41,10 @@ test "a shutdown doesn't wait for an idle client" with scenarios {
     expect checkpoint().at - since.at < 1000
   })
 }
+
+test "a quick sum overtakes a huge factorial on the same connection" with scenarios {
+  with_server(() => {
+    lines = [request(1, "factorial", "[40000]"), request(2, "add", "[2, 3]")]
+    expect send("a", lines) == [`2 = "5"`, "1 = 166714 digits"]
+  })
+}

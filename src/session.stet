@@ -1,57 +1,160 @@
 // The rules of one connection. Lines come in and lines go out, and nothing here waits or touches a
 // socket, so a test can put the events in any order.
+//
+// A quick call is answered as it's received. Any other becomes a job, which is handed out a slice
+// at a time.
 import json
 import ./calls
+import ./cost { Cost }
 import ./estimates { MaxDigits }
 import ./rpc
-import ./work
+import ./schedule
+import ./work { Work }
 
 const max_batch_size = 1000
+const max_quick_cost: Cost = 100e3
 
-pub type Session { max_digits: MaxDigits, output: Text = "" }
+// A slice ends with the step that passes this cost. One step on the longest numbers takes longer.
+const slice_cost: Cost = 5e6
+
+// Where the reply to a request goes.
+type Place = own_line | in_batch(batch: Int, position: Size)
+
+// A batch is sent when none of its requests is `unsettled`. A notification's reply stays none.
+type Batch { replies: List<Text?>, unsettled: Size }
+
+// `number` is the server's own name for a job, since a client may use an id twice.
+type Job { number: Int, id: rpc.Id, place: Place, estimated_cost: Cost, work: Frozen<Work> }
+
+pub type Session {
+  max_digits: MaxDigits,
+  jobs: List<Job> = [],  // The oldest is first.
+  batches: Map<Int, Batch> = Map(),
+  last_number: Int = 0,
+  turn: schedule.Turn = 0,
+  output: Text = "",
+}
 
 pub fn new(max_digits: MaxDigits) -> Session { Session { max_digits } }
 
-// Returns the lines that are ready for the client, and forgets them.
-pub fn Session.take_output(edit self) -> Text { replace(edit @output, "") }
+pub fn Session.has_jobs(self) -> Bool { not @jobs.is_empty() }
 
-fn Session.send(edit self, message: Str) { @output.add("{message}\n") }
+fn Session.new_number(edit self) -> Int {
+  @last_number += 1
+  @last_number
+}
+
+// Requests
+
+pub fn Session.receive(edit self, line: [u8]) {
+  if line.trim().is_empty() { return }
+  document = rpc.parse(line) catch e { return @reject_line(e) }
+  if document.root().as_list() is some(messages) { return @receive_batch(messages) }
+  @receive_message(document.root(), :own_line)
+}
 
 // Answers a line that holds no request that could be read.
 pub fn Session.reject_line(edit self, error: rpc.Error) {
   @send(rpc.error_reply(rpc.unknown_id, error))
 }
 
-pub fn Session.receive(edit self, line: [u8]) {
-  if line.trim().is_empty() { return }
-  document = rpc.parse(line) catch e { return @reject_line(e) }
-  if document.root().as_list() is some(messages) { return @receive_batch(messages) }
-  if @reply_to(document.root()) is some(reply) { @send(reply) }
-}
-
 fn Session.receive_batch(edit self, messages: json.Items) {
-  if not (1 <= messages.count() <= max_batch_size) {
+  size = messages.count()
+  if not (1 <= size <= max_batch_size) {
     return @reject_line(rpc.invalid_request("a batch must have 1 to {max_batch_size} requests"))
   }
 
-  replies = messages.filter_map(message => @reply_to(message))
-  if not replies.is_empty() { @send(rpc.batch_reply(replies)) }
+  number = @new_number()
+  @batches[number] = Batch { replies: List.filled(size, none), unsettled: size }
+  for position, message in messages.list() {
+    @receive_message(message, :in_batch(number, position))
+  }
 }
 
-fn Session.reply_to(self, message: json.Node) -> Text? {
+// Either settles the message or makes it a job.
+fn Session.receive_message(edit self, message: json.Node, place: Place) {
   request = rpc.read_request(message) catch e {
-    return rpc.error_reply(rpc.read_id(message.at("id")) else rpc.unknown_id, e)
+    return @settle(place, rpc.error_reply(rpc.read_id(message.at("id")) else rpc.unknown_id, e))
   }
 
   // Arithmetic changes nothing, so there's no point in doing it for a notification.
-  id = try request.id
-  call = calls.read_call(request) catch e { return rpc.error_reply(id, e) }
-  estimates.estimate(call).check(@max_digits) catch e { return rpc.error_reply(id, e) }
-  rpc.result_reply(id, result_json(work.plan(call).finish()))
+  id = request.id else return @settle(place, none)
+  @start(id, calls.read_call(request), place) catch e { @settle(place, rpc.error_reply(id, e)) }
+}
+
+fn Session.start(edit self, id: Str, call: calls.Call, place: Place) fails rpc.Error {
+  estimate = estimates.estimate(call)
+  estimate.check(@max_digits)
+  if estimate.cost <= max_quick_cost {
+    return @settle(place, answer_reply(id, work.plan(call).finish()))
+  }
+
+  @jobs.push(Job {
+    number: @new_number(),
+    id,
+    place,
+    estimated_cost: estimate.cost,
+    work: Frozen.of(work.plan(call)),
+  })
+}
+
+// Slices
+
+// One job's work, on loan to whoever runs it.
+pub type Slice { job: Int, work: Frozen<Work> }
+
+// Does the slice's share of the work. The session isn't involved, so this can run on any thread.
+pub fn Slice.run(self) -> Slice {
+  var advanced = @work.value
+  advanced.advance(slice_cost)
+  Slice { job: @job, work: Frozen.of(advanced) }
+}
+
+// Returns the slice to run next, if there's a job. Finish it before you ask for another.
+pub fn Session.next_slice(edit self) -> Slice? {
+  position = try schedule.pick(@jobs.map(job => job.cost_left()), @turn)
+  @turn = schedule.next_turn(@turn)
+  Slice { job: @jobs[position].number, work: @jobs[position].work }
+}
+
+// This is negative once a job has outrun its estimate.
+fn Job.cost_left(self) -> Int {
+  (@estimated_cost - @work.spent).to_int() else panic("the size limit bounds a job's cost")
+}
+
+// Takes back a slice that has been run.
+pub fn Session.finish_slice(edit self, slice: Slice) {
+  position = @jobs.find_where(job => job.number == slice.job) else return
+  if slice.work.answer() is some(answer) {
+    job = @jobs.remove(position)
+    return @settle(job.place, answer_reply(job.id, answer))
+  }
+
+  @jobs[position].work = slice.work
+}
+
+// Replies
+
+// Returns the lines that are ready for the client, and forgets them.
+pub fn Session.take_output(edit self) -> Text { replace(edit @output, "") }
+
+fn Session.send(edit self, message: Str) { @output.add("{message}\n") }
+
+// Every request ends here exactly once. `reply` is none for a notification.
+fn Session.settle(edit self, place: Place, take reply: Text?) {
+  :in_batch(number, position) = place else return @send(reply else return)
+  edit batch = @batches.get(number) else panic("a batch is kept until it's settled")
+  batch.replies[position] = reply
+  batch.unsettled -= 1
+  if batch.unsettled > 0 { return }
+
+  replies = batch.replies.filter_map(each => each)
+  @batches.swap_remove(number)
+  if not replies.is_empty() { @send(rpc.batch_reply(replies)) }
 }
 
 // Numbers are sent as strings, because many JSON readers round a long number.
-fn result_json(answer: work.Answer) -> Text {
-  is_exact = answer.is_exact else return json.quote(answer.digits)
-  json.object().put("root", answer.digits).put("exact", is_exact).finish()
+fn answer_reply(id: Str, answer: work.Answer) -> Text {
+  is_exact = answer.is_exact else return rpc.result_reply(id, json.quote(answer.digits))
+  rpc.result_reply(id, json.object().put("root", answer.digits).put("exact", is_exact).finish())
 }

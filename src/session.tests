@@ -1,11 +1,28 @@
 import ./wire { batch, request, summaries }
 
+fn session_with(lines: [Text]) -> Session {
+  var session = new(1_000_000)
+  for line in lines { session.receive(line) }
+  session
+}
+
+fn Session.run_slices(edit self, count: Int = Int.max_value()) {
+  for _ in 0..count { @finish_slice((@next_slice() else return).run()) }
+}
+
+fn Session.said(edit self) -> List<Text> { summaries(@take_output()) }
+
 // Returns all that a new session says to one line.
 fn replies(line: Str) -> List<Text> {
-  var session = new(1_000_000)
-  session.receive(line)
-  summaries(session.take_output())
+  var session = session_with([line])
+  session.run_slices()
+  session.said()
 }
+
+// These take several slices, a few, and one.
+fn long_call(id: Int) -> Text { request(id, "factorial", "[40000]") }
+fn medium_call(id: Int) -> Text { request(id, "power", "[10, 79999]") }
+fn short_call(id: Int) -> Text { request(id, "power", "[10, 4999]") }
 
 test "operands are numbers or strings, by position or by name" {
   expect replies(request(1, "add", `[2, "-5"]`)) == [`1 = "-3"`]
@@ -95,4 +112,39 @@ test "a root's result says whether it's exact" {
     == [`1 = {"root":"1.414","exact":false}`]
   expect replies(request(1, "root", "[-4]")) == ["1 error 1"]
   expect replies(request(1, "root", "[4, 0]")) == ["1 error -32602"]
+}
+
+test "a quick call is answered at once, even while a slice is running" {
+  var session = session_with([long_call(1)])
+  slice = session.next_slice() else panic("no job")
+  session.receive(request(2, "add", "[1, 2]"))
+  expect session.said() == [`2 = "3"`]
+
+  session.finish_slice(slice.run())
+  session.run_slices()
+  expect session.said() == ["1 = 166714 digits"]
+}
+
+test "shorter jobs pass longer ones" {
+  var session = session_with([long_call(1), medium_call(2), short_call(3)])
+  session.run_slices()
+  expect session.said() == ["3 = 5000 digits", "2 = 80000 digits", "1 = 166714 digits"]
+}
+
+test "an endless stream of shorter jobs doesn't hold a long one back" {
+  var session = session_with([long_call(1)])
+  for _ in 0..40 {
+    session.receive(short_call(2))
+    session.run_slices(1)
+  }
+
+  expect session.said().has("1 = 166714 digits")
+}
+
+test "a batch waits for its slowest call and keeps its order, and other lines pass it" {
+  var session = session_with([batch([medium_call(1), "7", short_call(3)]), short_call(4)])
+  expect session.said() == []
+  session.run_slices()
+  expect session.said()
+    == ["4 = 5000 digits", "[1 = 80000 digits, null error -32600, 3 = 5000 digits]"]
 }

@@ -17,6 +17,11 @@ pub fn handle_connection(edit connection: listener.Connection, max_digits: MaxDi
   var state = session.new(max_digits)
   loop {
     connection.send(state.take_output())
+    if state.next_slice() is some(slice) {
+      state.finish_slice(slice.run())
+      if not connection.buffered().has('\n') { continue }
+    }
+
     connection.mark_idle()
     state.receive(connection.read_line(max_line_size(max_digits)))
   }

@@ -18,6 +18,10 @@ fn summary(message: json.Node) -> Text {
 
   expect message.at("jsonrpc").text() == "2.0"
   id = message.get("id") else panic("a reply has no id")
-  if message.get("result") is some(value) { return "{id.json()} = {value.json()}" }
+  if message.get("result") is some(value) { return "{id.json()} = {shortened(value.json())}" }
   "{id.json()} error {message.at("error").at("code").int()}"
+}
+
+fn shortened(value: Str) -> Text {
+  if value.size <= 500 { value } else { "{value.size - 2} digits" }
 }

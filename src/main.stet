@@ -5,9 +5,9 @@
 import cli
 import net
 import tasks
-import server/listener
 import ./estimates { MaxDigits }
 import ./talk
+import ./worker
 
 data Options is cli.Cli {
   listen: net.Address,                // where clients connect
@@ -16,14 +16,8 @@ data Options is cli.Cli {
 
 // The exit code is 2 for a bad option, and 1 for any other failure.
 fn main() {
-  Options { listen: address, max_digits } = cli.read<Options>("big-number-calls")
-  has_listened = listener.serve(
-    address.host,
-    address.port,
-    talk.options,
-    port => Console.line("listening on {address.line_with_port(port)}"),
-    connection => talk.handle_connection(edit connection, max_digits),
-    talk.send_goodbye,
-  )
-  if not has_listened { tasks.quit(1) }
+  options = cli.read<Options>("big-number-calls")
+  if not talk.serve(options.listen, options.max_digits, worker.run_on_helper_thread) {
+    tasks.quit(1)
+  }
 }

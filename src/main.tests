@@ -1,4 +1,5 @@
 // These tests run the real main on a simulated network and clock.
+import tasks
 import server/scenarios { checkpoint, send_sigterm, write_bytes }
 import ./wire { request, summaries }
 
@@ -46,5 +47,17 @@ test "a quick sum overtakes a huge factorial on the same connection" with scenar
   with_server(() => {
     lines = [request(1, "factorial", "[40000]"), request(2, "add", "[2, 3]")]
     expect send("a", lines) == [`2 = "5"`, "1 = 166714 digits"]
+  })
+}
+
+test "clients that use the same ids at once each get their own answers" with scenarios {
+  with_server(() => {
+    replies = simulate(only: [], () => tasks.map_index(3, i => {
+      send("client-{i}", [request(1, "power", "[10, {5000 + i}]"), request(2, "add", "[1, {i}]")])
+    }))
+
+    for i, lines in replies {
+      expect lines.sorted() == ["1 = {5001 + i} digits", "2 = \"{1 + i}\""]
+    }
   })
 }

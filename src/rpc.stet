@@ -12,6 +12,7 @@ pub table ErrorKind | code: Int | message: Str {
   invalid_request   | -32600    | "Invalid Request"
   method_not_found  | -32601    | "Method not found"
   invalid_params    | -32602    | "Invalid params"
+  internal_error    | -32603    | "Internal error"
   full              | -32000    | "Too many connections"
   undefined         | 1         | "Undefined result"
   too_large         | 2         | "Result too large"

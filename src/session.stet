@@ -31,6 +31,7 @@ pub type Session {
   jobs: List<Job> = [],  // The oldest is first.
   batches: Map<Int, Batch> = Map(),
   last_number: Int = 0,
+  running: Int? = none,  // The number of the job whose slice has been handed out.
   turn: schedule.Turn = 0,
   output: Text = "",
 }
@@ -100,21 +101,25 @@ fn Session.start(edit self, id: Str, call: calls.Call, place: Place) fails rpc.E
 
 // Slices
 
-// One job's work, on loan to whoever runs it.
-pub type Slice { job: Int, work: Frozen<Work> }
+// A copy of one job's work, for whoever runs it.
+pub type Slice { work: Frozen<Work> }
+
+pub type Outcome = advanced(Frozen<Work>) | stopped
 
 // Does the slice's share of the work. The session isn't involved, so this can run on any thread.
-pub fn Slice.run(self) -> Slice {
+pub fn Slice.run(self) -> Outcome {
   var advanced = @work.value
   advanced.advance(slice_cost)
-  Slice { job: @job, work: Frozen.of(advanced) }
+  :advanced(Frozen.of(advanced))
 }
 
-// Returns the slice to run next, if there's a job. Finish it before you ask for another.
+// Returns none if there's no job, or if the last slice hasn't been finished.
 pub fn Session.next_slice(edit self) -> Slice? {
+  if @running is not none { return none }
   position = try schedule.pick(@jobs.map(job => job.cost_left()), @turn)
   @turn = schedule.next_turn(@turn)
-  Slice { job: @jobs[position].number, work: @jobs[position].work }
+  @running = @jobs[position].number
+  Slice { work: @jobs[position].work }
 }
 
 // This is negative once a job has outrun its estimate.
@@ -122,15 +127,26 @@ fn Job.cost_left(self) -> Int {
   (@estimated_cost - @work.spent).to_int() else panic("the size limit bounds a job's cost")
 }
 
-// Takes back a slice that has been run.
-pub fn Session.finish_slice(edit self, slice: Slice) {
-  position = @jobs.find_where(job => job.number == slice.job) else return
-  if slice.work.answer() is some(answer) {
+// Takes the outcome of the last slice that was handed out.
+pub fn Session.finish_slice(edit self, outcome: Outcome) {
+  number = @running.take() else panic("no slice is running")
+  position = @jobs.find_where(job => job.number == number) else return
+  :advanced(advanced) = outcome else {
+    error = rpc.Error { kind: :internal_error, detail: "the work failed, or ran out of memory" }
+    return @fail_job(position, error)
+  }
+
+  if advanced.answer() is some(answer) {
     job = @jobs.remove(position)
     return @settle(job.place, answer_reply(job.id, answer))
   }
 
-  @jobs[position].work = slice.work
+  @jobs[position].work = advanced
+}
+
+fn Session.fail_job(edit self, position: Size, error: rpc.Error) {
+  job = @jobs.remove(position)
+  @settle(job.place, rpc.error_reply(job.id, error))
 }
 
 // Replies

@@ -148,3 +148,12 @@ test "a batch waits for its slowest call and keeps its order, and other lines pa
   expect session.said()
     == ["4 = 5000 digits", "[1 = 80000 digits, null error -32600, 3 = 5000 digits]"]
 }
+
+test "a slice that's stopped fails only its own call" {
+  var session = session_with([batch([medium_call(1), short_call(2)])])
+  expect session.next_slice() is not none
+  expect session.next_slice() is none
+  session.finish_slice(:stopped)
+  session.run_slices()
+  expect session.said() == ["[1 = 80000 digits, 2 error -32603]"]
+}

@@ -1,0 +1,51 @@
+// Work takes no time in a simulation, so these tests run a server whose slices take a minute each.
+import cli
+import server/scenarios { wait, write_bytes }
+import ./wire { request, summaries }
+
+data SlowOptions is cli.Cli { listen: net.Address }
+
+fn slow_main() -> u8 {
+  options = cli.read<SlowOptions>("slow") catch _ { return 2 }
+  if serve(options.listen, 1_000_000, run_slowly) { 0 } else { 1 }
+}
+
+fn run_slowly(slice: Slice) -> Outcome {
+  if tasks.sleep(1m) is :woke { slice.run() } else { :stopped }
+}
+
+fn with_slow_server(scenario: fn()) {
+  scenarios.run(slow_main, settings: ["--listen", "127.0.0.1:8090"], scenario)
+}
+
+fn send(connection: Str, line: Str) -> List<Text> {
+  summaries(write_bytes(connection, "{line}\n", 1s).bytes().utf8_lossy())
+}
+
+fn receive(connection: Str) -> List<Text> {
+  summaries(write_bytes(connection, "", 1s).bytes().utf8_lossy())
+}
+
+// This takes two slices.
+fn long_call(id: Int) -> Text { request(id, "power", "[10, 49999]") }
+
+test "a quick call doesn't wait for a running slice, on any connection" with scenarios {
+  with_slow_server(() => {
+    expect send("a", long_call(1)) == []
+    expect send("a", request(2, "add", "[2, 3]")) == [`2 = "5"`]
+    expect send("b", request(1, "add", "[2, 4]")) == [`1 = "6"`]
+    wait(2m)
+    expect receive("a") == ["1 = 50000 digits"]
+  })
+}
+
+test "a client is only idle from when its last answer was sent" with scenarios {
+  with_slow_server(() => {
+    expect send("a", long_call(1)) == []
+    wait(2m + 50s)
+    expect receive("a") == ["1 = 50000 digits"]
+    expect send("a", request(2, "add", "[2, 3]")) == [`2 = "5"`]
+    wait(61s)
+    expect write_bytes("a", "", 1s).is_closed()
+  })
+}

@@ -66,4 +66,8 @@ pub fn error_reply(id: Str, error: Error) -> Text {
   json.object().put("jsonrpc", "2.0").raw("id", id).object("error", body).finish()
 }
 
+pub fn notification(method: Str, take params: json.Writer) -> Text {
+  json.object().put("jsonrpc", "2.0").put("method", method).object("params", params).finish()
+}
+
 pub fn batch_reply(replies: [Text]) -> Text { "[{replies.join(",")}]" }

@@ -17,6 +17,9 @@ const max_quick_cost: Cost = 100e3
 // A slice ends with the step that passes this cost. One step on the longest numbers takes longer.
 const slice_cost: Cost = 5e6
 
+// A progress notice is sent when a job has gained this many percent since the last one.
+const progress_step = 5
+
 // Where the reply to a request goes.
 type Place = own_line | in_batch(batch: Int, position: Size)
 
@@ -24,7 +27,14 @@ type Place = own_line | in_batch(batch: Int, position: Size)
 type Batch { replies: List<Text?>, unsettled: Size }
 
 // `number` is the server's own name for a job, since a client may use an id twice.
-type Job { number: Int, id: rpc.Id, place: Place, estimated_cost: Cost, work: Frozen<Work> }
+type Job {
+  number: Int,
+  id: rpc.Id,
+  place: Place,
+  estimated_cost: Cost,
+  work: Frozen<Work>,
+  reported_percent: Int = 0,
+}
 
 pub type Session {
   max_digits: MaxDigits,
@@ -142,6 +152,15 @@ pub fn Session.finish_slice(edit self, outcome: Outcome) {
   }
 
   @jobs[position].work = advanced
+  if @jobs[position].progress_notice() is some(notice) { @send(notice) }
+}
+
+// Returns none if there's too little to report. A job that outruns its estimate stays at 99.
+fn Job.progress_notice(edit self) -> Text? {
+  percent = (100.0 * @work.spent / @estimated_cost).to_int_clamped(0, 99)
+  if percent < @reported_percent + progress_step { return none }
+  @reported_percent = percent
+  rpc.notification("progress", json.object().raw("id", @id).put("percent", percent))
 }
 
 fn Session.fail_job(edit self, position: Size, error: rpc.Error) {

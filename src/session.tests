@@ -1,4 +1,4 @@
-import ./wire { batch, request, summaries }
+import ./wire { all_summaries, batch, request, summaries }
 
 fn session_with(lines: [Text]) -> Session {
   var session = new(1_000_000)
@@ -156,4 +156,21 @@ test "a slice that's stopped fails only its own call" {
   session.finish_slice(:stopped)
   session.run_slices()
   expect session.said() == ["[1 = 80000 digits, 2 error -32603]"]
+}
+
+test "progress rises toward 100, and then the answer comes" {
+  var session = session_with([each(long_call(1), batch([long_call(1)]))])
+  session.run_slices()
+  var lines = all_summaries(session.take_output())
+  expect lines.pop()?.contains("1 = 166714 digits") == true
+  expect lines.size >= 4
+
+  var last = 0
+  for line in lines {
+    percent = line.trim_prefix("1 at ").trim_suffix("%").to_int() else panic("not a notice")
+    expect last + 5 <= percent < 100
+    last = percent
+  }
+
+  expect last > 75
 }

@@ -8,15 +8,26 @@ pub fn request(id: Int, method: Str, params: Str) -> Text {
 
 pub fn batch(requests: [Text]) -> Text { "[{requests.join(",")}]" }
 
-// Returns a few words for each line of the server's, such as `1 = "5"` or `2 error -32601`.
-pub fn summaries(output: Str) -> List<Text> {
+// Returns a few words for each line of the server's, such as `1 = "5"`, `2 error -32601` or
+// `3 at 40%`.
+pub fn all_summaries(output: Str) -> List<Text> {
   output.lines().map(line => summary(json.parse(line).root()))
+}
+
+// The same, without the progress notices.
+pub fn summaries(output: Str) -> List<Text> {
+  all_summaries(output).filter(line => not line.ends_with("%"))
 }
 
 fn summary(message: json.Node) -> Text {
   if message.as_list() is some(items) { return "[{items.map(item => summary(item)).join(", ")}]" }
 
   expect message.at("jsonrpc").text() == "2.0"
+  if message.get("params") is some(params) {
+    expect message.at("method").text() == "progress" and message.get("id") is none
+    return "{params.at("id").json()} at {params.at("percent").int()}%"
+  }
+
   id = message.get("id") else panic("a reply has no id")
   if message.get("result") is some(value) { return "{id.json()} = {shortened(value.json())}" }
   "{id.json()} error {message.at("error").at("code").int()}"

@@ -67,6 +67,12 @@ pub fn read_call(request: rpc.Request) -> Call fails rpc.Error {
   }
 }
 
+// Returns the id that a `cancel` names.
+pub fn read_cancel(request: rpc.Request) -> rpc.Id fails rpc.Error {
+  rpc.read_id(read_params(request, ["id"]).get("id"))
+    else fail invalid_params("id must be a string, a number or null")
+}
+
 fn read_pair(request: rpc.Request) -> (Operand, Operand) fails rpc.Error {
   params = read_params(request, ["a", "b"])
   (params.operand("a"), params.operand("b"))

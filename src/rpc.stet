@@ -16,6 +16,7 @@ pub table ErrorKind | code: Int | message: Str {
   full              | -32000    | "Too many connections"
   undefined         | 1         | "Undefined result"
   too_large         | 2         | "Result too large"
+  canceled          | 3         | "Canceled"
 }
 
 // Why a call has no result. `detail` is a sentence for the person who wrote the client.

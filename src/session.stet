@@ -88,6 +88,8 @@ fn Session.receive_message(edit self, message: json.Node, place: Place) {
     return @settle(place, rpc.error_reply(rpc.read_id(message.at("id")) else rpc.unknown_id, e))
   }
 
+  if request.method == "cancel" { return @settle(place, @receive_cancel(request)) }
+
   // Arithmetic changes nothing, so there's no point in doing it for a notification.
   id = request.id else return @settle(place, none)
   @start(id, calls.read_call(request), place) catch e { @settle(place, rpc.error_reply(id, e)) }
@@ -107,6 +109,17 @@ fn Session.start(edit self, id: Str, call: calls.Call, place: Place) fails rpc.E
     estimated_cost: estimate.cost,
     work: Frozen.of(work.plan(call)),
   })
+}
+
+// Returns the reply to the cancel itself, which says whether it stopped anything.
+fn Session.receive_cancel(edit self, request: rpc.Request) -> Text? {
+  target = calls.read_cancel(request) catch e { return rpc.error_reply(try request.id, e) }
+  was_running = @jobs.any(job => job.id == target)
+  while @jobs.find_where(job => job.id == target) is some(position) {
+    @fail_job(position, rpc.Error { kind: :canceled, detail: "the client canceled this call" })
+  }
+
+  rpc.result_reply(try request.id, json.encode(was_running))
 }
 
 // Slices
@@ -137,7 +150,7 @@ fn Job.cost_left(self) -> Int {
   (@estimated_cost - @work.spent).to_int() else panic("the size limit bounds a job's cost")
 }
 
-// Takes the outcome of the last slice that was handed out.
+// Takes the outcome of the last slice that was handed out, and drops it if its job was canceled.
 pub fn Session.finish_slice(edit self, outcome: Outcome) {
   number = @running.take() else panic("no slice is running")
   position = @jobs.find_where(job => job.number == number) else return

@@ -174,3 +174,34 @@ test "progress rises toward 100, and then the answer comes" {
 
   expect last > 75
 }
+
+test "a cancel answers the call at once, and its running slice is dropped" {
+  var session = session_with([short_call(1), medium_call(2)])
+  slice = session.next_slice() else panic("no job")
+  session.receive(request(3, "cancel", `{"id": 1}`))
+  expect session.said() == ["1 error 3", "3 = true"]
+
+  session.receive(long_call(1))  // The old slice mustn't be taken for this call's.
+  session.finish_slice(slice.run())
+  session.run_slices()
+  expect session.said() == ["2 = 80000 digits", "1 = 166714 digits"]
+}
+
+test "a cancel of another id, or of a call that's been answered, changes nothing" {
+  var session = session_with([short_call(1), request(2, "add", "[1, 2]")])
+  session.receive(request(3, "cancel", each(`["1"]`, "[2]", "[3]", "[null]")))
+  session.receive(request(4, "cancel", each("[]", "[[1]]")))
+  session.run_slices()
+  expect session.said() == [`2 = "3"`, "3 = false", "4 error -32602", "1 = 5000 digits"]
+}
+
+test "a cancel can be a notification, and stops every call with that id" {
+  cancel = `{"jsonrpc":"2.0","method":"cancel","params":[1]}`
+  var session = session_with([long_call(1), long_call(1), cancel])
+  expect session.said() == ["1 error 3", "1 error 3"]
+}
+
+test "canceling a call in a batch leaves the rest of it alone" {
+  line = batch([long_call(1), request(2, "cancel", "[1]"), short_call(3)])
+  expect replies(line) == ["[1 error 3, 2 = true, 3 = 5000 digits]"]
+}

@@ -49,3 +49,15 @@ test "a client is only idle from when its last answer was sent" with scenarios {
     expect write_bytes("a", "", 1s).is_closed()
   })
 }
+
+test "a client can cancel its own call in the middle of a slice, and nobody else's" with scenarios {
+  with_slow_server(() => {
+    expect send("a", long_call(1)) == []
+    expect send("b", long_call(1)) == []
+    expect send("c", request(2, "cancel", "[1]")) == ["2 = false"]
+    expect send("a", request(2, "cancel", "[1]")) == ["1 error 3", "2 = true"]
+    wait(2m)
+    expect receive("a") == []
+    expect receive("b") == ["1 = 50000 digits"]
+  })
+}

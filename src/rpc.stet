@@ -14,6 +14,7 @@ pub table ErrorKind | code: Int | message: Str {
   invalid_params    | -32602    | "Invalid params"
   internal_error    | -32603    | "Internal error"
   full              | -32000    | "Too many connections"
+  busy              | -32001    | "Too much work waiting"
   undefined         | 1         | "Undefined result"
   too_large         | 2         | "Result too large"
   canceled          | 3         | "Canceled"

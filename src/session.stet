@@ -12,6 +12,7 @@ import ./schedule
 import ./work { Work }
 
 const max_batch_size = 1000
+const max_jobs = 1000
 const max_quick_cost: Cost = 100e3
 
 // A slice ends with the step that passes this cost. One step on the longest numbers takes longer.
@@ -20,11 +21,14 @@ const slice_cost: Cost = 5e6
 // A progress notice is sent when a job has gained this many percent since the last one.
 const progress_step = 5
 
+// Bounds a connection's memory. It's enough for about 32 jobs at the size limit.
+fn max_held_size(max_digits: MaxDigits) -> Int { 64 * max_digits + (4 << 20) }
+
 // Where the reply to a request goes.
 type Place = own_line | in_batch(batch: Int, position: Size)
 
 // A batch is sent when none of its requests is `unsettled`. A notification's reply stays none.
-type Batch { replies: List<Text?>, unsettled: Size }
+type Batch { replies: List<Text?>, unsettled: Size, held_size: Size = 0 }
 
 // `number` is the server's own name for a job, since a client may use an id twice.
 type Job {
@@ -32,6 +36,7 @@ type Job {
   id: rpc.Id,
   place: Place,
   estimated_cost: Cost,
+  held_size: Int,  // About how many bytes it will take up.
   work: Frozen<Work>,
   reported_percent: Int = 0,
 }
@@ -102,13 +107,27 @@ fn Session.start(edit self, id: Str, call: calls.Call, place: Place) fails rpc.E
     return @settle(place, answer_reply(id, work.plan(call).finish()))
   }
 
+  digits = (estimate.result_digits + estimate.working_digits).to_int() else panic("it was checked")
+  held_size = id.size + digits
+  if not @has_room_for(held_size) {
+    fail rpc.Error { kind: :busy, detail: "wait for some answers, and then try again" }
+  }
+
   @jobs.push(Job {
     number: @new_number(),
     id,
     place,
     estimated_cost: estimate.cost,
+    held_size,
     work: Frozen.of(work.plan(call)),
   })
+}
+
+// The replies in a batch count too, since they're kept for as long as it has a job.
+fn Session.has_room_for(self, size: Int) -> Bool {
+  var held = @jobs.sum(job => job.held_size)
+  for _, batch in @batches { held += batch.held_size }
+  @jobs.size < max_jobs and held + size <= max_held_size(@max_digits)
 }
 
 // Returns the reply to the cancel itself, which says whether it stopped anything.
@@ -192,6 +211,7 @@ fn Session.send(edit self, message: Str) { @output.add("{message}\n") }
 fn Session.settle(edit self, place: Place, take reply: Text?) {
   :in_batch(number, position) = place else return @send(reply else return)
   edit batch = @batches.get(number) else panic("a batch is kept until it's settled")
+  batch.held_size += reply?.size else 0
   batch.replies[position] = reply
   batch.unsettled -= 1
   if batch.unsettled > 0 { return }

@@ -205,3 +205,87 @@ test "canceling a call in a batch leaves the rest of it alone" {
   line = batch([long_call(1), request(2, "cancel", "[1]"), short_call(3)])
   expect replies(line) == ["[1 error 3, 2 = true, 3 = 5000 digits]"]
 }
+
+test "a connection with too many jobs refuses another, but not a quick call or a cancel" {
+  (job, room) = each((short_call(1), 1000), (request(1, "factorial", "[205022]"), 34))
+  var session = session_with(List.filled(room, job))
+  expect session.said() == []
+
+  session.receive(batch([job, request(2, "add", "[1, 2]")]))
+  expect session.said() == [`[1 error -32001, 2 = "3"]`]
+
+  session.receive(request(3, "cancel", "[1]"))
+  session.receive(job)
+  expect session.said() == List<Text>.filled(room, "1 error 3") + ["3 = true"]
+}
+
+test "replies that wait in a batch use up the connection's room" {
+  long_id = `{"jsonrpc":"2.0","method":"unknown","id":` + "1".repeat(3 << 20) + "}"
+  var session = new(5000)
+  session.receive(batch([short_call(1), long_id]))
+  session.receive(batch([short_call(2), long_id]))
+  session.receive(short_call(3))
+  expect session.said() == ["3 error -32001"]
+}
+
+// What can happen to a session. There are few ids, so that they often collide.
+type SmallId = Int where 0 <= it <= 2
+type Message = quick(SmallId) | job(SmallId) | bad(SmallId) | cancel(SmallId, target: SmallId)
+type Event = single(Message) | several(Message, List<Message>) | start | finish | stop
+
+// Returns its id and its text. A call's answer has as many digits as its id determines.
+fn Message.written(self) -> (Int, Text) {
+  match self {
+    :quick(id) => (id, request(id, "power", "[10, {599 + id}]"))
+    :job(id) => (id, request(id, "power", "[10, {41_999 + id}]"))
+    :bad(id) => (id, request(id, "divide", "[1, 0]"))
+    :cancel(id, target) => (id, request(id, "cancel", "[{target}]"))
+  }
+}
+
+// Counts the answers off against the calls that are `waiting` under each id.
+fn check_output(output: Str, edit waiting: [Int; 3]) {
+  for line in all_summaries(output) {
+    for part in line.trim_prefix("[").trim_suffix("]").split_text(", ") {
+      id = part[..1].to_int() else panic("an unknown id")
+      expect waiting[id] > 0
+      if part.ends_with("%") { continue }
+      waiting[id] -= 1
+      if part.ends_with("digits") {
+        expect part == "{id} = {600 + id} digits" or part == "{id} = {42_000 + id} digits"
+      }
+    }
+  }
+}
+
+test "every call gets one answer and no notice after it, whatever the order of events" (
+  events: [Event; 10],
+) {
+  set_time_limit(120s)
+  var session = new(1_000_000), waiting = [0; 3], running: Slice? = none
+  for event in events {
+    match event {
+      :single(message) => {
+        (id, text) = message.written()
+        waiting[id] += 1
+        session.receive(text)
+      }
+      :several(first, rest) => {
+        messages = ([first] + rest.first_items(3)).map(message => message.written())
+        for (id, _) in messages { waiting[id] += 1 }
+        session.receive(batch(messages.map(((_, text)) => text)))
+      }
+      :start => if running is none { running = session.next_slice() }
+      :finish => if running.take() is some(slice) { session.finish_slice(slice.run()) }
+      :stop => if running.take() is not none { session.finish_slice(:stopped) }
+    }
+
+    check_output(session.take_output(), edit waiting)
+  }
+
+  if running is some(slice) { session.finish_slice(slice.run()) }
+  session.run_slices()
+  check_output(session.take_output(), edit waiting)
+  expect waiting == [0, 0, 0]
+  expect session.batches.is_empty()
+}

@@ -18,10 +18,17 @@ pub fn serve(
   max_digits: MaxDigits,
   run_slice: concurrent fn(Slice) -> Outcome,
 ) -> Bool {
+  options = listener.Options {
+    idle_timeout,
+    shutdown_timeout: 4s,
+    files_per_connection: 0,
+    memory_per_connection: 8 * max_line_size(max_digits),
+  }
+
   listener.serve(
     address.host,
     address.port,
-    listener.Options { idle_timeout, shutdown_timeout: 4s, files_per_connection: 0 },
+    options,
     port => Console.line("listening on {address.line_with_port(port)}"),
     connection => {
       changed = tasks.Notify.new()

@@ -15,6 +15,7 @@ pub table ErrorKind | code: Int | message: Str {
   internal_error    | -32603    | "Internal error"
   full              | -32000    | "Too many connections"
   busy              | -32001    | "Too much work waiting"
+  shutting_down     | -32002    | "Shutting down"
   undefined         | 1         | "Undefined result"
   too_large         | 2         | "Result too large"
   canceled          | 3         | "Canceled"

@@ -195,6 +195,10 @@ fn Job.progress_notice(edit self) -> Text? {
   rpc.notification("progress", json.object().raw("id", @id).put("percent", percent))
 }
 
+pub fn Session.fail_all_jobs(edit self, error: rpc.Error) {
+  while @has_jobs() { @fail_job(0, error) }
+}
+
 fn Session.fail_job(edit self, position: Size, error: rpc.Error) {
   job = @jobs.remove(position)
   @settle(job.place, rpc.error_reply(job.id, error))

@@ -43,41 +43,64 @@ pub fn serve(
   )
 }
 
+type Conversation { session: Session, changed: tasks.Notify, max_line_size: Size }
+
 fn converse(edit connection: listener.Connection, changed: tasks.Notify, max_digits: MaxDigits) {
-  var state = session.new(max_digits)
-  max_size = max_line_size(max_digits)
+  var conversation = Conversation {
+    session: session.new(max_digits),
+    changed,
+    max_line_size: max_line_size(max_digits),
+  }
+
   loop {
-    pass_on(edit connection, edit state, max_size)
-    line = next_line(edit connection, state, changed, max_size) else continue
-    state.receive(line)
+    conversation.pass_on(edit connection)
+    conversation.listen(edit connection) catch :closed { break }
+  }
+
+  // The client may have closed only its sending side, so it still gets its answers. If it's gone,
+  // sending a progress notice fails, and that ends the work.
+  conversation.session.receive(connection.buffered())
+  loop {
+    conversation.pass_on(edit connection)
+    if not conversation.session.has_jobs() { return }
+    if not changed.wait_until(forever, () => Desk.has_outcome()) { fail listener.EndReason.aborted }
   }
 }
 
 // Trades slices with the worker, and sends the client all that's ready.
-fn pass_on(edit connection: listener.Connection, edit state: Session, max_size: Size) {
-  if Desk.take_outcome() is some(outcome) { state.finish_slice(outcome) }
-  if state.next_slice() is some(slice) { Desk.put_slice(slice) }
+fn Conversation.pass_on(edit self, edit connection: listener.Connection) {
+  if Desk.take_outcome() is some(outcome) { @session.finish_slice(outcome) }
+  if listener.is_draining() {
+    @session.fail_all_jobs(rpc.Error { kind: :shutting_down, detail: "the call wasn't finished" })
+  }
+
+  if @session.next_slice() is some(slice) { Desk.put_slice(slice) }
 
   // A client may write many calls before it reads any answer.
-  output = state.take_output()
-  if not output.is_empty() { connection.send_while_reading(output, max_size) }
+  output = @session.take_output()
+  if not output.is_empty() { connection.send_while_reading(output, @max_line_size) }
 }
 
-// Returns none if a slice ends first.
-fn next_line(
-  edit connection: listener.Connection,
-  state: Session,
-  changed: tasks.Notify,
-  max_size: Size,
-) -> List<u8>? {
-  if not state.has_jobs() {
+// Waits until a line arrives or a slice ends.
+fn Conversation.listen(edit self, edit connection: listener.Connection) {
+  line = @next_line(edit connection) catch :too_long {
+    @session.reject_line(rpc.invalid_request("a line may have at most {@max_line_size} bytes"))
+    connection.send_while_reading(@session.take_output(), @max_line_size)
+    return connection.skip_line()
+  }
+
+  @session.receive(line else return)
+}
+
+fn Conversation.next_line(self, edit connection: listener.Connection) -> List<u8>? {
+  if not @session.has_jobs() {
     connection.idle_timeout = idle_timeout
     connection.mark_idle()
-    return connection.read_line(max_size)
+    return connection.read_line(@max_line_size)
   }
 
   connection.idle_timeout = forever  // A client that's waiting for an answer isn't idle.
-  connection.read_line_or(max_size, changed, () => Desk.has_outcome())
+  connection.read_line_or(@max_line_size, @changed, () => Desk.has_outcome())
 }
 
 // The listener calls this whenever a connection ends, unless `converse` returned normally.

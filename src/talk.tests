@@ -1,6 +1,6 @@
 // Work takes no time in a simulation, so these tests run a server whose slices take a minute each.
 import cli
-import server/scenarios { wait, write_bytes }
+import server/scenarios { checkpoint, close, send_sigterm, wait, write_bytes }
 import ./wire { request, summaries }
 
 data SlowOptions is cli.Cli { listen: net.Address }
@@ -59,5 +59,26 @@ test "a client can cancel its own call in the middle of a slice, and nobody else
     wait(2m)
     expect receive("a") == []
     expect receive("b") == ["1 = 50000 digits"]
+  })
+}
+
+test "a line that's too long is refused, and the calls around it are answered" with scenarios {
+  with_slow_server(() => {
+    expect send("a", long_call(1)) == []
+    expect send("a", "1".repeat(max_line_size(1_000_000) + 1)) == ["null error -32600"]
+    expect send("a", request(2, "add", "[2, 3]")) == [`2 = "5"`]
+    wait(2m)
+    expect receive("a") == ["1 = 50000 digits"]
+  })
+}
+
+test "a shutdown tells a client which calls weren't finished" with scenarios {
+  with_slow_server(() => {
+    expect send("a", request(1, "factorial", "[200000]")) == []
+    wait(58s)
+    since = checkpoint()
+    send_sigterm()
+    expect receive("a") == ["1 error -32002"]
+    expect since.exit_codes() == [0]
   })
 }

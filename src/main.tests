@@ -53,11 +53,11 @@ test "a quick sum overtakes a huge factorial on the same connection" with scenar
 test "clients that use the same ids at once each get their own answers" with scenarios {
   with_server(() => {
     replies = simulate(only: [], () => tasks.map_index(3, i => {
-      send("client-{i}", [request(1, "power", "[10, {5000 + i}]"), request(2, "add", "[1, {i}]")])
+      send("client-{i}", [request(1, "power", "[10, {15_000 + i}]"), request(2, "add", "[1, {i}]")])
     }))
 
     for i, lines in replies {
-      expect lines.sorted() == ["1 = {5001 + i} digits", "2 = \"{1 + i}\""]
+      expect lines.sorted() == ["1 = {15_001 + i} digits", "2 = \"{1 + i}\""]
     }
   })
 }

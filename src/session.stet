@@ -13,7 +13,6 @@ import ./work { Work }
 
 const max_batch_size = 1000
 const max_jobs = 1000
-const max_quick_cost: Cost = 100e3
 
 // A slice ends with the step that passes this cost. One step on the longest numbers takes longer.
 const slice_cost: Cost = 5e6
@@ -26,6 +25,12 @@ fn max_held_size(max_digits: MaxDigits) -> Int { 64 * max_digits + (4 << 20) }
 
 // Where the reply to a request goes.
 type Place = own_line | in_batch(batch: Int, position: Size)
+
+// The most that a call may cost and still be answered as it's received. That holds up every
+// connection, so it's less in a batch, which is received all at once.
+fn Place.max_quick_cost(self) -> Cost {
+  if self is :own_line { 1e6 } else { 100e3 }
+}
 
 // A batch is sent when none of its requests is `unsettled`. A notification's reply stays none.
 type Batch { replies: List<Text?>, unsettled: Size, held_size: Size = 0 }
@@ -103,7 +108,7 @@ fn Session.receive_message(edit self, message: json.Node, place: Place) {
 fn Session.start(edit self, id: Str, call: calls.Call, place: Place) fails rpc.Error {
   estimate = estimates.estimate(call)
   estimate.check(@max_digits)
-  if estimate.cost <= max_quick_cost {
+  if estimate.cost <= place.max_quick_cost() {
     return @settle(place, answer_reply(id, work.plan(call).finish()))
   }
 

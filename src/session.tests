@@ -22,7 +22,7 @@ fn replies(line: Str) -> List<Text> {
 // These take several slices, a few, and one.
 fn long_call(id: Int) -> Text { request(id, "factorial", "[40000]") }
 fn medium_call(id: Int) -> Text { request(id, "power", "[10, 79999]") }
-fn short_call(id: Int) -> Text { request(id, "power", "[10, 4999]") }
+fn short_call(id: Int) -> Text { request(id, "power", "[10, 14999]") }
 
 test "operands are numbers or strings, by position or by name" {
   expect replies(request(1, "add", `[2, "-5"]`)) == [`1 = "-3"`]
@@ -128,7 +128,7 @@ test "a quick call is answered at once, even while a slice is running" {
 test "shorter jobs pass longer ones" {
   var session = session_with([long_call(1), medium_call(2), short_call(3)])
   session.run_slices()
-  expect session.said() == ["3 = 5000 digits", "2 = 80000 digits", "1 = 166714 digits"]
+  expect session.said() == ["3 = 15000 digits", "2 = 80000 digits", "1 = 166714 digits"]
 }
 
 test "an endless stream of shorter jobs doesn't hold a long one back" {
@@ -146,7 +146,7 @@ test "a batch waits for its slowest call and keeps its order, and other lines pa
   expect session.said() == []
   session.run_slices()
   expect session.said()
-    == ["4 = 5000 digits", "[1 = 80000 digits, null error -32600, 3 = 5000 digits]"]
+    == ["4 = 15000 digits", "[1 = 80000 digits, null error -32600, 3 = 15000 digits]"]
 }
 
 test "a slice that's stopped fails only its own call" {
@@ -192,7 +192,7 @@ test "a cancel of another id, or of a call that's been answered, changes nothing
   session.receive(request(3, "cancel", each(`["1"]`, "[2]", "[3]", "[null]")))
   session.receive(request(4, "cancel", each("[]", "[[1]]")))
   session.run_slices()
-  expect session.said() == [`2 = "3"`, "3 = false", "4 error -32602", "1 = 5000 digits"]
+  expect session.said() == [`2 = "3"`, "3 = false", "4 error -32602", "1 = 15000 digits"]
 }
 
 test "a cancel can be a notification, and stops every call with that id" {
@@ -203,7 +203,7 @@ test "a cancel can be a notification, and stops every call with that id" {
 
 test "canceling a call in a batch leaves the rest of it alone" {
   line = batch([long_call(1), request(2, "cancel", "[1]"), short_call(3)])
-  expect replies(line) == ["[1 error 3, 2 = true, 3 = 5000 digits]"]
+  expect replies(line) == ["[1 error 3, 2 = true, 3 = 15000 digits]"]
 }
 
 test "a connection with too many jobs refuses another, but not a quick call or a cancel" {
@@ -221,7 +221,7 @@ test "a connection with too many jobs refuses another, but not a quick call or a
 
 test "replies that wait in a batch use up the connection's room" {
   long_id = `{"jsonrpc":"2.0","method":"unknown","id":` + "1".repeat(3 << 20) + "}"
-  var session = new(5000)
+  var session = new(15_000)
   session.receive(batch([short_call(1), long_id]))
   session.receive(batch([short_call(2), long_id]))
   session.receive(short_call(3))
@@ -288,4 +288,9 @@ test "every call gets one answer and no notice after it, whatever the order of e
   check_output(session.take_output(), edit waiting)
   expect waiting == [0, 0, 0]
   expect session.batches.is_empty()
+}
+
+test "a sum of 5000-digit numbers is still quick" {
+  var session = session_with([request(1, "add", "[{"9".repeat(5000)}, {"9".repeat(5000)}]")])
+  expect session.said() == ["1 = 5001 digits"]
 }

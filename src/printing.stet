@@ -158,3 +158,10 @@ proof fn ten_is_below_sixteen(places: Int) {
     big.power_of_two_is_shift(4)
   }
 }
+
+pub proof fn plain_number(n: Int) {
+  require n >= 0
+  claim padded(n, 1) == decimal(n)
+
+  padded_is_decimal(n, 1)
+}

@@ -14,6 +14,16 @@ pub spec fn is_whole_part_of_root(candidate: Int, radicand: Int, degree: Int) ->
   power(candidate, degree) <= radicand < power(candidate + 1, degree)
 }
 
+// The same, found by counting up.
+pub spec fn whole_root(radicand: Int, degree: Int) -> Int {
+  decreases radicand
+  claim result >= 0
+
+  if radicand <= 0 { return 0 }
+  below = whole_root(radicand - 1, degree)
+  if power(below + 1, degree) <= radicand { below + 1 } else { below }
+}
+
 pub type Search {
   pub readonly radicand: Nat,
   pub readonly degree: Degree,
@@ -138,4 +148,35 @@ proof fn newton_stays_above(radicand: Int, guess: Int, next: Int, degree: Int) {
   above_tangent(next + 1, guess, degree)
   prove degree * (next + 1) - (degree - 1) * guess >= radicand / p + 1
   prove p * (radicand / p + 1) > radicand
+}
+
+proof fn power_rises(a: Int, b: Int, n: Int) {
+  require 0 <= a < b, n >= 1
+  claim power(a, n) < power(b, n)
+
+  big.power_is_nonnegative(a, n - 1)
+  if n > 1 { power_rises(a, b, n - 1) }
+}
+
+proof fn whole_root_is_right(radicand: Int, degree: Int) {
+  require radicand >= 0, degree >= 1
+  claim is_whole_part_of_root(whole_root(radicand, degree), radicand, degree)
+
+  power_of_one(degree)
+  if radicand > 0 {
+    whole_root_is_right(radicand - 1, degree)
+    spec below = whole_root(radicand - 1, degree)
+    power_rises(below + 1, below + 2, degree)
+  }
+}
+
+pub proof fn root_is_unique(candidate: Int, radicand: Int, degree: Int) {
+  require candidate >= 0, radicand >= 0, degree >= 1
+  require is_whole_part_of_root(candidate, radicand, degree)
+  claim candidate == whole_root(radicand, degree)
+
+  whole_root_is_right(radicand, degree)
+  spec root = whole_root(radicand, degree)
+  if candidate + 1 < root { power_rises(candidate + 1, root, degree) }
+  if root + 1 < candidate { power_rises(root + 1, candidate, degree) }
 }

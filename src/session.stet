@@ -155,6 +155,8 @@ pub type Outcome = advanced(Frozen<Work>) | stopped
 
 // Does the slice's share of the work. The session isn't involved, so this can run on any thread.
 pub fn Slice.run(self) -> Outcome {
+  claim result is :advanced(after) and after.goal() == @work.goal()
+
   var advanced = @work.value
   advanced.advance(slice_cost)
   :advanced(Frozen.of(advanced))

@@ -5,7 +5,8 @@ import ./calls { Call, Count, Operand }
 import ./cost { Cost }
 import ./expression { Expression }
 import ./gcd
-import ./printing { Piece, Printer }
+import ./meaning { RightAnswer }
+import ./printing { Piece, Printer, all_printed }
 import ./roots { Degree, Root }
 
 // Only a root has an `is_exact`, since it's the only answer that may have been cut off.
@@ -14,7 +15,7 @@ pub data Answer { digits: Text, is_exact: Bool? = none }
 // A fraction whose parts are still being worked out. Its denominator is positive.
 type Pending { numerator: Expression, denominator: Expression }
 
-type Fraction { is_negative: Bool, numerator: Nat, denominator: Nat }
+type Fraction { numerator: Integer, denominator: Integer }
 
 // What's done with a fraction once it's evaluated. Most calls only want its first power.
 type Ending = power(exponent: Count) | root(Degree, places: Count)
@@ -31,8 +32,56 @@ type Stage =
 
 pub type Work { stage: Stage, pub readonly spent: Cost = 0.0 }
 
+// The answer that the work is heading for. Planning sets it to the right one, and no step changes
+// it.
+pub spec fn Work.goal(self) -> RightAnswer { @stage.goal() }
+
+pub spec fn Answer.is_same_as(self, right: RightAnswer) -> Bool {
+  @digits.bytes == right.digits and @is_exact == right.is_exact
+}
+
+spec fn Stage.goal(self) -> RightAnswer {
+  match self {
+    :evaluating(pending, ending) =>
+      ending.goal(pending.numerator.value(), pending.denominator.value())
+    :reducing(fraction, search, exponent) => fraction.goal(search.goal(), exponent)
+    :raising(is_negative, pending) => {
+      meaning.written_fraction(is_negative, pending.numerator.value(), pending.denominator.value())
+    }
+    :rooting(is_negative, search, places, is_whole) => {
+      meaning.written_root(is_negative, search.radicand.value(), search.degree, places, is_whole)
+    }
+    :printing(printer, is_exact) => RightAnswer { digits: printer.goal(), is_exact }
+    :done(answer) => RightAnswer { digits: answer.digits.bytes, is_exact: answer.is_exact }
+  }
+}
+
+spec fn Ending.goal(self, numerator: Int, denominator: Int) -> RightAnswer {
+  match self {
+    :power(exponent) => meaning.fraction_power(numerator, denominator, exponent)
+    :root(degree, places) => meaning.scaled_root(numerator, denominator, degree, places)
+  }
+}
+
+spec fn Fraction.goal(self, divisor: Int, exponent: Int) -> RightAnswer {
+  meaning.written_fraction(
+    @numerator.negative and exponent % 2 == 1,
+    big.power(meaning.quotient(@numerator.magnitude.value(), divisor), exponent),
+    big.power(meaning.quotient(@denominator.magnitude.value(), divisor), exponent),
+  )
+}
+
+proof fn sign_and_size(number: Integer) {
+  claim number.negative == (number.value() < 0)
+  claim number.magnitude.value() == max(number.value(), -number.value())
+
+  big.Nat.equals_by_value(number.magnitude, Nat.zero())
+}
+
 // Plans the work, and does none of it.
 pub fn plan(call: Call) -> Work {
+  claim result.goal() == meaning.right_answer(call)
+
   stage: Stage = match call {
     :add(a, b) => :evaluating(sum(written(a), written(b)), :power(1))
     :multiply(a, b) => :evaluating(product(written(a), written(b)), :power(1))
@@ -75,33 +124,40 @@ fn product(take a: Pending, take b: Pending) -> Pending {
 
 // Returns none until the work is finished.
 pub fn Work.answer(self) -> Answer? {
+  claim if result is some(answer) { answer.is_same_as(@goal()) }
+
   if @stage is :done(answer) { answer } else { none }
 }
 
 // Takes steps until they've cost more than `budget`, or the work is finished.
 pub fn Work.advance(edit self, budget: Cost) {
+  claim @goal() == (old self).goal()
+
   stop_after = @spent + budget
-  while @stage is not :done(_) and @spent <= stop_after { @spent += @stage.step() }
+  while @stage is not :done(_) and @spent <= stop_after {
+    invariant @goal() == (old self).goal()
+
+    @spent += @stage.step()
+  }
 }
 
 pub fn Work.finish(take self) -> Answer {
+  claim result.is_same_as((old self).goal())
+
   @advance(F64.infinity())
   @answer() else panic("unlimited work ends with an answer")
 }
 
 // Takes one step within the stage, or goes on to the next stage. Returns what that cost.
 fn Stage.step(edit self) -> Cost {
+  claim @goal() == (old self).goal()
+
   var spent = cost.overhead
   next: Stage = match edit self {
     :evaluating(pending, ending) => {
       fraction = pending.fraction() else return pending.step()
-      match ending {
-        :power(exponent) => start_reducing(fraction, exponent)
-        :root(degree, places) => {
-          spent = cost.divide(cost.digits(fraction.numerator), cost.digits(fraction.denominator))
-          start_rooting(fraction, degree, places)
-        }
-      }
+      if ending is :root(_, _) { spent = fraction.cost_of_dividing() }
+      ending.start(fraction)
     }
     :reducing(fraction, search, exponent) => {
       divisor = search.divisor() else return search.step()
@@ -113,6 +169,7 @@ fn Stage.step(edit self) -> Cost {
     }
     :rooting(is_negative, search, places, is_radicand_whole) => {
       Root { whole_part, is_exact } = search.found else return search.step()
+      proof roots.root_is_unique(whole_part.value(), search.radicand.value(), search.degree)
       pieces = root_pieces(is_negative, whole_part, places)
       :printing(Printer(pieces), is_exact and is_radicand_whole)
     }
@@ -131,49 +188,77 @@ fn Stage.step(edit self) -> Cost {
 fn Pending.fraction(self) -> Fraction? {
   :number(numerator) = @numerator else return none
   :number(denominator) = @denominator else return none
-  Fraction {
-    is_negative: numerator.negative,
-    numerator: numerator.magnitude,
-    denominator: denominator.magnitude,
-  }
+  Fraction { numerator, denominator }
 }
 
 fn Pending.step(edit self) -> Cost {
   if @numerator is :number(_) { @denominator.step() } else { @numerator.step() }
 }
 
-fn start_reducing(take fraction: Fraction, exponent: Count) -> Stage {
-  search = gcd.Search(fraction.numerator, fraction.denominator)
+fn Fraction.cost_of_dividing(self) -> Cost {
+  cost.divide(cost.digits(@numerator.magnitude), cost.digits(@denominator.magnitude))
+}
+
+fn Ending.start(self, fraction: Fraction) -> Stage {
+  claim result.goal() == @goal(fraction.numerator.value(), fraction.denominator.value())
+
+  match self {
+    :power(exponent) => start_reducing(fraction, exponent)
+    :root(degree, places) => start_rooting(fraction, degree, places)
+  }
+}
+
+fn start_reducing(fraction: Fraction, exponent: Count) -> Stage {
+  claim result.goal()
+    == meaning.fraction_power(fraction.numerator.value(), fraction.denominator.value(), exponent)
+
+  proof sign_and_size(fraction.numerator)
+  proof sign_and_size(fraction.denominator)
+  search = gcd.Search(fraction.numerator.magnitude, fraction.denominator.magnitude)
   :reducing(fraction, search, exponent)
 }
 
 fn start_raising(fraction: Fraction, divisor: Nat, exponent: Count) -> Stage {
   pending = Pending {
-    numerator: :power(:quotient(fraction.numerator, divisor), exponent),
-    denominator: :power(:quotient(fraction.denominator, divisor), exponent),
+    numerator: :power(:quotient(fraction.numerator.magnitude, divisor), exponent),
+    denominator: :power(:quotient(fraction.denominator.magnitude, divisor), exponent),
   }
 
-  :raising(fraction.is_negative and exponent % 2 == 1, pending)
+  :raising(fraction.numerator.negative and exponent % 2 == 1, pending)
 }
 
 // A number's root and the root of its whole part have the same whole part.
 fn start_rooting(fraction: Fraction, degree: Degree, places: Count) -> Stage {
-  division = fraction.numerator.div_rem(fraction.denominator) else panic("a denominator isn't zero")
+  claim result.goal()
+    == meaning.scaled_root(fraction.numerator.value(), fraction.denominator.value(), degree, places)
+
+  division = fraction.numerator.magnitude.div_rem(fraction.denominator.magnitude)
+    else panic("a denominator isn't zero")
   search = roots.Search(division.quotient, degree)
-  :rooting(fraction.is_negative, search, places, division.remainder.is_zero())
+  :rooting(fraction.numerator.negative, search, places, division.remainder.is_zero())
 }
 
 fn sign(is_negative: Bool) -> Piece {
   :text(if is_negative { "-" } else { "" })
 }
 
-fn fraction_pieces(is_negative: Bool, take fraction: Fraction) -> List<Piece> {
-  numerator = Piece.number(fraction.numerator, 1)
-  if fraction.denominator == Nat.from_u64(1) { return [sign(is_negative), numerator] }
-  [sign(is_negative), numerator, :text("/"), :number(fraction.denominator, 1)]
+fn fraction_pieces(is_negative: Bool, fraction: Fraction) -> List<Piece> {
+  spec top = fraction.numerator.value()
+  spec bottom = fraction.denominator.value()
+  claim all_printed(result) == meaning.written_fraction(is_negative, top, bottom).digits
+
+  numerator = fraction.numerator.magnitude
+  denominator = fraction.denominator.magnitude
+  proof printing.plain_number(numerator.value())
+  proof printing.plain_number(denominator.value())
+  if denominator.compare(Nat.from_u64(1)) == 0 { return [sign(is_negative), :number(numerator, 1)] }
+  [sign(is_negative), :number(numerator, 1), :text("/"), :number(denominator, 1)]
 }
 
 fn root_pieces(is_negative: Bool, take scaled: Nat, places: Count) -> List<Piece> {
+  claim all_printed(result) == meaning.written_decimal(is_negative, (old scaled).value(), places)
+
+  proof printing.plain_number(scaled.value())
   minus = sign(is_negative and not scaled.is_zero())
   [minus, if places == 0 { :number(scaled, 1) } else { :fixed_point(scaled, places) }]
 }

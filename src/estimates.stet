@@ -16,10 +16,16 @@ const working_factor = 4
 // the fraction that the answer is worked out from.
 pub data Estimate { result_digits: F64, working_digits: F64, cost: Cost }
 
-// Fails if the call has to be refused.
-pub fn Estimate.check(self, max_digits: MaxDigits) fails rpc.Error {
-  require_at_most("the result", @result_digits, max_digits)
-  require_at_most("an intermediate number", @working_digits, working_factor * max_digits)
+// Returns the call's estimate, or fails if the call has to be refused.
+pub fn admit(call: Call, max_digits: MaxDigits) -> Estimate fails rpc.Error {
+  claim succeeds
+    == (estimate(call).result_digits <= F64(max_digits)
+      and estimate(call).working_digits <= F64(4 * max_digits))
+
+  found = estimate(call)
+  require_at_most("the result", found.result_digits, max_digits)
+  require_at_most("an intermediate number", found.working_digits, working_factor * max_digits)
+  found
 }
 
 fn require_at_most(subject: Str, digits: F64, limit: Int) fails rpc.Error {

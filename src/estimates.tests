@@ -2,7 +2,7 @@ import ./examples { call }
 import ./work
 
 fn check(method: Str, params: Str, max_digits: MaxDigits) {
-  estimate(call(method, params)).check(max_digits)
+  _ = admit(call(method, params), max_digits)
 }
 
 // Returns how many digits the longest number in the answer has.

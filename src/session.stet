@@ -106,8 +106,7 @@ fn Session.receive_message(edit self, message: json.Node, place: Place) {
 }
 
 fn Session.start(edit self, id: Str, call: calls.Call, place: Place) fails rpc.Error {
-  estimate = estimates.estimate(call)
-  estimate.check(@max_digits)
+  estimate = estimates.admit(call, @max_digits)
   if estimate.cost <= place.max_quick_cost() {
     return @settle(place, answer_reply(id, work.plan(call).finish()))
   }
@@ -138,12 +137,18 @@ fn Session.has_room_for(self, size: Int) -> Bool {
 // Returns the reply to the cancel itself, which says whether it stopped anything.
 fn Session.receive_cancel(edit self, request: rpc.Request) -> Text? {
   target = calls.read_cancel(request) catch e { return rpc.error_reply(try request.id, e) }
-  was_running = @jobs.any(job => job.id == target)
-  while @jobs.find_where(job => job.id == target) is some(position) {
-    @fail_job(position, rpc.Error { kind: :canceled, detail: "the client canceled this call" })
-  }
+  has_stopped_any = @cancel(target)
+  rpc.result_reply(try request.id, json.encode(has_stopped_any))
+}
 
-  rpc.result_reply(try request.id, json.encode(was_running))
+fn Session.cancel(edit self, target: Str) -> Bool {
+  claim identical(@jobs, (old @jobs).filter(job => job.id != target))
+
+  canceled = @jobs.filter(job => job.id == target)
+  @jobs.retain(job => job.id != target)
+  error = rpc.Error { kind: :canceled, detail: "the client canceled this call" }
+  for job in canceled { @settle(job.place, rpc.error_reply(job.id, error)) }
+  not canceled.is_empty()
 }
 
 // Slices

@@ -294,3 +294,9 @@ test "a sum of 5000-digit numbers is still quick" {
   var session = session_with([request(1, "add", "[{"9".repeat(5000)}, {"9".repeat(5000)}]")])
   expect session.said() == ["1 = 5001 digits"]
 }
+
+test "a call over the size limit is refused before any slice is handed out" {
+  var session = session_with([request(1, "factorial", "[205023]")])
+  expect session.said() == ["1 error 2"]
+  expect session.next_slice() is none
+}

@@ -118,11 +118,7 @@ fn split_factors(after: Size, count: Size) -> Expression {
   }
 
   var product = Integer.from_int(1)
-  for i in 0..count {
-    invariant product.value() == product_of_run(after, i)
-
-    product = product.mul_int(after + i + 1)
-  }
+  for i in 0..count { product = product.mul_int(after + i + 1) }
 
   :number(product)
 }

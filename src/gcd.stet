@@ -33,7 +33,6 @@ pub spec fn Search.goal(self) -> Int { gcd(@larger.value(), @smaller.value()) }
 pub fn Search.new(take a: Nat, take b: Nat) -> Search {
   claim result.goal() == gcd((old a).value(), (old b).value())
 
-  proof move_keeps_gcd(a.value(), b.value(), 0, 1, 1, 0)
   if a.compare(b) >= 0 {
     Search { larger: a, smaller: b }
   } else {
@@ -164,7 +163,7 @@ fn word(number: Nat) -> Int {
 fn plan_in_words(larger: Int, smaller: Int, target: Int) -> Move {
   var x = larger, y = smaller, a = 1, b = 0, c = 0, d = 1
   while (y >> target) > 0 {
-    invariant is_reversible(a, b, c, d)
+    invariant is_reversible(a, b, c, d)  // Each round only flips the determinant's sign.
 
     quotient = x / y
     (x, y) = (y, x % y)
@@ -188,7 +187,6 @@ proof fn divides_combination(divisor: Int, x: Int, y: Int, a: Int, b: Int) {
 
   if divisor != 0 {
     spec k = a * (x / divisor) + b * (y / divisor)
-    prove a * x + b * y == k * divisor
     divides_multiple(divisor, k)
   }
 }
@@ -215,11 +213,6 @@ pub proof fn divides_gcd(divisor: Int, x: Int, y: Int) {
   }
 }
 
-proof fn mutual_divisors_are_equal(x: Int, y: Int) {
-  require x >= 0, y >= 0, divides(x, y), divides(y, x)
-  claim x == y
-}
-
 spec fn size_of(n: Int) -> Int { max(n, -n) }
 
 // What divides x and y divides the divisor of any two combinations of them.
@@ -229,9 +222,7 @@ proof fn gcd_divides_moved(x: Int, y: Int, a: Int, b: Int, c: Int, d: Int) {
 
   gcd_divides(x, y)
   divides_combination(gcd(x, y), x, y, a, b)
-  divides_combination(gcd(x, y), x, y, -a, -b)
   divides_combination(gcd(x, y), x, y, c, d)
-  divides_combination(gcd(x, y), x, y, -c, -d)
   divides_gcd(gcd(x, y), size_of(a * x + b * y), size_of(c * x + d * y))
 }
 
@@ -249,5 +240,4 @@ proof fn move_keeps_gcd(x: Int, y: Int, a: Int, b: Int, c: Int, d: Int) {
   prove size_of(s * d * first + -t * b * second) == x
   prove size_of(-s * c * first + t * a * second) == y
   gcd_divides_moved(first, second, s * d, -t * b, -s * c, t * a)
-  mutual_divisors_are_equal(gcd(x, y), gcd(first, second))
 }

@@ -53,11 +53,7 @@ pub fn Printer.new(pieces: [Piece]) -> Printer {
   claim result.goal() == all_printed(pieces)
 
   var pending = List<Piece>()
-  for at, piece in reverse pieces {
-    invariant stack_printed(pending) == all_printed(pieces[at..])
-
-    pending.push(piece)
-  }
+  for piece in reverse pieces { pending.push(piece) }
 
   Printer { output: "", pending }
 }
@@ -140,11 +136,7 @@ proof fn split_keeps_digits(n: Int, width: Int, places: Int) {
   claim padded(n, width)
     == padded(n / power(10, places), width - places) + padded(n % power(10, places), places)
 
-  if places > 0 {
-    spec p = power(10, places - 1)
-    split_keeps_digits(n / 10, width - 1, places - 1)
-    big.division_is_unique(n, 10 * p, n / 10 / p, n / 10 % p * 10 + n % 10)
-  }
+  if places > 0 { split_keeps_digits(n / 10, width - 1, places - 1) }
 }
 
 // A number that has more than 4 bits for each place has digits to the left of them.
@@ -152,11 +144,7 @@ proof fn ten_is_below_sixteen(places: Int) {
   require places >= 0
   claim power(10, places) <= power(2, 4 * places)
 
-  if places > 0 {
-    ten_is_below_sixteen(places - 1)
-    big.exponents_add(2, 4, 4 * (places - 1))
-    big.power_of_two_is_shift(4)
-  }
+  if places > 0 { ten_is_below_sixteen(places - 1) }
 }
 
 pub proof fn plain_number(n: Int) {

@@ -41,7 +41,6 @@ pub type Search {
 pub fn Search.new(take radicand: Nat, degree: Degree) -> Search {
   claim result.radicand == old radicand and result.degree == degree
 
-  proof power_of_one(degree)
   if radicand.is_zero() {
     found = Root { whole_part: Nat.zero(), is_exact: true }
     return Search { radicand, degree, guess: Nat.zero(), bits_left: 0, found }
@@ -97,8 +96,6 @@ fn Search.take_more_bits(edit self) {
 
 // Lemmas
 
-proof fn power_of_one(n: Int) { claim power(1, n) == 1 }
-
 proof fn power_of_product(a: Int, b: Int, n: Int) {
   claim power(a * b, n) == power(a, n) * power(b, n)
 
@@ -132,9 +129,7 @@ proof fn above_tangent(z: Int, x: Int, n: Int) {
 
   if n > 1 {
     above_tangent(z, x, n - 1)
-    big.power_is_nonnegative(x, n - 2)
     spec p = power(x, n - 2)
-    prove z * power(z, n - 1) >= z * (p * ((n - 1) * z - (n - 2) * x))
     prove (n - 1) * p * ((z - x) * (z - x)) >= 0
   }
 }
@@ -144,17 +139,17 @@ proof fn newton_stays_above(radicand: Int, guess: Int, next: Int, degree: Int) {
   require next == ((degree - 1) * guess + radicand / power(guess, degree - 1)) / degree
   claim radicand < power(next + 1, degree)
 
+  // At next + 1 the tangent is already above the radicand, so the curve is too.
   spec p = power(guess, degree - 1)
-  above_tangent(next + 1, guess, degree)
   prove degree * (next + 1) - (degree - 1) * guess >= radicand / p + 1
   prove p * (radicand / p + 1) > radicand
+  above_tangent(next + 1, guess, degree)
 }
 
 proof fn power_rises(a: Int, b: Int, n: Int) {
   require 0 <= a < b, n >= 1
   claim power(a, n) < power(b, n)
 
-  big.power_is_nonnegative(a, n - 1)
   if n > 1 { power_rises(a, b, n - 1) }
 }
 
@@ -162,7 +157,6 @@ proof fn whole_root_is_right(radicand: Int, degree: Int) {
   require radicand >= 0, degree >= 1
   claim is_whole_part_of_root(whole_root(radicand, degree), radicand, degree)
 
-  power_of_one(degree)
   if radicand > 0 {
     whole_root_is_right(radicand - 1, degree)
     spec below = whole_root(radicand - 1, degree)

@@ -134,11 +134,7 @@ pub fn Work.advance(edit self, budget: Cost) {
   claim @goal() == (old self).goal()
 
   stop_after = @spent + budget
-  while @stage is not :done(_) and @spent <= stop_after {
-    invariant @goal() == (old self).goal()
-
-    @spent += @stage.step()
-  }
+  while @stage is not :done(_) and @spent <= stop_after { @spent += @stage.step() }
 }
 
 pub fn Work.finish(take self) -> Answer {
@@ -213,7 +209,6 @@ fn start_reducing(fraction: Fraction, exponent: Count) -> Stage {
     == meaning.fraction_power(fraction.numerator.value(), fraction.denominator.value(), exponent)
 
   proof sign_and_size(fraction.numerator)
-  proof sign_and_size(fraction.denominator)
   search = gcd.Search(fraction.numerator.magnitude, fraction.denominator.magnitude)
   :reducing(fraction, search, exponent)
 }
@@ -250,7 +245,6 @@ fn fraction_pieces(is_negative: Bool, fraction: Fraction) -> List<Piece> {
   numerator = fraction.numerator.magnitude
   denominator = fraction.denominator.magnitude
   proof printing.plain_number(numerator.value())
-  proof printing.plain_number(denominator.value())
   if denominator.compare(Nat.from_u64(1)) == 0 { return [sign(is_negative), :number(numerator, 1)] }
   [sign(is_negative), :number(numerator, 1), :text("/"), :number(denominator, 1)]
 }

@@ -12,3 +12,21 @@
 4. Every call that has an id gets exactly one answer, which carries that id, and no notice about it comes afterward.
 5. A quick call never waits for a long one, and a long one is never held back forever.
 6. A cancel stops only the calls with that id on that connection.
+
+## Other rules
+- The size limit applies to a numerator and a denominator separately, and to a root's digits on both sides of its point.
+- The estimate is made before anything cancels, so `"1000/1000"` to a huge power is refused. It can also be a digit over, as for a long run of nines.
+- A call is also refused if an intermediate number would be over four times the size limit. For a root, that number has `degree` times `places` more digits than the radicand.
+- An exponent, `n`, `degree` or `places` beyond 10^15 is an invalid param. So is an operand with a decimal point or an exponent, and a param that the method doesn't have.
+- Zero to the power zero is 1. A negative root that's cut off to zero has no minus sign.
+- A call is quick if it's estimated at up to 1 ms, or 0.1 ms in a batch. It's answered as it's read, and is never refused for lack of room.
+- Each connection runs one slice at a time, of about 5 ms. One operation on the longest numbers can't be split, and takes up to about 0.3 s at the default limit.
+- A progress notice is sent when a call has gained at least 5 percent, and never says 100.
+- Arithmetic that's sent as a notification isn't done. A `cancel` that's sent as one is.
+- A client may reuse an id. Each of those calls is answered, and a cancel stops them all. Ids are compared as JSON text, so `1`, `1.0` and `"1"` differ.
+- A batch has at most 1,000 requests, and its replies keep their order.
+- A connection may have 1,000 long calls waiting, or about 32 at the size limit.
+- A line may have 1 MiB plus four bytes for each digit of the size limit. A longer one, or one that isn't JSON, gets an error with a null id, and the connection carries on. Blank lines are ignored.
+- A client that closes only its sending side still gets its answers, even for a last line with no newline. If it disconnects, its work is dropped.
+- A connection with no calls waiting is closed after 60 s of silence.
+- At a shutdown, unfinished calls get error -32002 when the running slice ends. If that takes over 2 s, the connection is just closed.

@@ -43,7 +43,12 @@ pub fn serve(
   )
 }
 
-type Conversation { session: Session, changed: tasks.Notify, max_line_size: Size }
+type Conversation {
+  session: Session,
+  changed: tasks.Notify,
+  max_line_size: Size,
+  is_in_overlong_line: Bool = false,  // It's been refused, and the rest of it is to be dropped.
+}
 
 fn converse(edit connection: listener.Connection, changed: tasks.Notify, max_digits: MaxDigits) {
   var conversation = Conversation {
@@ -59,7 +64,7 @@ fn converse(edit connection: listener.Connection, changed: tasks.Notify, max_dig
 
   // The client may have closed only its sending side, so it still gets its answers. If it's gone,
   // sending a progress notice fails, and that ends the work.
-  conversation.session.receive(connection.buffered())
+  conversation.end_line(connection.buffered())
   loop {
     conversation.pass_on(edit connection)
     if not conversation.session.has_jobs() { return }
@@ -84,12 +89,25 @@ fn Conversation.pass_on(edit self, edit connection: listener.Connection) {
 // Waits until a line arrives or a slice ends.
 fn Conversation.listen(edit self, edit connection: listener.Connection) {
   line = @next_line(edit connection) catch :too_long {
-    @session.reject_line(rpc.invalid_request("a line may have at most {@max_line_size} bytes"))
-    connection.send_while_reading(@session.take_output(), @max_line_size)
-    return connection.skip_line()
+    return @drop_overlong_input(edit connection)
   }
 
-  @session.receive(line else return)
+  @end_line(line else return)
+}
+
+// Drops only what has arrived. Waiting here for the line's end would hold up the other calls.
+fn Conversation.drop_overlong_input(edit self, edit connection: listener.Connection) {
+  if not @is_in_overlong_line {
+    @session.reject_line(rpc.invalid_request("a line may have at most {@max_line_size} bytes"))
+  }
+
+  @is_in_overlong_line = true
+  connection.skip(connection.buffered().find_or_end('\n'))
+}
+
+fn Conversation.end_line(edit self, line: [u8]) {
+  if not @is_in_overlong_line { @session.receive(line) }
+  @is_in_overlong_line = false
 }
 
 fn Conversation.next_line(self, edit connection: listener.Connection) -> List<u8>? {

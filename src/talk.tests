@@ -18,13 +18,13 @@ fn with_slow_server(scenario: fn()) {
   scenarios.run(slow_main, settings: ["--listen", "127.0.0.1:8090"], scenario)
 }
 
-fn send(connection: Str, line: Str) -> List<Text> {
-  summaries(write_bytes(connection, "{line}\n", 1s).bytes().utf8_lossy())
+fn write(connection: Str, text: Str) -> List<Text> {
+  summaries(write_bytes(connection, text, 1s).bytes().utf8_lossy())
 }
 
-fn receive(connection: Str) -> List<Text> {
-  summaries(write_bytes(connection, "", 1s).bytes().utf8_lossy())
-}
+fn send(connection: Str, line: Str) -> List<Text> { write(connection, "{line}\n") }
+
+fn receive(connection: Str) -> List<Text> { write(connection, "") }
 
 // This takes two slices.
 fn long_call(id: Int) -> Text { request(id, "power", "[10, 49999]") }
@@ -69,6 +69,21 @@ test "a line that's too long is refused, and the calls around it are answered" w
     expect send("a", request(2, "add", "[2, 3]")) == [`2 = "5"`]
     wait(2m)
     expect receive("a") == ["1 = 50000 digits"]
+  })
+}
+
+test "calls are worked on while a line that's too long is still arriving" with scenarios {
+  with_slow_server(() => {
+    expect send("a", long_call(1)) == []
+    overlong = "1".repeat(max_line_size(1_000_000) + 2)
+    expect write("a", overlong) == ["null error -32600"]
+    wait(1m)
+    expect receive("a") == ["1 = 50000 digits"]
+
+    // It's still the same line, so it gets no second error, and its end isn't taken for a call.
+    expect write("a", overlong) == []
+    expect send("a", request(2, "add", "[2, 3]")) == []
+    expect send("a", request(3, "add", "[2, 3]")) == [`3 = "5"`]
   })
 }
 

@@ -144,6 +144,18 @@ def half_close():
     assert client.lines.read() == b""
 
 
+def half_close_in_overlong_line():
+    """The end of the line looks like a call, and mustn't be taken for one."""
+    client = Client()
+    client.send(request(1, "factorial", 100_000))
+    client.socket.sendall(b" " * (6 * LIMIT) + json.dumps(request(2, "add", 2, 3)).encode())
+    client.socket.shutdown(socket.SHUT_WR)
+    replies = {reply["id"]: reply for reply in [client.reply(), client.reply()]}
+    assert replies[None]["error"]["code"] == -32600
+    assert replies[1]["result"] == str(product(1, 100_000))
+    assert client.lines.read() == b""
+
+
 def main():
     command = [os.environ["PROGRAM"], "--listen", f"127.0.0.1:{PORT}"]
     server = subprocess.Popen(command, stdout=subprocess.PIPE)
@@ -154,6 +166,7 @@ def main():
         largest_calls()
         overtaking_and_canceling()
         half_close()
+        half_close_in_overlong_line()
         server.terminate()
         assert server.wait(10) == 0
     finally:

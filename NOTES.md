@@ -4,12 +4,13 @@
 - **May a quick sum overtake a huge factorial in the same batch?** JSON-RPC 2.0 answers a batch with one array, so here the batch waits for its slowest call. Calls on other lines still pass it.
 - **What is an exact root of 2?** Here it's the true root cut off, never rounded, after as many decimal places as the caller asks for, with a flag that says whether anything was cut off.
 - **What is the size limit?** The spec gives no number. Here it's 1,000,000 digits unless the operator sets another.
+- **How long does the server wait for a client that doesn't read?** The spec doesn't say. Here it's 60 s, and then the connection ends and its answers are lost. Waiting forever would leave a client that's stuck writing hung for good, along with its place on the server.
 
 ## Rules that must always hold
 1. Every digit of an answer is exact, however often the work was paused.
 2. A call whose estimated result exceeds the size limit is refused before work starts, and no answer is larger than the limit.
 3. One bad call in a batch never spoils the others.
-4. Every call that has an id gets exactly one answer, which carries that id, and no notice about it comes afterward.
+4. Every call that has an id gets exactly one answer, which carries that id, and no notice about it comes afterward. Only the end of its connection, in the ways listed below, can keep that answer from arriving.
 5. A quick call never waits for a long one, and a long one is never held back forever.
 6. A cancel stops only the calls with that id on that connection.
 
@@ -28,5 +29,6 @@
 - A connection may have 1,000 long calls waiting, or about 32 at the size limit.
 - A line may have 1 MiB plus four bytes for each digit of the size limit. A longer one, or one that isn't JSON, gets an error with a null id, and the connection carries on. Blank lines are ignored.
 - A client that closes only its sending side still gets its answers, even for a last line with no newline. If it disconnects, its work is dropped.
+- A client that reads nothing for 60 s while answers are waiting is disconnected, and loses those answers and its unfinished calls. Until it reads, its long calls are paused, and the server takes in at most another line's worth of bytes.
 - A connection with no calls waiting is closed after 60 s of silence.
 - At a shutdown, unfinished calls get error -32002 when the running slice ends. If that takes over 2 s, the connection is just closed.

@@ -38,6 +38,8 @@ A root is cut off toward zero and never rounded, so each of its digits is a digi
 
 Answers come in any order, so match them by `id`. While a long call runs, the server sends `progress` notifications with its `id` and an estimated `percent`. A batch is answered with one array, when its slowest call is done.
 
+Keep reading while you write. A client that reads nothing for 60 s while answers are waiting is disconnected, and loses them. That happens to one that writes many megabytes of calls before it reads any answer.
+
 An error's `data` says what was wrong. Besides the standard's codes, there are:
 
 | Code | Meaning |

@@ -9,6 +9,10 @@ import ./worker { Desk }
 
 const idle_timeout = 60s
 
+// A client that reads nothing for this long while answers are waiting is disconnected. Without the
+// limit, one that's stuck writing would keep its place and its memory for good.
+const write_timeout = 60s
+
 // There's room for two fractions whose parts are all at the size limit.
 fn max_line_size(max_digits: MaxDigits) -> Size { 4 * max_digits + (1 << 20) }
 
@@ -20,6 +24,7 @@ pub fn serve(
 ) -> Bool {
   options = listener.Options {
     idle_timeout,
+    write_timeout,
     shutdown_timeout: 4s,
     files_per_connection: 0,
     memory_per_connection: 8 * max_line_size(max_digits),

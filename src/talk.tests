@@ -26,7 +26,10 @@ fn send(connection: Str, line: Str) -> List<Text> { write(connection, "{line}\n"
 
 fn receive(connection: Str) -> List<Text> { write(connection, "") }
 
-// This takes two slices.
+// A scene reports a close only once, and its next write opens a new connection.
+fn is_open(connection: Str) -> Bool { not write_bytes(connection, "", 100ms).is_closed() }
+
+// This takes one slice, and so one minute.
 fn long_call(id: Int) -> Text { request(id, "power", "[10, 49999]") }
 
 test "a quick call doesn't wait for a running slice, on any connection" with scenarios {
@@ -42,11 +45,33 @@ test "a quick call doesn't wait for a running slice, on any connection" with sce
 test "a client is only idle from when its last answer was sent" with scenarios {
   with_slow_server(() => {
     expect send("a", long_call(1)) == []
+    expect send("a", long_call(2)) == []
     wait(2m + 50s)
-    expect receive("a") == ["1 = 50000 digits"]
-    expect send("a", request(2, "add", "[2, 3]")) == [`2 = "5"`]
-    wait(61s)
-    expect write_bytes("a", "", 1s).is_closed()
+    answers = write_bytes("a", "", 1s)
+    expect summaries(answers.bytes().utf8_lossy()) == ["1 = 50000 digits", "2 = 50000 digits"]
+    expect not answers.is_closed()
+    expect send("a", request(3, "add", "[2, 3]")) == [`3 = "5"`]
+    wait(58s)
+    expect is_open("a")
+    wait(2s)
+    expect not is_open("a")
+  })
+}
+
+test "a client may leave its answers unread for a minute, and no longer" with scenarios {
+  with_slow_server(() => {
+    // The answer is ready in a minute, and its id is more than the network will hold.
+    id = "1".repeat(300_000)
+    line = long_call(0).replace(`"id":0`, `"id":` + id)
+    expect send("in time", line) == []
+    expect send("too late", line) == []
+
+    wait(1m + 55s)
+    expect receive("in time") == ["{id} = 50000 digits"]
+    wait(6s)
+    late = write_bytes("too late", "", 1s)
+    expect late.is_closed() and not late.bytes().ends_with("\n")
+    expect is_open("in time")
   })
 }
 

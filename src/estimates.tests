@@ -1,4 +1,4 @@
-import ./examples { call }
+import ./examples { call, random_digits }
 import ./work
 
 fn check(method: Str, params: Str, max_digits: MaxDigits) {
@@ -83,6 +83,21 @@ test "the estimated cost is within a factor of two of what the steps add up to" 
     call("factorial", "[5000]"),
     call("root", "[2, 2, 10000]"),
     call("root", "[2, 1000, 20]"),
+  )
+
+  var job = work.plan(example)
+  job.advance(F64.infinity())
+  expect 0.5 < job.spent / estimate(example).cost < 2.0
+}
+
+test "the estimated cost of reducing a fraction is within a factor of two as well" {
+  size = each(500, 4000, 25_000)
+  (a, b) = (random_digits(size, 1), random_digits(size, 2))
+  example = each(
+    call("divide", "[{a}, {b}]"),
+    call("add", "[\"1/{a}\", \"1/{b}\"]"),
+    call("multiply", "[\"{a}/7\", \"3/{b}\"]"),
+    call("power", "[\"{a}/{b}\", -2]"),
   )
 
   var job = work.plan(example)

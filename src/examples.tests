@@ -1,5 +1,6 @@
 // Helpers that build calls, for the other tests.
 import json
+import random
 import ./calls { Call }
 import ./rpc
 import ./wire { request }
@@ -8,4 +9,11 @@ import ./wire { request }
 pub fn call(method: Str, params: Str) -> Call {
   document = json.parse(request(1, method, params))
   calls.read_call(rpc.read_request(document.root()))
+}
+
+// Digits with no pattern, so that a fraction of two such numbers takes all of Euclid's rounds.
+pub fn random_digits(size: Size, seed: u64) -> Text {
+  var rng = random.new(seed), digits = "1"
+  for _ in 1..size { digits.add_int(rng.below(10)) }
+  digits
 }

@@ -1,3 +1,4 @@
+import ./examples { random_digits }
 import ./wire { all_summaries, batch, request, summaries }
 
 fn session_with(lines: [Text]) -> Session {
@@ -129,6 +130,39 @@ test "shorter jobs pass longer ones" {
   var session = session_with([long_call(1), medium_call(2), short_call(3)])
   session.run_slices()
   expect session.said() == ["3 = 15000 digits", "2 = 80000 digits", "1 = 166714 digits"]
+}
+
+test "a job that's nearly done goes before a shorter one that has more left" {
+  var session = session_with([long_call(1)])
+  session.run_slices(4)
+  expect session.said() == []
+
+  session.receive(request(2, "power", "[10, 99999]"))  // This is about half as much work in all.
+  session.run_slices()
+  expect session.said() == ["1 = 166714 digits", "2 = 100000 digits"]
+}
+
+test "a product passes a fraction of the same numbers, which takes longer to reduce" {
+  params = "[{random_digits(20_000, 1)}, {random_digits(20_000, 2)}]"
+  var session = session_with([request(1, "divide", params), request(2, "multiply", params)])
+  session.run_slices()
+  expect session.said().map(line => line[..3]) == ["2 =", "1 ="]
+}
+
+// These powers of ten are estimated at 0.09, 0.13, 0.95 and 1.06 ms.
+test "a call is quick up to 1 ms on its own line, and up to 0.1 ms in a batch" {
+  (exponent, is_quick_alone, is_quick_in_batch) =
+    each((1500, true, true), (2000, true, false), (11_000, true, false), (12_000, false, false))
+
+  line = request(1, "power", "[10, {exponent}]")
+  expect session_with([line]).has_jobs() == not is_quick_alone
+  expect session_with([batch([line])]).has_jobs() == not is_quick_in_batch
+}
+
+test "a quick call passes a full batch of calls that would each be quick alone" {
+  full = batch(List.filled(1000, request(1, "power", "[10, 5000]")))
+  var session = session_with([full, request(2, "add", "[1, 2]")])
+  expect session.said() == [`2 = "3"`]
 }
 
 test "an endless stream of shorter jobs doesn't hold a long one back" {

@@ -1,3 +1,4 @@
+import big { Nat }
 import ./examples { call, random_digits }
 import ./work
 
@@ -38,6 +39,119 @@ test "no answer has more digits than its estimate" (parts: [Written; 4], n: u8, 
   for example in examples {
     expect actual_digits(example) <= estimate(example).result_digits
   }
+}
+
+// The answers below are too long to work out in a test, so their sizes are known in other ways.
+fn check_size(example: Call, digits: Int) {
+  expect F64(digits) <= estimate(example).result_digits <= F64(digits + 1)
+  if MaxDigits.of(digits - 1) is some(limit) {
+    expect admit(example, limit) fails rpc.Error { kind: :too_large, .. }
+  }
+}
+
+fn ten_to(exponent: Size) -> Nat { Nat.from_u64(10).pow(exponent) }
+
+fn quotient_rounded_up(a: Nat, b: Nat) -> Nat {
+  division = a.div_rem(b) else panic("b isn't zero")
+  division.quotient.add(Nat.from_u64(if division.remainder.is_zero() { 0 } else { 1 }))
+}
+
+type Length = Int where 1 <= it <= 300
+type Zeros = Int where 0 <= it <= 100_000
+type SmallDegree = Int where 2 <= it <= 40
+
+test "an estimate counts the last digit of an answer that only just reaches a power of ten" (
+  seed: u64,
+  length: Length,
+  zeros: Zeros,
+  degree: SmallDegree,
+) {
+  a = Nat.parse_decimal(random_digits(length, seed)) else panic("it has only digits")
+  pad = "0".repeat(zeros)
+
+  rest = ten_to(length).checked_sub(a) else panic("a is shorter")
+  check_size(call("add", "[{a}{pad}, {rest}{pad}]"), length + zeros + 1)
+  check_size(call("subtract", "[-{a}{pad}, {rest}{pad}]"), length + zeros + 1)
+
+  b = quotient_rounded_up(ten_to(2 * length), a)
+  check_size(call("multiply", "[{a}{pad}, {b}{pad}]"), 2 * (length + zeros) + 1)
+  check_size(call("divide", "[\"1/{a}{pad}\", {b}]"), 2 * length + zeros + 1)
+
+  // This is just over the root of a power of ten.
+  reached = 3 * degree + length
+  root = work.plan(call("root", "[{ten_to(reached)}, {degree}]")).finish().digits
+  base = (Nat.parse_decimal(root) else panic("it has only digits")).add(Nat.from_u64(1))
+  check_size(call("power", "[{base}{pad}, {degree}]"), reached + zeros * degree + 1)
+  check_size(call("power", "[{base}{pad}, {-degree}]"), reached + zeros * degree + 1)
+
+  radicand = "\"{a}{"0".repeat(length * degree)}/{a}\""
+  check_size(call("root", "[{radicand}, {degree}, {zeros}]"), length + 1 + zeros)
+}
+
+// A number that's been rounded up to 40 digits, with `zeros` after them.
+data Rounded { leading: Nat, zeros: Size = 0 }
+
+fn Rounded.times(self, other: Rounded) -> Rounded {
+  product = @leading.mul(other.leading)
+  dropped = max(product.decimal().size - 40, 0)
+  Rounded {
+    leading: quotient_rounded_up(product, ten_to(dropped)),
+    zeros: @zeros + other.zeros + dropped,
+  }
+}
+
+fn digits_of_power(base: Str, exponent: Size) -> Int {
+  var square = Rounded { leading: Nat.parse_decimal(base) else panic("it has only digits") }
+  var product = Rounded { leading: Nat.from_u64(1) }, left = exponent
+  while left > 0 {
+    if left % 2 == 1 { product = product.times(square) }
+    square = square.times(square)
+    left /= 2
+  }
+
+  product.leading.decimal().size + product.zeros
+}
+
+test "a power's estimate is right at every size limit" (
+  base: Written,
+  seed: u64,
+  limit: MaxDigits,
+) {
+  for digits in [base.text(), random_digits(Int(base.length) + 1, seed)] {
+    for exponent in [limit / digits.size, limit, 3 * limit] {
+      check_size(call("power", "[\"{digits}\", {exponent}]"), digits_of_power(digits, exponent))
+    }
+  }
+}
+
+// Each of these begins with a 1 and then at least five zeros.
+test "a power that's barely over a power of ten gets its last digit too" {
+  (base, exponent, digits) = each(
+    (2, 6_432_163, 1_936_275),
+    (3, 2_319_052, 1_106_470),
+    (11, 4_817_083, 5_016_476),
+    (12_345, 765_069, 3_130_274),
+  )
+
+  expect digits_of_power("{base}", exponent) == digits
+  check_size(call("power", "[{base}, {exponent}]"), digits)
+}
+
+test "a factorial's estimate is right up to the highest size limit" {
+  set_time_limit(120s)
+  var n = 1, leading = 1.0, digits = 1  // n! has `digits` digits, and they begin as `leading` does.
+  while digits <= 10_000_000 {
+    n += 1
+    leading *= F64(n)
+    while leading >= 10.0 {
+      leading /= 10.0
+      digits += 1
+    }
+
+    expect 0.0 <= digit_count(factorial_logarithm(F64(n))) - F64(digits) <= 1.0
+  }
+
+  check_size(:factorial(n), digits)
 }
 
 test "a factorial's estimate is its number of digits" {

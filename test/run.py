@@ -8,9 +8,10 @@ import socket
 import subprocess
 import sys
 from concurrent.futures import ThreadPoolExecutor
+from contextlib import contextmanager
 from decimal import Decimal
 from fractions import Fraction
-from math import factorial
+from math import factorial, log10
 
 PORT = int(os.environ["PORT"])
 LIMIT = 1_000_000
@@ -30,8 +31,8 @@ def request(id, method, *params):
 
 
 class Client:
-    def __init__(self):
-        self.socket = socket.create_connection(("127.0.0.1", PORT), timeout=120)
+    def __init__(self, port=PORT):
+        self.socket = socket.create_connection(("127.0.0.1", port), timeout=120)
         self.lines = self.socket.makefile("rb")
 
     def send(self, *messages):
@@ -123,6 +124,40 @@ def largest_calls():
     assert client.reply()["error"]["code"] == 2
 
 
+def calls_around_the_limit(port, limit):
+    """No answer is over the limit, and no call is refused while it has a digit to spare."""
+    rng, client, counts = random.Random(0), Client(port), {"result": 0, "error": 0}
+
+    def number(digits):
+        low = 10 ** (digits - 1)
+        return rng.choice([low, low + 1, 10 * low - 1, rng.randrange(low, 10 * low)])
+
+    for _ in range(500):
+        size, part = limit + rng.randint(-3, 3), rng.randint(1, limit - 5)
+        a, b, base = number(part), number(size - part), number(rng.randint(2, 30))
+        exponent, degree = round(size / log10(base)), rng.randint(1, 3)
+        long, radicand = number(size), number(degree * part)
+        method, params, longest = rng.choice([
+            ("add", [long, a], long + a),
+            ("subtract", [f"1/{a}", f"1/{b}"], a * b),
+            ("multiply", [a, -b], a * b),
+            ("divide", [f"1/{a}", b], a * b),
+            ("power", [base, rng.choice([1, -1]) * exponent], base**exponent),
+            ("root", [radicand, degree, size - part], 10 ** (size - 1)),
+        ])
+        client.send(request(0, method, *params))
+        reply = client.reply()
+        counts["error" if "error" in reply else "result"] += 1
+        if "error" in reply:
+            assert reply["error"]["code"] == 2 and longest >= 10 ** (limit - 1), (method, params)
+        else:
+            text = reply["result"]["root"] if method == "root" else reply["result"]
+            parts = text.lstrip("-").replace(".", "").split("/")
+            assert max(map(len, parts)) <= limit, (method, params)
+
+    assert min(counts.values()) > 100
+
+
 def overtaking_and_canceling():
     client = Client()
     client.send(request("slow", "root", 2, 4, LIMIT - 1))
@@ -156,21 +191,30 @@ def half_close_in_overlong_line():
     assert client.lines.read() == b""
 
 
-def main():
-    command = [os.environ["PROGRAM"], "--listen", f"127.0.0.1:{PORT}"]
-    server = subprocess.Popen(command, stdout=subprocess.PIPE)
+@contextmanager
+def server(port, *options):
+    command = [os.environ["PROGRAM"], "--listen", f"127.0.0.1:{port}", *options]
+    process = subprocess.Popen(command, stdout=subprocess.PIPE)
     try:
-        assert server.stdout.readline().startswith(b"listening")
+        assert process.stdout.readline().startswith(b"listening")
+        yield
+        process.terminate()
+        assert process.wait(10) == 0
+    finally:
+        process.kill()
+
+
+def main():
+    with server(PORT):
         with ThreadPoolExecutor(6) as pool:
             list(pool.map(random_calls, range(6)))
         largest_calls()
         overtaking_and_canceling()
         half_close()
         half_close_in_overlong_line()
-        server.terminate()
-        assert server.wait(10) == 0
-    finally:
-        server.kill()
+
+    with server(PORT + 1, "--max-digits", "20000"):
+        calls_around_the_limit(PORT + 1, 20_000)
 
 
 main()

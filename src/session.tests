@@ -92,6 +92,90 @@ test "one bad call in a batch doesn't spoil the others" {
   expect replies(line) == ["[1 = \"3\", {expected}, 3 = \"7\"]"]
 }
 
+// What a batch may hold. A `code` of none is a good call's, and `#` stands for its id.
+table Sample       | code: Int? | members: Str {
+  sum              | none       | `"id":#,"method":"subtract","params":["1/2","1/3"]`
+  root             | none       | `"id":#,"method":"root","params":{"radicand":2,"places":9}`
+  quick_if_alone   | none       | `"id":#,"method":"factorial","params":[900]`
+  job              | none       | `"id":#,"method":"power","params":["-2/3",-25001]`
+  idle_cancel      | none       | `"id":#,"method":"cancel","params":["nothing"]`
+  no_method        | -32600     | `"id":#`
+  bad_method       | -32600     | `"id":#,"method":7`
+  bad_id           | -32600     | `"id":[#],"method":"add","params":[1,2]`
+  bad_params       | -32600     | `"id":#,"method":"add","params":"1,2"`
+  repeated_name    | -32600     | `"id":#,"method":"cancel","params":{"id":#,"id":#}`
+  unknown_method   | -32601     | `"id":#,"method":"rpc.\ud800"`
+  missing_param    | -32602     | `"id":#,"method":"add","params":[1]`
+  extra_param      | -32602     | `"id":#,"method":"cancel","params":[#,#]`
+  bad_operand      | -32602     | `"id":#,"method":"add","params":[1e99999,"1/-2"]`
+  bad_count        | -32602     | `"id":#,"method":"factorial","params":[-1]`
+  bad_target       | -32602     | `"id":#,"method":"cancel","params":[[#]]`
+  zero_divisor     | 1          | `"id":#,"method":"divide","params":[1,0]`
+  zero_below       | 1          | `"id":#,"method":"add","params":[1,"1/0"]`
+  even_root        | 1          | `"id":#,"method":"root","params":[-4]`
+  too_large        | 2          | `"id":#,"method":"factorial","params":[1000000000000000]`
+  too_large_midway | 2          | `"id":#,"method":"root","params":[2,1000000,5]`
+}
+
+fn Sample.written(self, id: Int) -> Text {
+  `{"jsonrpc":"2.0",` + @members.replace("#", "{id}") + "}"
+}
+
+test "each sample is as good or as bad as it says" {
+  sample = each(Sample.all)
+  [reply] = replies(sample.written(1)) else panic("it has one reply")
+  expect if sample.code is some(code) {
+    reply.ends_with(" error {code}")
+  } else {
+    reply[..3] == "1 ="
+  }
+}
+
+type Item =
+  | sample(Sample, SmallId)
+  | notification(Sample)
+  | wrong_version(Sample, SmallId)
+  | any_value(json.Sample)
+  | any_params(json.Sample, SmallId)
+
+fn Item.written(self) -> Text {
+  match self {
+    :sample(sample, id) => sample.written(id)
+    :notification(sample) => sample.written(0).replace(`"id":0,"method"`, `"method"`)
+    :wrong_version(sample, id) => sample.written(id).replace("2.0", "1.0")
+    :any_value(value) => json.encode(value.tree())
+    :any_params(value, id) => request(id, "add", json.encode(value.tree()))
+  }
+}
+
+// Returns the whole text of all but the progress notices.
+fn full_replies(line: Str) -> List<Text> {
+  var session = session_with([line])
+  session.run_slices()
+  session.take_output()
+    .lines()
+    .filter_map(reply => if reply.contains(`"percent"`) { none } else { Text(reply) })
+}
+
+fn check_batch(messages: [Text]) {
+  // On its own line, an array would be a batch.
+  alone =
+    messages.flat_map(message => full_replies(if message.starts_with("[") { "0" } else { message }))
+  expected: List<Text> = if alone.is_empty() { [] } else { [batch(alone)] }
+  expect full_replies(batch(messages)) == expected
+}
+
+test "each call in a batch gets the very reply that it would get alone" (items: [Item; 12]) {
+  set_time_limit(120s)
+  check_batch(items.map(item => item.written()))
+}
+
+test "every kind of bad call leaves the good calls around it alone, though they share its id" {
+  bad = each(Sample.all.filter(sample => sample.code is not none))
+  good = Sample.all.filter(sample => sample.code is none).map(sample => sample.written(1))
+  check_batch(good + [bad.written(1)] + good)
+}
+
 test "a count has to be a whole number in its range" {
   expect replies(request(1, "factorial", `{"n": "5"}`)) == [`1 = "120"`]
   count = each("-1", "2.0", `"two"`, "1000000000000001", "9".repeat(30))

@@ -113,7 +113,7 @@ fn Session.start(edit self, id: Str, call: calls.Call, place: Place) fails rpc.E
 
   digits = (estimate.result_digits + estimate.working_digits).to_int() else panic("it was checked")
   held_size = id.size + digits
-  if not @has_room_for(held_size) {
+  if not @has_room_for(held_size, place) {
     fail rpc.Error { kind: :busy, detail: "wait for some answers, and then try again" }
   }
 
@@ -127,10 +127,14 @@ fn Session.start(edit self, id: Str, call: calls.Call, place: Place) fails rpc.E
   })
 }
 
-// The replies in a batch count too, since they're kept for as long as it has a job.
-fn Session.has_room_for(self, size: Int) -> Bool {
+// The replies in a batch count too, since they're kept for as long as it has a job. Those in the
+// call's own batch don't, or a bad call's reply could take a good call's room.
+fn Session.has_room_for(self, size: Int, place: Place) -> Bool {
   var held = @jobs.sum(job => job.held_size)
-  for _, batch in @batches { held += batch.held_size }
+  for number, batch in @batches {
+    if not (place is :in_batch(own, _) and own == number) { held += batch.held_size }
+  }
+
   @jobs.size < max_jobs and held + size <= max_held_size(@max_digits)
 }
 

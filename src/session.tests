@@ -346,6 +346,16 @@ test "replies that wait in a batch use up the connection's room" {
   expect session.said() == ["3 error -32001"]
 }
 
+test "a bad call's reply doesn't take the room that a good call in its batch needs" {
+  long_id = `{"jsonrpc":"2.0","method":"unknown","id":` + "1".repeat(1 << 20) + "}"
+  var session = new(15_000)
+  for _ in 0..4 { session.receive(batch([short_call(1), long_id])) }
+
+  session.receive(batch([long_id, short_call(2)]))
+  session.run_slices()
+  expect session.said().last()?.ends_with(" error -32601, 2 = 15000 digits]") == true
+}
+
 // What can happen to a session. There are few ids, so that they often collide.
 type SmallId = Int where 0 <= it <= 2
 type Message = quick(SmallId) | job(SmallId) | bad(SmallId) | cancel(SmallId, target: SmallId)

@@ -1,5 +1,7 @@
 // The calls that a client can make, and how they're read from a request.
 import json
+import ./asked
+import ./meaning
 import ./roots { Degree }
 import ./rpc
 
@@ -14,7 +16,12 @@ fn is_digits(text: Str) -> Bool {
 // Converting long numbers to binary is slow, so that's left until the call is worked on.
 pub data Operand { is_negative: Bool, numerator: Digits, denominator: Digits }
 
-pub fn Operand.is_zero(self) -> Bool { @numerator == "0" }
+pub fn Operand.is_zero(self) -> Bool {
+  claim result == (meaning.top(self) == 0)
+
+  proof only_zero_is_zero(@numerator)
+  @numerator == "0"
+}
 
 // Returns 1 divided by this number.
 fn Operand.inverted(self) -> Operand fails rpc.Error {
@@ -38,6 +45,13 @@ pub type Call =
   | root(radicand: Operand, degree: Degree, places: Count)
 
 pub fn read_call(request: rpc.Request) -> Call fails rpc.Error {
+  claim if succeeds {
+    asked.has_answer(request) and meaning.right_answer(result) == asked.right_answer(request)
+  }
+
+  // Only a param that the method doesn't have can get such a request refused.
+  claim if asked.has_answer(request) { succeeds or read_params failed _ }
+
   match request.method {
     "add" => {
       (a, b) = read_pair(request)
@@ -124,8 +138,15 @@ fn Params.number_text(self, name: Str) -> Str fails rpc.Error {
 }
 
 fn Params.operand(self, name: Str) -> Operand fails rpc.Error {
+  spec text = asked.characters(@get(name).value())
+  claim succeeds == asked.is_number(text)
+  claim if succeeds {
+    meaning.top(result) == asked.top(text) and meaning.bottom(result) == asked.bottom(text)
+  }
+
   operand = parse_operand(@number_text(name))
     else fail invalid_params("{name} must be a whole number, or a fraction such as \"-2/3\"")
+  proof only_zero_is_zero(operand.denominator)
   if operand.denominator == "0" { fail undefined("the denominator of {name} is zero") }
   operand
 }
@@ -136,6 +157,11 @@ fn Params.count(self, name: Str, least: Int) -> Int fails rpc.Error {
 }
 
 fn parse_operand(text: Str) -> Operand? {
+  claim (result is not none) == asked.is_fraction(text)
+  claim if result is some(operand) {
+    meaning.top(operand) == asked.top(text) and meaning.bottom(operand) == asked.bottom(text)
+  }
+
   (numerator, denominator) = (text.strip_prefix("-") else text).cut('/')
   Operand {
     is_negative: text.starts_with("-"),
@@ -145,10 +171,40 @@ fn parse_operand(text: Str) -> Operand? {
 }
 
 fn parse_digits(text: Str) -> Digits? {
+  claim (result is not none) == asked.is_numeral(text)
+  claim if result is some(digits) { value_of_digits(digits, 10) == value_of_digits(text, 10) }
+
   if text.is_empty() { return none }
+  proof zeros_are_ignored(text, min(text.bytes.skip(0, "0"), text.size - 1))
   Digits.of(text[min(text.bytes.skip(0, "0"), text.size - 1)..])
 }
 
 fn undefined(detail: Str) -> rpc.Error { rpc.Error { kind: :undefined, detail } }
 
 fn invalid_params(detail: Str) -> rpc.Error { rpc.Error { kind: :invalid_params, detail } }
+
+// Lemmas
+
+proof fn zeros_are_ignored(text: [u8], zeros: Int) {
+  decreases text.size
+  require 0 <= zeros <= text.size, every i in 0..zeros { text[i] == '0' }
+  claim value_of_digits(text[zeros..], 10) == value_of_digits(text, 10)
+
+  if text.size > 0 {
+    zeros_are_ignored(text[..text.size - 1], min(zeros, text.size - 1))
+  }
+}
+
+proof fn only_zero_is_zero(digits: Digits) {
+  claim (digits == "0") == (value_of_digits(digits, 10) == 0)
+
+  if digits != "0" { is_positive(digits) }
+}
+
+proof fn is_positive(digits: [u8]) {
+  decreases digits.size
+  require digits.size > 0, '1' <= digits[0] <= '9'
+  claim value_of_digits(digits, 10) > 0
+
+  if digits.size > 1 { is_positive(digits[..digits.size - 1]) }
+}

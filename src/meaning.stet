@@ -1,5 +1,5 @@
 // The right answer to each call, in ordinary mathematics on unbounded numbers. None of this runs.
-// work.stet is proved to give these answers.
+// work.stet is proved to give these answers, and asked.stet ties them to what the client wrote.
 import big { power }
 import ./calls { Call, Operand }
 import ./expression { product_of_run, signed }

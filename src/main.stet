@@ -5,9 +5,14 @@
 import cli
 import net
 import tasks
+import ./calculation { Calculation }
 import ./estimates { MaxDigits }
 import ./talk
+import ./work
 import ./worker
+
+// No work exists, let alone starts, unless its call has passed the size check.
+claim never uses work.plan except [Calculation.new]
 
 data Options is cli.Cli {
   listen: net.Address,                // where clients connect

@@ -4,12 +4,12 @@
 // A quick call is answered as it's received. Any other becomes a job, which is handed out a slice
 // at a time.
 import json
+import ./calculation { Calculation, Solved }
 import ./calls
 import ./cost { Cost }
 import ./estimates { MaxDigits }
 import ./rpc
 import ./schedule
-import ./work { Work }
 
 const max_batch_size = 1000
 const max_jobs = 1000
@@ -38,13 +38,13 @@ type Batch { replies: List<Text?>, unsettled: Size, held_size: Size = 0 }
 // `number` is the server's own name for a job, since a client may use an id twice.
 type Job {
   number: Int,
-  id: rpc.Id,
   place: Place,
-  estimated_cost: Cost,
   held_size: Int,  // About how many bytes it will take up.
-  work: Frozen<Work>,
+  calculation: Frozen<Calculation>,
   reported_percent: Int = 0,
 }
+
+fn Job.id(self) -> Str { @calculation.id }
 
 pub type Session {
   max_digits: MaxDigits,
@@ -102,29 +102,27 @@ fn Session.receive_message(edit self, message: json.Node, place: Place) {
 
   // Arithmetic changes nothing, so there's no point in doing it for a notification.
   id = request.id else return @settle(place, none)
-  @start(id, calls.read_call(request), place) catch e { @settle(place, rpc.error_reply(id, e)) }
+  calculation = Calculation(id, request, @max_digits) catch e {
+    return @settle(place, rpc.error_reply(id, e))
+  }
+
+  @start(calculation, place)
 }
 
-fn Session.start(edit self, id: Str, call: calls.Call, place: Place) fails rpc.Error {
-  estimate = estimates.admit(call, @max_digits)
+fn Session.start(edit self, take calculation: Calculation, place: Place) {
+  estimate = calculation.estimate
   if estimate.cost <= place.max_quick_cost() {
-    return @settle(place, answer_reply(id, work.plan(call).finish()))
+    return @settle(place, answer_reply(calculation.finish()))
   }
 
   digits = (estimate.result_digits + estimate.working_digits).to_int() else panic("it was checked")
-  held_size = id.size + digits
+  held_size = calculation.id.size + digits
   if not @has_room_for(held_size, place) {
-    fail rpc.Error { kind: :busy, detail: "wait for some answers, and then try again" }
+    error = rpc.Error { kind: :busy, detail: "wait for some answers, and then try again" }
+    return @settle(place, rpc.error_reply(calculation.id, error))
   }
 
-  @jobs.push(Job {
-    number: @new_number(),
-    id,
-    place,
-    estimated_cost: estimate.cost,
-    held_size,
-    work: Frozen.of(work.plan(call)),
-  })
+  @jobs.push(Job { number: @new_number(), place, held_size, calculation: Frozen.of(calculation) })
 }
 
 // The replies in a batch count too, since they're kept for as long as it has a job. Those in the
@@ -146,27 +144,27 @@ fn Session.receive_cancel(edit self, request: rpc.Request) -> Text? {
 }
 
 fn Session.cancel(edit self, target: Str) -> Bool {
-  claim identical(@jobs, (old @jobs).filter(job => job.id != target))
+  claim identical(@jobs, (old @jobs).filter(job => job.id() != target))
 
-  canceled = @jobs.filter(job => job.id == target)
-  @jobs.retain(job => job.id != target)
+  canceled = @jobs.filter(job => job.id() == target)
+  @jobs.retain(job => job.id() != target)
   error = rpc.Error { kind: :canceled, detail: "the client canceled this call" }
-  for job in canceled { @settle(job.place, rpc.error_reply(job.id, error)) }
+  for job in canceled { @settle(job.place, rpc.error_reply(job.id(), error)) }
   not canceled.is_empty()
 }
 
 // Slices
 
 // A copy of one job's work, for whoever runs it.
-pub type Slice { work: Frozen<Work> }
+pub type Slice { calculation: Frozen<Calculation> }
 
-pub type Outcome = advanced(Frozen<Work>) | stopped
+pub type Outcome = advanced(Frozen<Calculation>) | stopped
 
 // Does the slice's share of the work. The session isn't involved, so this can run on any thread.
 pub fn Slice.run(self) -> Outcome {
-  claim result is :advanced(after) and after.goal() == @work.goal()
+  claim result is :advanced(after) and after.goal() == @calculation.goal()
 
-  var advanced = @work.value
+  var advanced = @calculation.value
   advanced.advance(slice_cost)
   :advanced(Frozen.of(advanced))
 }
@@ -177,12 +175,13 @@ pub fn Session.next_slice(edit self) -> Slice? {
   position = try schedule.pick(@jobs.map(job => job.cost_left()), @turn)
   @turn = schedule.next_turn(@turn)
   @running = @jobs[position].number
-  Slice { work: @jobs[position].work }
+  Slice { calculation: @jobs[position].calculation }
 }
 
 // This is negative once a job has outrun its estimate.
 fn Job.cost_left(self) -> Int {
-  (@estimated_cost - @work.spent).to_int() else panic("the size limit bounds a job's cost")
+  (@calculation.estimate.cost - @calculation.spent()).to_int()
+    else panic("the size limit bounds a job's cost")
 }
 
 // Takes the outcome of the last slice that was handed out, and drops it if its job was canceled.
@@ -194,21 +193,22 @@ pub fn Session.finish_slice(edit self, outcome: Outcome) {
     return @fail_job(position, error)
   }
 
-  if advanced.answer() is some(answer) {
+  if advanced.id != @jobs[position].id() { panic("a slice comes back to its own job") }
+  if advanced.solved() is some(solved) {
     job = @jobs.remove(position)
-    return @settle(job.place, answer_reply(job.id, answer))
+    return @settle(job.place, answer_reply(solved))
   }
 
-  @jobs[position].work = advanced
+  @jobs[position].calculation = advanced
   if @jobs[position].progress_notice() is some(notice) { @send(notice) }
 }
 
 // Returns none if there's too little to report. A job that outruns its estimate stays at 99.
 fn Job.progress_notice(edit self) -> Text? {
-  percent = (100.0 * @work.spent / @estimated_cost).to_int_clamped(0, 99)
+  percent = (100.0 * @calculation.spent() / @calculation.estimate.cost).to_int_clamped(0, 99)
   if percent < @reported_percent + progress_step { return none }
   @reported_percent = percent
-  rpc.notification("progress", json.object().raw("id", @id).put("percent", percent))
+  rpc.notification("progress", json.object().raw("id", @id()).put("percent", percent))
 }
 
 pub fn Session.fail_all_jobs(edit self, error: rpc.Error) {
@@ -217,7 +217,7 @@ pub fn Session.fail_all_jobs(edit self, error: rpc.Error) {
 
 fn Session.fail_job(edit self, position: Size, error: rpc.Error) {
   job = @jobs.remove(position)
-  @settle(job.place, rpc.error_reply(job.id, error))
+  @settle(job.place, rpc.error_reply(job.id(), error))
 }
 
 // Replies
@@ -242,7 +242,8 @@ fn Session.settle(edit self, place: Place, take reply: Text?) {
 }
 
 // Numbers are sent as strings, because many JSON readers round a long number.
-fn answer_reply(id: Str, answer: work.Answer) -> Text {
+fn answer_reply(solved: Solved) -> Text {
+  Solved { id, answer } = solved
   is_exact = answer.is_exact else return rpc.result_reply(id, json.quote(answer.digits))
   rpc.result_reply(id, json.object().put("root", answer.digits).put("exact", is_exact).finish())
 }

@@ -4,14 +4,13 @@
 // A quick call is answered as it's received. Any other becomes a job, which is handed out a slice
 // at a time.
 import json
+import ./actions { Action, Line }
 import ./calculation { Calculation, Solved }
-import ./calls
 import ./cost { Cost }
 import ./estimates { MaxDigits }
 import ./rpc
 import ./schedule
 
-const max_batch_size = 1000
 const max_jobs = 1000
 
 // A slice ends with the step that passes this cost. One step on the longest numbers takes longer.
@@ -67,46 +66,35 @@ fn Session.new_number(edit self) -> Int {
 
 // Requests
 
-pub fn Session.receive(edit self, line: [u8]) {
-  if line.trim().is_empty() { return }
-  document = rpc.parse(line) catch e { return @reject_line(e) }
-  if document.root().as_list() is some(messages) { return @receive_batch(messages) }
-  @receive_message(document.root(), :own_line)
-}
+pub fn Session.receive(edit self, line: [u8]) { @act_on(actions.read_line(line, @max_digits)) }
 
-// Answers a line that holds no request that could be read.
-pub fn Session.reject_line(edit self, error: rpc.Error) {
-  @send(rpc.error_reply(rpc.unknown_id, error))
-}
+// Answers a line that was too long to read.
+pub fn Session.reject_line(edit self, error: rpc.Error) { @act_on(actions.unreadable(error)) }
 
-fn Session.receive_batch(edit self, messages: json.Items) {
-  size = messages.count()
-  if not (1 <= size <= max_batch_size) {
-    return @reject_line(rpc.invalid_request("a batch must have 1 to {max_batch_size} requests"))
+fn Session.act_on(edit self, take line: Line) {
+  match take line {
+    :single(action) => @act(action, :own_line)
+    :batch(all) => @act_on_batch(all)
   }
+}
 
+fn Session.act_on_batch(edit self, take batch: List<Action>) {
   number = @new_number()
-  @batches[number] = Batch { replies: List.filled(size, none), unsettled: size }
-  for position, message in messages.list() {
-    @receive_message(message, :in_batch(number, position))
-  }
+  @batches[number] = Batch { replies: List.filled(batch.size, none), unsettled: batch.size }
+  for position, action in take batch { @act(action, :in_batch(number, position)) }
 }
 
 // Either settles the message or makes it a job.
-fn Session.receive_message(edit self, message: json.Node, place: Place) {
-  request = rpc.read_request(message) catch e {
-    return @settle(place, rpc.error_reply(rpc.read_id(message.at("id")) else rpc.unknown_id, e))
+fn Session.act(edit self, take action: Action, place: Place) {
+  match take action {
+    :ignore => @settle(place, none)
+    :refuse(id, error) => @settle(place, rpc.error_reply(id, error))
+    :cancel(id, target) => {
+      has_stopped_any = @cancel(target)
+      @settle(place, id.map(given => rpc.result_reply(given, json.encode(has_stopped_any))))
+    }
+    :calculate(calculation) => @start(calculation, place)
   }
-
-  if request.method == "cancel" { return @settle(place, @receive_cancel(request)) }
-
-  // Arithmetic changes nothing, so there's no point in doing it for a notification.
-  id = request.id else return @settle(place, none)
-  calculation = Calculation(id, request, @max_digits) catch e {
-    return @settle(place, rpc.error_reply(id, e))
-  }
-
-  @start(calculation, place)
 }
 
 fn Session.start(edit self, take calculation: Calculation, place: Place) {
@@ -136,13 +124,7 @@ fn Session.has_room_for(self, size: Int, place: Place) -> Bool {
   @jobs.size < max_jobs and held + size <= max_held_size(@max_digits)
 }
 
-// Returns the reply to the cancel itself, which says whether it stopped anything.
-fn Session.receive_cancel(edit self, request: rpc.Request) -> Text? {
-  target = calls.read_cancel(request) catch e { return rpc.error_reply(try request.id, e) }
-  has_stopped_any = @cancel(target)
-  rpc.result_reply(try request.id, json.encode(has_stopped_any))
-}
-
+// Returns whether it stopped anything.
 fn Session.cancel(edit self, target: Str) -> Bool {
   claim identical(@jobs, (old @jobs).filter(job => job.id() != target))
 

@@ -1,0 +1,85 @@
+// Decides what to do about each message in a line.
+//
+// The decision depends on that message alone and can't fail, which is why one bad call in a batch
+// doesn't spoil the others.
+import json
+import ./calculation { Calculation }
+import ./calls
+import ./estimates { MaxDigits }
+import ./rpc
+
+const max_batch_size = 1000
+
+pub type Action =
+  | ignore
+  | refuse(rpc.Id, rpc.Error)
+  | cancel(id: rpc.Id?, target: rpc.Id)
+  | calculate(Calculation)
+
+// The id that it has to be answered under, if any.
+pub spec fn Action.id(self) -> rpc.Id? {
+  match self {
+    :ignore => none
+    :refuse(id, _) => id
+    :cancel(id, _) => id
+    :calculate(calculation) => calculation.id
+  }
+}
+
+pub type Line = single(Action) | batch(List<Action>)
+
+pub fn read_line(line: [u8], max_digits: MaxDigits) -> Line {
+  claim if not line.trim().is_empty() and rpc.parse(line) returns document {
+    if document.root().as_list() is some(items) {
+      if 1 <= items.list().size <= 1000 {
+        result is :batch(actions)
+          and identical(actions, items.list().map(item => decide(item, max_digits)))
+      }
+    } else {
+      result is :single(action) and identical(action, decide(document.root(), max_digits))
+    }
+  }
+
+  if line.trim().is_empty() { return :single(:ignore) }
+  document = rpc.parse(line) catch e { return unreadable(e) }
+  items = document.root().as_list() else return :single(decide(document.root(), max_digits))
+  if not (1 <= items.count() <= max_batch_size) {
+    return unreadable(rpc.invalid_request("a batch must have 1 to {max_batch_size} requests"))
+  }
+
+  :batch(items.list().map(item => decide(item, max_digits)))
+}
+
+// A line that holds no request that could be read.
+pub fn unreadable(take error: rpc.Error) -> Line { :single(:refuse(rpc.unknown_id, error)) }
+
+fn decide(message: json.Node, max_digits: MaxDigits) -> Action {
+  claim if rpc.read_request(message) fails _ {
+    result is :refuse(id, _) and id == (rpc.read_id(message.at("id")) else "null")
+  }
+
+  claim if rpc.read_request(message) returns request {
+    result.id() == request.id
+      and if request.method == "cancel" and calls.read_cancel(request) returns target {
+        result is :cancel(_, given) and given == target
+      } else if request.id is some(id) and Calculation(id, request, max_digits) returns planned {
+        result is :calculate(given) and identical(given, planned)
+      } else {
+        result is :refuse(_, _) | :ignore
+      }
+  }
+
+  request = rpc.read_request(message) catch e {
+    return :refuse(rpc.read_id(message.at("id")) else rpc.unknown_id, e)
+  }
+
+  action_for(request, max_digits) catch e { :refuse(request.id else return :ignore, e) }
+}
+
+fn action_for(request: rpc.Request, max_digits: MaxDigits) -> Action fails rpc.Error {
+  if request.method == "cancel" { return :cancel(request.id, calls.read_cancel(request)) }
+
+  // Arithmetic changes nothing, so there's no point in doing it for a notification.
+  id = request.id else return :ignore
+  :calculate(Calculation(id, request, max_digits))
+}

@@ -3,11 +3,12 @@
 //
 // A quick call is answered as it's received. Any other becomes a job, which is handed out a slice
 // at a time.
-import json
 import ./actions { Action, Line }
-import ./calculation { Calculation, Solved }
+import ./calculation { Calculation }
 import ./cost { Cost }
 import ./estimates { MaxDigits }
+import ./messages
+import ./outbox { Outbox, Place }
 import ./rpc
 import ./schedule
 
@@ -22,17 +23,11 @@ const progress_step = 5
 // Bounds a connection's memory. It's enough for about 32 jobs at the size limit.
 fn max_held_size(max_digits: MaxDigits) -> Int { 64 * max_digits + (4 << 20) }
 
-// Where the reply to a request goes.
-type Place = own_line | in_batch(batch: Int, position: Size)
-
 // The most that a call may cost and still be answered as it's received. That holds up every
 // connection, so it's less in a batch, which is received all at once.
-fn Place.max_quick_cost(self) -> Cost {
-  if self is :own_line { 1e6 } else { 100e3 }
+fn max_quick_cost(place: Place) -> Cost {
+  if place is :own_line { 1e6 } else { 100e3 }
 }
-
-// A batch is sent when none of its requests is `unsettled`. A notification's reply stays none.
-type Batch { replies: List<Text?>, unsettled: Size, held_size: Size = 0 }
 
 // `number` is the server's own name for a job, since a client may use an id twice.
 type Job {
@@ -48,21 +43,15 @@ fn Job.id(self) -> Str { @calculation.id }
 pub type Session {
   max_digits: MaxDigits,
   jobs: List<Job> = [],  // The oldest is first.
-  batches: Map<Int, Batch> = Map(),
   last_number: Int = 0,
   running: Int? = none,  // The number of the job whose slice has been handed out.
   turn: schedule.Turn = 0,
-  output: Text = "",
+  outbox: Outbox = Outbox(),
 }
 
 pub fn new(max_digits: MaxDigits) -> Session { Session { max_digits } }
 
 pub fn Session.has_jobs(self) -> Bool { not @jobs.is_empty() }
-
-fn Session.new_number(edit self) -> Int {
-  @last_number += 1
-  @last_number
-}
 
 // Requests
 
@@ -79,19 +68,21 @@ fn Session.act_on(edit self, take line: Line) {
 }
 
 fn Session.act_on_batch(edit self, take batch: List<Action>) {
-  number = @new_number()
-  @batches[number] = Batch { replies: List.filled(batch.size, none), unsettled: batch.size }
+  number = @outbox.open_batch(batch.size)
   for position, action in take batch { @act(action, :in_batch(number, position)) }
 }
 
 // Either settles the message or makes it a job.
 fn Session.act(edit self, take action: Action, place: Place) {
   match take action {
-    :ignore => @settle(place, none)
-    :refuse(id, error) => @settle(place, rpc.error_reply(id, error))
+    :ignore => @outbox.settle(place, none)
+    :refuse(id, error) => @outbox.settle(place, :error(id, error))
     :cancel(id, target) => {
       has_stopped_any = @cancel(target)
-      @settle(place, id.map(given => rpc.result_reply(given, json.encode(has_stopped_any))))
+      @outbox.settle(
+        place,
+        if id is some(given) { :has_stopped_any(given, has_stopped_any) } else { none },
+      )
     }
     :calculate(calculation) => @start(calculation, place)
   }
@@ -99,28 +90,25 @@ fn Session.act(edit self, take action: Action, place: Place) {
 
 fn Session.start(edit self, take calculation: Calculation, place: Place) {
   estimate = calculation.estimate
-  if estimate.cost <= place.max_quick_cost() {
-    return @settle(place, answer_reply(calculation.finish()))
+  if estimate.cost <= max_quick_cost(place) {
+    return @outbox.settle(place, :solved(calculation.finish()))
   }
 
   digits = (estimate.result_digits + estimate.working_digits).to_int() else panic("it was checked")
   held_size = calculation.id.size + digits
   if not @has_room_for(held_size, place) {
     error = rpc.Error { kind: :busy, detail: "wait for some answers, and then try again" }
-    return @settle(place, rpc.error_reply(calculation.id, error))
+    return @outbox.settle(place, :error(calculation.id, error))
   }
 
-  @jobs.push(Job { number: @new_number(), place, held_size, calculation: Frozen.of(calculation) })
+  @last_number += 1
+  @jobs.push(Job { number: @last_number, place, held_size, calculation: Frozen.of(calculation) })
 }
 
 // The replies in a batch count too, since they're kept for as long as it has a job. Those in the
 // call's own batch don't, or a bad call's reply could take a good call's room.
 fn Session.has_room_for(self, size: Int, place: Place) -> Bool {
-  var held = @jobs.sum(job => job.held_size)
-  for number, batch in @batches {
-    if not (place is :in_batch(own, _) and own == number) { held += batch.held_size }
-  }
-
+  held = @jobs.sum(job => job.held_size) + @outbox.size_held_outside(place)
   @jobs.size < max_jobs and held + size <= max_held_size(@max_digits)
 }
 
@@ -131,7 +119,7 @@ fn Session.cancel(edit self, target: Str) -> Bool {
   canceled = @jobs.filter(job => job.id() == target)
   @jobs.retain(job => job.id() != target)
   error = rpc.Error { kind: :canceled, detail: "the client canceled this call" }
-  for job in canceled { @settle(job.place, rpc.error_reply(job.id(), error)) }
+  for job in canceled { @outbox.settle(job.place, :error(job.id(), error)) }
   not canceled.is_empty()
 }
 
@@ -178,19 +166,21 @@ pub fn Session.finish_slice(edit self, outcome: Outcome) {
   if advanced.id != @jobs[position].id() { panic("a slice comes back to its own job") }
   if advanced.solved() is some(solved) {
     job = @jobs.remove(position)
-    return @settle(job.place, answer_reply(solved))
+    return @outbox.settle(job.place, :solved(solved))
   }
 
   @jobs[position].calculation = advanced
-  if @jobs[position].progress_notice() is some(notice) { @send(notice) }
+  if @jobs[position].new_percent() is some(percent) {
+    @outbox.report_progress(advanced.id, percent)
+  }
 }
 
 // Returns none if there's too little to report. A job that outruns its estimate stays at 99.
-fn Job.progress_notice(edit self) -> Text? {
+fn Job.new_percent(edit self) -> Int? {
   percent = (100.0 * @calculation.spent() / @calculation.estimate.cost).to_int_clamped(0, 99)
   if percent < @reported_percent + progress_step { return none }
   @reported_percent = percent
-  rpc.notification("progress", json.object().raw("id", @id()).put("percent", percent))
+  percent
 }
 
 pub fn Session.fail_all_jobs(edit self, error: rpc.Error) {
@@ -199,33 +189,8 @@ pub fn Session.fail_all_jobs(edit self, error: rpc.Error) {
 
 fn Session.fail_job(edit self, position: Size, error: rpc.Error) {
   job = @jobs.remove(position)
-  @settle(job.place, rpc.error_reply(job.id(), error))
+  @outbox.settle(job.place, :error(job.id(), error))
 }
-
-// Replies
 
 // Returns the lines that are ready for the client, and forgets them.
-pub fn Session.take_output(edit self) -> Text { replace(edit @output, "") }
-
-fn Session.send(edit self, message: Str) { @output.add("{message}\n") }
-
-// Every request ends here exactly once. `reply` is none for a notification.
-fn Session.settle(edit self, place: Place, take reply: Text?) {
-  :in_batch(number, position) = place else return @send(reply else return)
-  edit batch = @batches.get(number) else panic("a batch is kept until it's settled")
-  batch.held_size += reply?.size else 0
-  batch.replies[position] = reply
-  batch.unsettled -= 1
-  if batch.unsettled > 0 { return }
-
-  replies = batch.replies.filter_map(each => each)
-  @batches.swap_remove(number)
-  if not replies.is_empty() { @send(rpc.batch_reply(replies)) }
-}
-
-// Numbers are sent as strings, because many JSON readers round a long number.
-fn answer_reply(solved: Solved) -> Text {
-  Solved { id, answer } = solved
-  is_exact = answer.is_exact else return rpc.result_reply(id, json.quote(answer.digits))
-  rpc.result_reply(id, json.object().put("root", answer.digits).put("exact", is_exact).finish())
-}
+pub fn Session.take_output(edit self) -> Text { messages.lines(@outbox.take_ready()) }

@@ -1,3 +1,4 @@
+import json
 import ./examples { random_digits }
 import ./wire { all_summaries, batch, request, summaries }
 
@@ -415,7 +416,7 @@ test "every call gets one answer and no notice after it, whatever the order of e
   session.run_slices()
   check_output(session.take_output(), edit waiting)
   expect waiting == [0, 0, 0]
-  expect session.batches.is_empty()
+  expect session.outbox.is_empty()
 }
 
 test "a sum of 5000-digit numbers is still quick" {

@@ -1,0 +1,54 @@
+// What the server says to a client, and how that's written as JSON.
+import json
+import ./calculation { Solved }
+import ./rpc
+
+pub type Reply =
+  | solved(Solved)
+  | has_stopped_any(rpc.Id, Bool)  // The result of a cancel.
+  | error(rpc.Id, rpc.Error)
+
+// Each of these is one line.
+pub type Message = single(Reply) | batch(List<Reply>) | progress(rpc.Id, percent: Int)
+
+pub fn Reply.id(self) -> Str {
+  match self {
+    :solved(solved) => solved.id
+    :has_stopped_any(id, _) | :error(id, _) => id
+  }
+}
+
+// About how many bytes it takes up.
+pub fn Reply.size(self) -> Size {
+  100 + @id().size + if self is :solved(solved) { solved.answer.digits.size } else { 0 }
+}
+
+pub fn lines(messages: [Message]) -> Text {
+  var text = ""
+  for message in messages { text.add("{message.json()}\n") }
+  text
+}
+
+fn Message.json(self) -> Text {
+  match self {
+    :single(reply) => reply.json()
+    :batch(replies) => rpc.batch_reply(replies.map(reply => reply.json()))
+    :progress(id, percent) => {
+      rpc.notification("progress", json.object().raw("id", id).put("percent", percent))
+    }
+  }
+}
+
+fn Reply.json(self) -> Text {
+  match self {
+    :solved(solved) => rpc.result_reply(solved.id, result_json(solved))
+    :has_stopped_any(id, has_stopped_any) => rpc.result_reply(id, json.encode(has_stopped_any))
+    :error(id, error) => rpc.error_reply(id, error)
+  }
+}
+
+// Numbers are sent as strings, because many JSON readers round a long number.
+fn result_json(solved: Solved) -> Text {
+  is_exact = solved.answer.is_exact else return json.quote(solved.answer.digits)
+  json.object().put("root", solved.answer.digits).put("exact", is_exact).finish()
+}

@@ -1,0 +1,143 @@
+// Holds a connection's replies until they're sent. One that belongs to a batch waits for the rest.
+import ./messages { Message, Reply }
+import ./rpc
+
+// Where the reply to a request goes.
+pub type Place = own_line | in_batch(batch: Int, position: Size)
+
+type Slot = waiting | skipped | filled(Reply)
+
+// A batch is ready when none of its slots is `unsettled`.
+type Batch { slots: List<Slot>, unsettled: Size, held_size: Size = 0 }
+  claim @unsettled == @slots.count(slot => slot is :waiting)
+
+pub type Outbox {
+  ready: List<Message> = [],
+  batches: Map<Int, Batch> = Map(),
+  last_number: Int = 0,
+  pub readonly posted: ProofOnly<List<Reply>> = proof_only([]),  // Every reply so far.
+  pub readonly taken: ProofOnly<List<Message>> = proof_only([]),
+}
+  // No reply is lost, repeated or made up.
+  claim every reply: Reply {
+    @posted.count_of(reply)
+      == times_in(@taken, reply)
+        + times_in(@ready, reply)
+        + @batches.values().sum(batch => batch.slots.count(slot => slot == :filled(reply)))
+  }
+
+  claim every number, batch in @batches { number <= @last_number and batch.unsettled > 0 }
+
+pub spec fn times_in(messages: [Message], reply: Reply) -> Int {
+  messages.sum(message => match message {
+    :single(only) => Int(only == reply)
+    :batch(replies) => replies.count_of(reply)
+    :progress(_, _) => 0
+  })
+}
+
+// Whether a batch is waiting for the reply that goes here.
+pub spec fn Outbox.awaits(self, place: Place) -> Bool {
+  place is :in_batch(number, position)
+    and @batches.get(number) is some(batch)
+    and batch.slots.get(position) is some(:waiting)
+}
+
+pub fn Outbox.new() -> Outbox {
+  claim result.posted.is_empty() and every place: Place { not result.awaits(place) }
+
+  Outbox {}
+}
+
+// Returns the batch's number.
+pub fn Outbox.open_batch(edit self, size: Size) -> Int {
+  require size > 0
+  claim @posted == old @posted
+  claim every place: Place {
+    if place is :in_batch(number, position) and number == result {
+      not (old self).awaits(place) and @awaits(place) == (position < size)
+    } else {
+      @awaits(place) == (old self).awaits(place)
+    }
+  }
+
+  @last_number += 1
+  @batches[@last_number] = Batch { slots: List.filled(size, :waiting), unsettled: size }
+  @last_number
+}
+
+// Every request ends here exactly once. `reply` is none for a notification.
+pub fn Outbox.settle(edit self, place: Place, take reply: Reply?) {
+  claim @posted == if old reply is some(given) { old @posted + [given] } else { old @posted }
+  claim every other: Place {
+    @awaits(other) == ((old self).awaits(other) and other != place)
+  }
+
+  @posted = proof_only(if reply is some(given) { @posted + [given] } else { @posted })
+  :in_batch(number, position) = place else return @ready.push(:single(reply else return))
+  edit batch = @batches.get(number) else panic("a batch is kept until it's settled")
+  batch.fill(position, reply)
+  if batch.unsettled > 0 { return }
+
+  replies = batch.replies()
+  @batches.swap_remove(number)
+  if not replies.is_empty() { @ready.push(:batch(replies)) }
+}
+
+fn Batch.fill(edit self, position: Size, take reply: Reply?) {
+  if @slots[position] is not :waiting { panic("a request is settled only once") }
+  @held_size += reply?.size() else 0
+  @slots[position] = if take reply is some(given) { :filled(given) } else { :skipped }
+  @unsettled -= 1
+}
+
+fn Batch.replies(self) -> List<Reply> {
+  claim every reply: Reply {
+    result.count_of(reply) == @slots.count(slot => slot == :filled(reply))
+  }
+
+  @slots.filter_map(slot => if slot is :filled(reply) { reply } else { none })
+}
+
+pub fn Outbox.report_progress(edit self, id: rpc.Id, percent: Int) {
+  @ready.push(:progress(id, percent))
+}
+
+// About how many bytes are waiting in batches, apart from the one that `place` is in.
+pub fn Outbox.size_held_outside(self, place: Place) -> Int {
+  var held = 0
+  for number, batch in @batches {
+    if not (place is :in_batch(own, _) and own == number) { held += batch.held_size }
+  }
+
+  held
+}
+
+// Returns the messages that are ready, and forgets them.
+pub fn Outbox.take_ready(edit self) -> List<Message> {
+  claim @taken == old @taken + result
+
+  // Unless a batch is waiting, every reply has now been taken, once.
+  claim if every place: Place { not @awaits(place) } {
+    every reply: Reply { times_in(@taken, reply) == @posted.count_of(reply) }
+  }
+
+  proof a_batch_awaits_something(self)
+  @taken = proof_only(@taken + @ready)
+  replace(edit @ready, [])
+}
+
+pub fn Outbox.is_empty(self) -> Bool { @ready.is_empty() and @batches.is_empty() }
+
+// Lemmas
+
+proof fn a_batch_awaits_something(outbox: Outbox) {
+  claim outbox.batches.is_empty() or any place: Place { outbox.awaits(place) }
+
+  if outbox.batches.entry_list().first() is some(entry) {
+    prove entry.value.unsettled > 0
+    if entry.value.slots.find_where(slot => slot is :waiting) is some(position) {
+      prove outbox.awaits(:in_batch(entry.key, position))
+    }
+  }
+}

@@ -28,6 +28,14 @@ pub spec fn Action.id(self) -> rpc.Id? {
 
 pub type Line = single(Action) | batch(List<Action>)
 
+// How many answers it has to get under this id.
+pub spec fn Line.calls_with(self, id: rpc.Id) -> Int {
+  match self {
+    :single(action) => Int(action.id() == id)
+    :batch(actions) => actions.count(action => action.id() == id)
+  }
+}
+
 pub fn read_line(line: [u8], max_digits: MaxDigits) -> Line {
   claim if not line.trim().is_empty() and rpc.parse(line) returns document {
     if document.root().as_list() is some(items) {

@@ -68,6 +68,7 @@ pub fn Outbox.open_batch(edit self, size: Size) -> Int {
 
 // Every request ends here exactly once. `reply` is none for a notification.
 pub fn Outbox.settle(edit self, place: Place, take reply: Reply?) {
+  proved require place is :own_line or @awaits(place)
   claim @posted == if old reply is some(given) { old @posted + [given] } else { old @posted }
   claim every other: Place {
     @awaits(other) == ((old self).awaits(other) and other != place)
@@ -85,7 +86,8 @@ pub fn Outbox.settle(edit self, place: Place, take reply: Reply?) {
 }
 
 fn Batch.fill(edit self, position: Size, take reply: Reply?) {
-  if @slots[position] is not :waiting { panic("a request is settled only once") }
+  proved require @slots.get(position) is some(:waiting)
+
   @held_size += reply?.size() else 0
   @slots[position] = if take reply is some(given) { :filled(given) } else { :skipped }
   @unsettled -= 1
@@ -100,6 +102,8 @@ fn Batch.replies(self) -> List<Reply> {
 }
 
 pub fn Outbox.report_progress(edit self, id: rpc.Id, percent: Int) {
+  claim @posted == old @posted and every place: Place { @awaits(place) == (old self).awaits(place) }
+
   @ready.push(:progress(id, percent))
 }
 
@@ -116,6 +120,7 @@ pub fn Outbox.size_held_outside(self, place: Place) -> Int {
 // Returns the messages that are ready, and forgets them.
 pub fn Outbox.take_ready(edit self) -> List<Message> {
   claim @taken == old @taken + result
+  claim @posted == old @posted and every place: Place { @awaits(place) == (old self).awaits(place) }
 
   // Unless a batch is waiting, every reply has now been taken, once.
   claim if every place: Place { not @awaits(place) } {

@@ -7,7 +7,7 @@ import ./actions { Action, Line }
 import ./calculation { Calculation }
 import ./cost { Cost }
 import ./estimates { MaxDigits }
-import ./messages
+import ./messages { Reply }
 import ./outbox { Outbox, Place }
 import ./rpc
 import ./schedule
@@ -48,17 +48,63 @@ pub type Session {
   turn: schedule.Turn = 0,
   outbox: Outbox = Outbox(),
 }
+  // A job's place in a batch is still open, and no other job has it.
+  claim every place: Place {
+    place is :own_line or jobs_at(@jobs, place) <= Int(@outbox.awaits(place))
+  }
 
-pub fn new(max_digits: MaxDigits) -> Session { Session { max_digits } }
+  // Apart from new calls, a job ends only by being answered, and nothing else is answered.
+  claim every pub method except [receive, reject_line] {
+    every id: rpc.Id { @calls_with(id) == (old self).calls_with(id) }
+  }
+
+  claim every pub method {
+    if (old self).has_no_stranded_batch() { @has_no_stranded_batch() }
+  }
+
+// The calls with this id that have been answered, and those that are still being worked on.
+spec fn Session.calls_with(self, id: rpc.Id) -> Int {
+  @outbox.posted.count(reply => reply.id() == id) + @jobs.count(job => job.id() == id)
+}
+
+spec fn jobs_at(jobs: [Job], place: Place) -> Int { jobs.count(job => job.place == place) }
+
+// A batch is waiting for a reply here, and no job is going to give one.
+spec fn Session.is_vacant(self, place: Place) -> Bool {
+  @outbox.awaits(place) and jobs_at(@jobs, place) == 0
+}
+
+pub spec fn Session.has_no_stranded_batch(self) -> Bool {
+  every place: Place { not @is_vacant(place) }
+}
+
+pub fn new(max_digits: MaxDigits) -> Session {
+  claim result.has_no_stranded_batch() and every id: rpc.Id { result.calls_with(id) == 0 }
+
+  Session { max_digits }
+}
 
 pub fn Session.has_jobs(self) -> Bool { not @jobs.is_empty() }
 
 // Requests
 
-pub fn Session.receive(edit self, line: [u8]) { @act_on(actions.read_line(line, @max_digits)) }
+pub fn Session.receive(edit self, line: [u8]) {
+  claim every id: rpc.Id {
+    @calls_with(id)
+      == (old self).calls_with(id) + actions.read_line(line, old @max_digits).calls_with(id)
+  }
+
+  @act_on(actions.read_line(line, @max_digits))
+}
 
 // Answers a line that was too long to read.
-pub fn Session.reject_line(edit self, error: rpc.Error) { @act_on(actions.unreadable(error)) }
+pub fn Session.reject_line(edit self, error: rpc.Error) {
+  claim every id: rpc.Id {
+    @calls_with(id) == (old self).calls_with(id) + Int(id == "null")
+  }
+
+  @act_on(actions.unreadable(error))
+}
 
 fn Session.act_on(edit self, take line: Line) {
   match take line {
@@ -68,12 +114,40 @@ fn Session.act_on(edit self, take line: Line) {
 }
 
 fn Session.act_on_batch(edit self, take batch: List<Action>) {
+  claim every id: rpc.Id {
+    @calls_with(id) == (old self).calls_with(id) + (old batch).count(action => action.id() == id)
+  }
+
+  claim every place: Place { @is_vacant(place) == (old self).is_vacant(place) }
+
   number = @outbox.open_batch(batch.size)
-  for position, action in take batch { @act(action, :in_batch(number, position)) }
+  for position, action in take batch {
+    invariant every id: rpc.Id {
+      @calls_with(id)
+        == (old self).calls_with(id) + (old batch)[..position].count(each => each.id() == id)
+    }
+
+    invariant every place: Place {
+      @is_vacant(place)
+        == ((old self).is_vacant(place)
+          or (place is :in_batch(own, at) and own == number and position <= at < (old batch).size))
+    }
+
+    @act(action, :in_batch(number, position))
+  }
 }
 
 // Either settles the message or makes it a job.
 fn Session.act(edit self, take action: Action, place: Place) {
+  proved require place is :own_line or @is_vacant(place)
+  claim every id: rpc.Id {
+    @calls_with(id) == (old self).calls_with(id) + Int((old action).id() == id)
+  }
+
+  claim every other: Place {
+    @is_vacant(other) == ((old self).is_vacant(other) and other != place)
+  }
+
   match take action {
     :ignore => @outbox.settle(place, none)
     :refuse(id, error) => @outbox.settle(place, :error(id, error))
@@ -89,6 +163,15 @@ fn Session.act(edit self, take action: Action, place: Place) {
 }
 
 fn Session.start(edit self, take calculation: Calculation, place: Place) {
+  proved require place is :own_line or @is_vacant(place)
+  claim every id: rpc.Id {
+    @calls_with(id) == (old self).calls_with(id) + Int((old calculation).id == id)
+  }
+
+  claim every other: Place {
+    @is_vacant(other) == ((old self).is_vacant(other) and other != place)
+  }
+
   estimate = calculation.estimate
   if estimate.cost <= max_quick_cost(place) {
     return @outbox.settle(place, :solved(calculation.finish()))
@@ -114,13 +197,47 @@ fn Session.has_room_for(self, size: Int, place: Place) -> Bool {
 
 // Returns whether it stopped anything.
 fn Session.cancel(edit self, target: Str) -> Bool {
+  spec canceled = (old @jobs).filter(job => job.id() == target)
   claim identical(@jobs, (old @jobs).filter(job => job.id() != target))
+  claim result == (canceled.size > 0)
 
-  canceled = @jobs.filter(job => job.id() == target)
+  // Each of those calls is answered.
+  claim @outbox.posted == old @outbox.posted + errors_for(canceled, canceled_error())
+  claim every id: rpc.Id { @calls_with(id) == (old self).calls_with(id) }
+  claim every place: Place { @is_vacant(place) == (old self).is_vacant(place) }
+
+  stopped = @jobs.filter(job => job.id() == target)
   @jobs.retain(job => job.id() != target)
-  error = rpc.Error { kind: :canceled, detail: "the client canceled this call" }
-  for job in canceled { @outbox.settle(job.place, :error(job.id(), error)) }
-  not canceled.is_empty()
+  answer_with_error(edit @outbox, stopped, canceled_error())
+  not stopped.is_empty()
+}
+
+fn canceled_error() -> rpc.Error {
+  rpc.Error { kind: :canceled, detail: "the client canceled this call" }
+}
+
+spec fn errors_for(jobs: [Job], error: rpc.Error) -> [Reply] {
+  jobs.map(job => Reply.error(job.calculation.id, error))
+}
+
+fn answer_with_error(edit replies: Outbox, jobs: [Job], error: rpc.Error) {
+  proved require every place: Place {
+    place is :own_line or jobs_at(jobs, place) <= Int(replies.awaits(place))
+  }
+
+  claim replies.posted == old replies.posted + errors_for(jobs, error)
+  claim every place: Place {
+    replies.awaits(place) == ((old replies).awaits(place) and jobs_at(jobs, place) == 0)
+  }
+
+  for at, job in jobs {
+    invariant replies.posted == old replies.posted + errors_for(jobs[..at], error)
+    invariant every place: Place {
+      replies.awaits(place) == ((old replies).awaits(place) and jobs_at(jobs[..at], place) == 0)
+    }
+
+    replies.settle(job.place, :error(job.id(), error))
+  }
 }
 
 // Slices
@@ -184,7 +301,14 @@ fn Job.new_percent(edit self) -> Int? {
 }
 
 pub fn Session.fail_all_jobs(edit self, error: rpc.Error) {
-  while @has_jobs() { @fail_job(0, error) }
+  claim @jobs.is_empty()
+
+  while @has_jobs() {
+    invariant every id: rpc.Id { @calls_with(id) == (old self).calls_with(id) }
+    invariant every place: Place { @is_vacant(place) == (old self).is_vacant(place) }
+
+    @fail_job(0, error)
+  }
 }
 
 fn Session.fail_job(edit self, position: Size, error: rpc.Error) {
@@ -193,4 +317,13 @@ fn Session.fail_job(edit self, position: Size, error: rpc.Error) {
 }
 
 // Returns the lines that are ready for the client, and forgets them.
-pub fn Session.take_output(edit self) -> Text { messages.lines(@outbox.take_ready()) }
+pub fn Session.take_output(edit self) -> Text {
+  // Once no job is left, each reply has been handed over exactly once.
+  claim if (old self).has_no_stranded_batch() and @jobs.is_empty() {
+    every reply: Reply {
+      outbox.times_in(@outbox.taken, reply) == @outbox.posted.count_of(reply)
+    }
+  }
+
+  messages.lines(@outbox.take_ready())
+}

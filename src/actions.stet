@@ -28,11 +28,10 @@ pub spec fn Action.id(self) -> rpc.Id? {
 
 pub type Line = single(Action) | batch(List<Action>)
 
-// How many answers it has to get under this id.
-pub spec fn Line.calls_with(self, id: rpc.Id) -> Int {
+pub spec fn Line.actions(self) -> [Action] {
   match self {
-    :single(action) => Int(action.id() == id)
-    :batch(actions) => actions.count(action => action.id() == id)
+    :single(action) => [action]
+    :batch(actions) => actions
   }
 }
 

@@ -78,6 +78,41 @@ pub spec fn Session.has_no_stranded_batch(self) -> Bool {
   every place: Place { not @is_vacant(place) }
 }
 
+// The jobs and replies that there were `before` are as they were.
+spec fn Session.only_adds_to(self, before: Session) -> Bool {
+  before.outbox.posted.is_prefix_of(@outbox.posted)
+    and before.jobs.size <= @jobs.size
+    and every i, job in before.jobs { identical(@jobs[i], job) }
+}
+
+// Since `before`, a bad call has got its error. A good one has become a job, got its right answer,
+// or been told that the connection is busy.
+spec fn Session.has_served(self, action: Action, before: Session) -> Bool {
+  match action {
+    :ignore | :cancel(_, _) => true
+    :refuse(id, error) => any i, reply in @outbox.posted {
+      i >= before.outbox.posted.size and reply == :error(id, error)
+    }
+    :calculate(calculation) => {
+      (any i, job in @jobs {
+        i >= before.jobs.size and identical(job.calculation.value, calculation)
+      })
+        or any i, reply in @outbox.posted {
+          i >= before.outbox.posted.size and is_reply_to(calculation, reply, :busy)
+        }
+    }
+  }
+}
+
+// It's the call's right answer, or else an error of that kind, and it has the call's id.
+spec fn is_reply_to(calculation: Calculation, reply: Reply, kind: rpc.ErrorKind) -> Bool {
+  match reply {
+    :solved(solved) => calculation.is_solved_by(solved)
+    :error(id, error) => id == calculation.id and error.kind == kind
+    :has_stopped_any(_, _) => false
+  }
+}
+
 pub fn new(max_digits: MaxDigits) -> Session {
   claim result.has_no_stranded_batch() and every id: rpc.Id { result.calls_with(id) == 0 }
 
@@ -89,9 +124,15 @@ pub fn Session.has_jobs(self) -> Bool { not @jobs.is_empty() }
 // Requests
 
 pub fn Session.receive(edit self, line: [u8]) {
+  spec asked = actions.read_line(line, old @max_digits).actions()
   claim every id: rpc.Id {
-    @calls_with(id)
-      == (old self).calls_with(id) + actions.read_line(line, old @max_digits).calls_with(id)
+    @calls_with(id) == (old self).calls_with(id) + asked.count(action => action.id() == id)
+  }
+
+  // Only a cancel touches other calls. However many of the messages are bad, each good one is
+  // served.
+  claim if every action in asked { action is not :cancel(_, _) } {
+    @only_adds_to(old self) and every action in asked { @has_served(action, old self) }
   }
 
   @act_on(actions.read_line(line, @max_digits))
@@ -120,6 +161,10 @@ fn Session.act_on_batch(edit self, take batch: List<Action>) {
 
   claim every place: Place { @is_vacant(place) == (old self).is_vacant(place) }
 
+  claim if every action in old batch { action is not :cancel(_, _) } {
+    @only_adds_to(old self) and every action in old batch { @has_served(action, old self) }
+  }
+
   number = @outbox.open_batch(batch.size)
   for position, action in take batch {
     invariant every id: rpc.Id {
@@ -131,6 +176,11 @@ fn Session.act_on_batch(edit self, take batch: List<Action>) {
       @is_vacant(place)
         == ((old self).is_vacant(place)
           or (place is :in_batch(own, at) and own == number and position <= at < (old batch).size))
+    }
+
+    invariant if every each in old batch { each is not :cancel(_, _) } {
+      @only_adds_to(old self)
+        and every each in (old batch)[..position] { @has_served(each, old self) }
     }
 
     @act(action, :in_batch(number, position))
@@ -146,6 +196,10 @@ fn Session.act(edit self, take action: Action, place: Place) {
 
   claim every other: Place {
     @is_vacant(other) == ((old self).is_vacant(other) and other != place)
+  }
+
+  claim if old action is not :cancel(_, _) {
+    @only_adds_to(old self) and @has_served(old action, old self)
   }
 
   match take action {
@@ -170,6 +224,18 @@ fn Session.start(edit self, take calculation: Calculation, place: Place) {
 
   claim every other: Place {
     @is_vacant(other) == ((old self).is_vacant(other) and other != place)
+  }
+
+  claim @only_adds_to(old self) and @has_served(:calculate(old calculation), old self)
+
+  // A call is only turned away for lack of room, and a quick one is answered at once.
+  claim if @outbox.posted.size > old @outbox.posted.size
+      and @outbox.posted.last() is some(:error(_, _)) {
+    Session.has_room_for returned false
+  }
+
+  claim if (old calculation).estimate.cost <= max_quick_cost(place) {
+    @jobs.size == old @jobs.size and @outbox.posted.last() is some(:solved(_))
   }
 
   estimate = calculation.estimate
@@ -249,7 +315,9 @@ pub type Outcome = advanced(Frozen<Calculation>) | stopped
 
 // Does the slice's share of the work. The session isn't involved, so this can run on any thread.
 pub fn Slice.run(self) -> Outcome {
-  claim result is :advanced(after) and after.goal() == @calculation.goal()
+  claim result is :advanced(after)
+    and after.id == @calculation.id
+    and after.goal() == @calculation.goal()
 
   var advanced = @calculation.value
   advanced.advance(slice_cost)
@@ -258,6 +326,23 @@ pub fn Slice.run(self) -> Outcome {
 
 // Returns none if there's no job, or if the last slice hasn't been finished.
 pub fn Session.next_slice(edit self) -> Slice? {
+  claim (result is none) == (old @running is not none or @jobs.is_empty())
+
+  // It's the oldest job's turn, or else no job has less of its estimate left.
+  claim if result is some(slice) {
+    any i, job in @jobs {
+      identical(job.calculation, slice.calculation)
+        and @running == job.number
+        and if old @turn == 3 {
+          i == 0
+        } else {
+          every other in @jobs { job.cost_left() <= other.cost_left() }
+        }
+    }
+  }
+
+  claim if result is not none { @turn == schedule.next_turn(old @turn) }
+
   if @running is not none { return none }
   position = try schedule.pick(@jobs.map(job => job.cost_left()), @turn)
   @turn = schedule.next_turn(@turn)
@@ -273,6 +358,26 @@ fn Job.cost_left(self) -> Int {
 
 // Takes the outcome of the last slice that was handed out, and drops it if its job was canceled.
 pub fn Session.finish_slice(edit self, outcome: Outcome) {
+  claim if (old @jobs).find_where(job => job.number == old @running) is some(at) {
+    if outcome is :advanced(after) and after.solved() is none {
+      @outbox.posted == old @outbox.posted
+        and identical(@jobs.without(at), (old @jobs).without(at))
+        and identical(@jobs[at].calculation, after)
+    } else {
+      identical(@jobs, (old @jobs).without(at))
+        and @outbox.posted.last() is some(reply)
+        and @outbox.posted == old @outbox.posted + [reply]
+        and reply.id() == (old @jobs)[at].id()
+        and if outcome is :advanced(after) {
+          reply is :solved(solved) and after.is_solved_by(solved)
+        } else {
+          reply is :error(_, _)
+        }
+    }
+  } else {
+    identical(@jobs, old @jobs) and @outbox.posted == old @outbox.posted
+  }
+
   number = @running.take() else panic("no slice is running")
   position = @jobs.find_where(job => job.number == number) else return
   :advanced(advanced) = outcome else {

@@ -54,6 +54,7 @@ type Conversation {
   max_line_size: Size,
   is_in_overlong_line: Bool = false,  // It's been refused, and the rest of it is to be dropped.
 }
+  claim @session.has_no_stranded_batch()
 
 fn converse(edit connection: listener.Connection, changed: tasks.Notify, max_digits: MaxDigits) {
   var conversation = Conversation {

@@ -197,14 +197,4 @@ proof fn zeros_are_ignored(text: [u8], zeros: Int) {
 
 proof fn only_zero_is_zero(digits: Digits) {
   claim (digits == "0") == (value_of_digits(digits, 10) == 0)
-
-  if digits != "0" { is_positive(digits) }
-}
-
-proof fn is_positive(digits: [u8]) {
-  decreases digits.size
-  require digits.size > 0, '1' <= digits[0] <= '9'
-  claim value_of_digits(digits, 10) > 0
-
-  if digits.size > 1 { is_positive(digits[..digits.size - 1]) }
 }

@@ -140,7 +140,6 @@ proof fn a_batch_awaits_something(outbox: Outbox) {
   claim outbox.batches.is_empty() or any place: Place { outbox.awaits(place) }
 
   if outbox.batches.entry_list().first() is some(entry) {
-    prove entry.value.unsettled > 0
     if entry.value.slots.find_where(slot => slot is :waiting) is some(position) {
       prove outbox.awaits(:in_batch(entry.key, position))
     }

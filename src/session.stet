@@ -167,20 +167,10 @@ fn Session.act_on_batch(edit self, take batch: List<Action>) {
 
   number = @outbox.open_batch(batch.size)
   for position, action in take batch {
-    invariant every id: rpc.Id {
-      @calls_with(id)
-        == (old self).calls_with(id) + (old batch)[..position].count(each => each.id() == id)
-    }
-
     invariant every place: Place {
       @is_vacant(place)
         == ((old self).is_vacant(place)
           or (place is :in_batch(own, at) and own == number and position <= at < (old batch).size))
-    }
-
-    invariant if every each in old batch { each is not :cancel(_, _) } {
-      @only_adds_to(old self)
-        and every each in (old batch)[..position] { @has_served(each, old self) }
     }
 
     @act(action, :in_batch(number, position))
@@ -297,7 +287,6 @@ fn answer_with_error(edit replies: Outbox, jobs: [Job], error: rpc.Error) {
   }
 
   for at, job in jobs {
-    invariant replies.posted == old replies.posted + errors_for(jobs[..at], error)
     invariant every place: Place {
       replies.awaits(place) == ((old replies).awaits(place) and jobs_at(jobs[..at], place) == 0)
     }
@@ -408,12 +397,7 @@ fn Job.new_percent(edit self) -> Int? {
 pub fn Session.fail_all_jobs(edit self, error: rpc.Error) {
   claim @jobs.is_empty()
 
-  while @has_jobs() {
-    invariant every id: rpc.Id { @calls_with(id) == (old self).calls_with(id) }
-    invariant every place: Place { @is_vacant(place) == (old self).is_vacant(place) }
-
-    @fail_job(0, error)
-  }
+  while @has_jobs() { @fail_job(0, error) }
 }
 
 fn Session.fail_job(edit self, position: Size, error: rpc.Error) {

@@ -48,6 +48,11 @@ pub type Session {
   turn: schedule.Turn = 0,
   outbox: Outbox = Outbox(),
 }
+  // Jobs are in the order that they came, and no two have the same number.
+  claim every i, job in @jobs {
+    job.number <= @last_number and every earlier in 0..i { @jobs[earlier].number < job.number }
+  }
+
   // A job's place in a batch is still open, and no other job has it.
   claim every place: Place {
     place is :own_line or jobs_at(@jobs, place) <= Int(@outbox.awaits(place))
@@ -98,17 +103,16 @@ spec fn Session.has_served(self, action: Action, before: Session) -> Bool {
         i >= before.jobs.size and identical(job.calculation.value, calculation)
       })
         or any i, reply in @outbox.posted {
-          i >= before.outbox.posted.size and is_reply_to(calculation, reply, :busy)
+          i >= before.outbox.posted.size and is_answer_or_busy(reply, calculation)
         }
     }
   }
 }
 
-// It's the call's right answer, or else an error of that kind, and it has the call's id.
-spec fn is_reply_to(calculation: Calculation, reply: Reply, kind: rpc.ErrorKind) -> Bool {
+spec fn is_answer_or_busy(reply: Reply, calculation: Calculation) -> Bool {
   match reply {
     :solved(solved) => calculation.is_solved_by(solved)
-    :error(id, error) => id == calculation.id and error.kind == kind
+    :error(id, error) => id == calculation.id and error.kind is :busy
     :has_stopped_any(_, _) => false
   }
 }
@@ -190,6 +194,10 @@ fn Session.act(edit self, take action: Action, place: Place) {
 
   claim if old action is not :cancel(_, _) {
     @only_adds_to(old self) and @has_served(old action, old self)
+  }
+
+  claim if old action is :cancel(_, target) {
+    identical(@jobs, (old @jobs).filter(job => job.id() != target))
   }
 
   match take action {

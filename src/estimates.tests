@@ -88,6 +88,14 @@ test "an estimate counts the last digit of an answer that only just reaches a po
   check_size(call("root", "[{radicand}, {degree}, {zeros}]"), length + 1 + zeros)
 }
 
+test "rounding a short operand's logarithm doesn't lose a digit" {
+  for n in 1..=21 {
+    check_size(call("multiply", "[{Int(2).pow(n)}, {Int(5).pow(n)}]"), n + 1)
+  }
+
+  for a in 1..1000 { check_size(call("add", "[{a}, {1000 - a}]"), 4) }
+}
+
 // A number that's been rounded up to 40 digits, with `zeros` after them.
 data Rounded { leading: Nat, zeros: Size = 0 }
 
@@ -197,6 +205,7 @@ test "the estimated cost is within a factor of two of what the steps add up to" 
     call("factorial", "[5000]"),
     call("root", "[2, 2, 10000]"),
     call("root", "[2, 1000, 20]"),
+    call("root", "[\"{random_digits(4096, 1)}/{random_digits(16_384, 2)}\"]"),
   )
 
   var job = work.plan(example)
@@ -217,4 +226,42 @@ test "the estimated cost of reducing a fraction is within a factor of two as wel
   var job = work.plan(example)
   job.advance(F64.infinity())
   expect 0.5 < job.spent / estimate(example).cost < 2.0
+}
+
+type OperandSize = Int where 0 <= it <= 7
+
+// A call that's estimated too low may be taken for a quick one, and hold up every connection.
+test "no call costs over twice its estimate, however lopsided its operands are" (
+  sizes: [OperandSize; 3],
+  small: SmallDegree,
+) {
+  set_time_limit(120s)
+  (a, b, c) = (
+    random_digits(Int(4).pow(sizes[0]), 1),
+    random_digits(Int(4).pow(sizes[1]), 2),
+    random_digits(Int(4).pow(sizes[2]), 3),
+  )
+  examples = [
+    call("add", "[\"{a}/{b}\", {c}]"),
+    call("divide", "[\"{a}/{b}\", {c}]"),
+    call("power", "[\"{a}/{b}\", 0]"),
+    call("power", "[{a}, 0]"),
+    call("root", "[\"{a}/{b}\", {small}]"),
+    call("root", "[\"1/{a}\", {small}, {c.size / small}]"),
+  ]
+
+  for example in examples {
+    var job = work.plan(example)
+    job.advance(F64.infinity())
+    expect job.spent < 2.0 * estimate(example).cost + 50e3  // Even a tiny call takes some steps.
+  }
+}
+
+test "an operand may be four times the size limit, and no more" {
+  (method, params) = each(("power", "[#, 0]"), ("power", `["1/#", 0]`), ("root", `["1/#"]`))
+  check(method, params.replace("#", "7".repeat(400)), 100)
+  expect check(method, params.replace("#", "7".repeat(401)), 100) fails rpc.Error {
+    kind: :too_large,
+    ..,
+  }
 }

@@ -48,6 +48,7 @@ test "a malformed message gets the standard's error" {
   expect replies(`{"jsonrpc":"2.0","method":"foobar,"params":"bar","baz]`) == ["null error -32700"]
   expect replies(`{"jsonrpc":"2.0","method":1,"params":"bar"}`) == ["null error -32600"]
   expect replies(`{"jsonrpc":"2.0","method":"add","id":[1]}`) == ["null error -32600"]
+  expect replies(`{"jsonrpc":"2.0","method":"add","id":true}`) == ["null error -32600"]
   expect replies(`{"jsonrpc":"1.0","method":"add","id":4}`) == ["4 error -32600"]
   expect replies(request(4, "add", "null")) == ["4 error -32600"]
   expect replies(request(4, "foobar", "[]")) == ["4 error -32601"]
@@ -61,6 +62,27 @@ test "an operand that isn't exact is refused" {
 test "params that are missing or left over are refused" {
   params = each("[]", "[1]", "[1, 2, 3]", `{"a": 1}`, `{"a": 1, "b": 2, "c": 3}`)
   expect replies(request(1, "add", params)) == ["1 error -32602"]
+}
+
+test "no method takes more params than it has" {
+  (method, params) = each(
+    ("subtract", "1, 2"),
+    ("multiply", "1, 2"),
+    ("divide", "1, 2"),
+    ("power", "1, 2"),
+    ("factorial", "1"),
+    ("root", "1, 2, 3"),
+    ("cancel", "1"),
+  )
+
+  expect replies(request(1, method, "[{params}]"))[0].starts_with("1 = ")
+  expect replies(request(1, method, "[{params}, 4]")) == ["1 error -32602"]
+}
+
+test "an error has the standard's members, and says what was wrong" {
+  expect full_replies(request(1, "divide", "[1, 0]")) == [
+    `{"jsonrpc":"2.0","id":1,"error":{"code":1,"message":"Undefined result","data":"division by zero"}}`,
+  ]
 }
 
 test "a batch gets one array, with nothing for its notifications" {
@@ -294,6 +316,12 @@ test "progress rises toward 100, and then the answer comes" {
   expect last > 75
 }
 
+test "a notice has the id of the job that's being worked on" {
+  var session = session_with([long_call(1), request(2, "factorial", "[30000]")])
+  session.run_slices(1)
+  expect all_summaries(session.take_output()).map(line => line[..4]) == ["2 at"]
+}
+
 test "a cancel answers the call at once, and its running slice is dropped" {
   var session = session_with([short_call(1), medium_call(2)])
   slice = session.next_slice() else panic("no job")
@@ -345,6 +373,19 @@ test "replies that wait in a batch use up the connection's room" {
   session.receive(batch([short_call(2), long_id]))
   session.receive(short_call(3))
   expect session.said() == ["3 error -32001"]
+}
+
+test "a job's id uses up room too, and so does an answer that waits in a batch" {
+  with_long_id = short_call(1).replace(`"id":1`, `"id":` + "1".repeat(1 << 20))
+  with_answers = batch([short_call(1)] + List.filled(999, request(2, "power", "[10, 1000]")))
+  var session = new(15_000)
+  line = each(with_long_id, with_answers)
+  for _ in 0..4 { session.receive(line) }
+  expect session.said() == []
+
+  session.receive(line)
+  session.receive(line)
+  expect session.said().last()?.contains("1 error -32001") == true
 }
 
 test "a bad call's reply doesn't take the room that a good call in its batch needs" {

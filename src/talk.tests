@@ -1,6 +1,6 @@
 // Work takes no time in a simulation, so these tests run a server whose slices take a minute each.
 import cli
-import server/scenarios { checkpoint, close, send_sigterm, wait, write_bytes }
+import server/scenarios { checkpoint, close, send_sigterm, wait, write_bytes, write_bytes_until }
 import ./wire { request, summaries }
 
 data SlowOptions is cli.Cli { listen: net.Address }
@@ -55,6 +55,14 @@ test "a client is only idle from when its last answer was sent" with scenarios {
     expect is_open("a")
     wait(2s)
     expect not is_open("a")
+  })
+}
+
+test "a client may wait in silence for as long as its call takes" with scenarios {
+  with_slow_server(() => {
+    expect send("a", request(1, "factorial", "[40000]")) == []
+    output = write_bytes_until("a", "", 1h, reply => reply.bytes().ends_with("\"}\n"))
+    expect summaries(output.bytes().utf8_lossy()) == ["1 = 166714 digits"]
   })
 }
 

@@ -192,7 +192,8 @@ fn Pending.step(edit self) -> Cost {
 }
 
 fn Fraction.cost_of_dividing(self) -> Cost {
-  cost.divide(cost.digits(@numerator.magnitude), cost.digits(@denominator.magnitude))
+  divisor = cost.digits(@denominator.magnitude)
+  cost.divide(max(cost.digits(@numerator.magnitude) - divisor, 0.0), divisor)
 }
 
 fn Ending.start(self, fraction: Fraction) -> Stage {

@@ -168,6 +168,25 @@ def overtaking_and_canceling():
     assert client.reply() == {"jsonrpc": "2.0", "id": "stop", "result": True}
 
 
+def sums_during_one_long_step():
+    """Nearly all of this call is one step. Thousands of sums fit in it, unless they wait for it."""
+    client, sums = Client(), 0
+    client.send(request("slow", "power", "7" * (4 * LIMIT), 0), request("sum", "add", 2, 3))
+    while client.reply()["id"] == "sum":
+        sums += 1
+        client.send(request("sum", "add", 2, 3))
+    assert sums >= 10, sums
+
+
+def writing_before_reading():
+    """The answers fill the sockets' buffers long before the last call is written."""
+    client = Client()
+    client.socket.settimeout(30)
+    client.socket.setsockopt(socket.SOL_SOCKET, socket.SO_SNDBUF, 1 << 16)
+    client.send(*({**request(id, "power", 10, 5000), "padding": " " * 900} for id in range(4000)))
+    assert [client.reply()["id"] for _ in range(4000)] == list(range(4000))
+
+
 def half_close():
     """The last line has no newline, as from printf."""
     client = Client()
@@ -210,6 +229,8 @@ def main():
             list(pool.map(random_calls, range(6)))
         largest_calls()
         overtaking_and_canceling()
+        sums_during_one_long_step()
+        writing_before_reading()
         half_close()
         half_close_in_overlong_line()
 

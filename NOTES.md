@@ -19,6 +19,7 @@
 - The estimate is made before anything cancels, so `"1000/1000"` to a huge power is refused. It can also be a digit over, as for a long run of nines.
 - A call is also refused if an intermediate number would be over four times the size limit. For a root, that number has `degree` times `places` more digits than the radicand.
 - An exponent, `n`, `degree` or `places` beyond 10^15 is an invalid param. So is an operand with a decimal point or an exponent, and a param that the method doesn't have.
+- An exponent, `n`, `degree` or `places` that's given as a string may begin with `+`. An operand may not.
 - Zero to the power zero is 1. A negative root that's cut off to zero has no minus sign.
 - A call is quick if it's estimated at up to 1 ms, or 0.1 ms in a batch. It's answered as it's read, and is never refused for lack of room.
 - Each connection runs one slice at a time, of about 5 ms. One operation on the longest numbers can't be split, and takes up to about 0.3 s at the default limit.
@@ -27,7 +28,7 @@
 - A client may reuse an id. Each of those calls is answered, and a cancel stops them all. Ids are compared as JSON text, so `1`, `1.0` and `"1"` differ.
 - A batch has at most 1,000 requests, and its replies keep their order.
 - A connection may have 1,000 long calls waiting, or about 32 at the size limit. Replies that wait in a batch use up that room too, but not for the calls of their own batch.
-- A line may have 1 MiB plus four bytes for each digit of the size limit. A longer one, or one that isn't JSON, gets an error with a null id, and the connection carries on. Blank lines are ignored.
+- A line may have 1 MiB plus four bytes for each digit of the size limit. A longer one, or one that isn't JSON, gets an error with a null id, and the connection carries on. Other calls are worked on while the rest of a long line arrives. Blank lines are ignored.
 - A client that closes only its sending side still gets its answers, even for a last line with no newline. If it disconnects, its work is dropped.
 - A client that reads nothing for 60 s while answers are waiting is disconnected, and loses those answers and its unfinished calls. Until it reads, its long calls are paused, and the server takes in at most another line's worth of bytes.
 - A connection with no calls waiting is closed after 60 s of silence.

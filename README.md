@@ -55,19 +55,26 @@ NOTES.md has the limits and the smaller rules.
 
 ## What's proved, and what's tested
 
+The proofs start after a line has been parsed as JSON, and stop before a reply is written as JSON. They say nothing of work that panics or never ends, and they rely on the claims of Stet's big-number library.
+
 Proved:
-- If the work on a call finishes, its answer has exactly the characters that src/meaning.stet defines, however it was cut into slices. That covers converting the operands' digits, the arithmetic, reducing a fraction, a root and its `exact` flag, and printing.
-- The size check refuses a call exactly when its estimate is over the limit, or that of an intermediate number is over four times the limit.
-- Given the calls' remaining costs, the scheduler picks the cheapest in three turns of four. The oldest call gets one of any four turns in a row.
-- Canceling an id takes the calls with that id out of the waiting work, and leaves the others as they were.
+- **Exact digits.** An answer has exactly the characters that src/asked.stet and src/meaning.stet define for the params that the client wrote, however the work was cut into slices. That covers reading signs and digits, each arithmetic method, a negative exponent, reducing a fraction, a root and its `exact` flag, and printing. The answer has the id of the call that asked for it.
+- **Valid calls are accepted.** A call with well-formed params and a defined result is refused only for a param that's left over, by the size check, or for lack of room. Finding the left-over params and measuring the room are only tested.
+- **The size check comes first.** It refuses a call exactly when its estimate is over the limit, or that of an intermediate number is over four times the limit. No work is even planned for a call that hasn't passed it. The estimates themselves are only tested.
+- **A bad call spoils no others.** What to do about each message of a batch is decided from that message alone. In a line with no valid `cancel`, each bad call gets its error, each good one is answered, started or told that there's no room, and earlier calls are left as they were.
+- **One answer for each call.** Under each id, the answers given and the calls still being worked on add up to the calls received. Once no work is left, no batch is still waiting, and each answer is handed over for sending exactly once.
+- **Canceling** an id stops the calls with that id, answers each of them as canceled, and leaves the other waiting calls as they were.
+- **Short calls go first.** A call that's estimated as quick is worked out as it's received. In three turns of four, the slice goes to the call with the least cost left, and the oldest call gets one of any four turns in a row. The threshold for quick, and working out the cost that's left, are only tested.
 
 Only tested:
-- Reading a call from JSON, which includes turning `subtract`, `divide` and a negative exponent into a sum, a product and an inverted base, and writing the answer as JSON.
-- That the work finishes without a panic, and that the size check comes before it.
-- That no answer is larger than its estimate, and that the estimated costs are about right.
-- That every call gets one answer with its own id, that a slice goes back to its own call, and that a bad call doesn't spoil its batch.
-- Overtaking on a real connection, progress notices, quotas and shutdown.
+- Finding a request's id, method and params, reading a cancel's target, and writing replies as JSON.
+- That the work finishes without a panic.
+- That no answer is larger than its estimate, which is tried up to the highest size limit, and that the estimated costs are about right.
+- The order of what's sent: that a batch's replies keep their order, and that no progress notice follows its answer.
+- Everything that touches a socket or a thread: overtaking on a real connection, keeping connections apart, carrying a slice to the helper thread and back, overlong lines, the time limits and shutdown.
 
-test/run.py compares the built server's answers with Python's, for every method, at up to a million digits.
+Drawn batches with every kind of bad call are compared with the replies that their calls get alone. test/run.py compares the built server's answers with Python's, for every method, at up to a million digits.
 
-Checked at run time: a slice that panics or runs out of memory fails only its own call, with error -32603.
+Checked at run time:
+- A slice that panics or runs out of memory fails only its own call, with error -32603. A quick call isn't run in a slice, so a panic there would end its connection.
+- Work that comes back from the helper thread has the id of the call that it's taken for. If it didn't, the connection would end.

@@ -60,7 +60,7 @@ The proofs start after a line has been parsed as JSON, and stop before a reply i
 Proved:
 - **Exact digits.** An answer has exactly the characters that src/asked.stet and src/meaning.stet define for the params that the client wrote, however the work was cut into slices. That covers reading signs and digits, each arithmetic method, a negative exponent, reducing a fraction, a root and its `exact` flag, and printing. The answer has the id of the call that asked for it.
 - **Valid calls are accepted.** A call with well-formed params and a defined result is refused only for a param that's left over, by the size check, or for lack of room. Finding the left-over params and measuring the room are only tested.
-- **The size check comes first.** It refuses a call exactly when its estimate is over the limit, or that of an intermediate number is over four times the limit. No work is even planned for a call that hasn't passed it. The estimates themselves are only tested.
+- **The size check comes first.** It refuses a call exactly when its estimate is over the limit, or that of an intermediate number is over four times the limit. No work is done on a call that hasn't passed it. The estimates themselves are only tested.
 - **A bad call spoils no others.** What to do about each message of a batch is decided from that message alone. In a line with no valid `cancel`, each bad call gets its error, each good one is answered, started or told that there's no room, and earlier calls are left as they were.
 - **One answer for each call.** Under each id, the answers given and the calls still being worked on add up to the calls received. Once no work is left, no batch is still waiting, and each answer is handed over for sending exactly once.
 - **Canceling** an id stops the calls with that id, answers each of them as canceled, and leaves the other waiting calls as they were.

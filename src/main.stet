@@ -11,7 +11,7 @@ import ./talk
 import ./work
 import ./worker
 
-// No work exists, let alone starts, unless its call has passed the size check.
+// All work is held by a Calculation, which only a call that's passed the size check can become.
 claim never uses work.plan except [Calculation.new]
 
 data Options is cli.Cli {

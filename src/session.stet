@@ -63,6 +63,8 @@ pub type Session {
     every id: rpc.Id { @calls_with(id) == (old self).calls_with(id) }
   }
 
+  claim every pub method except [next_slice] { @turn == old @turn }
+  claim every pub method { @max_digits == old @max_digits }
   claim every pub method {
     if (old self).has_no_stranded_batch() { @has_no_stranded_batch() }
   }

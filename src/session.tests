@@ -272,6 +272,13 @@ test "a quick call passes a full batch of calls that would each be quick alone" 
   expect session.said() == [`2 = "3"`]
 }
 
+test "a batch of short sums overtakes a huge factorial" {
+  sum = request(2, "add", "[{"9".repeat(1500)}, {"9".repeat(1500)}]")
+  var session = session_with([long_call(1), batch(List.filled(60, sum))])
+  session.run_slices()
+  expect session.said().map(line => line[..4]) == ["[2 =", "1 = "]
+}
+
 test "an endless stream of shorter jobs doesn't hold a long one back" {
   var session = session_with([long_call(1)])
   for _ in 0..40 {

@@ -279,6 +279,30 @@ test "a batch of short sums overtakes a huge factorial" {
   expect session.said().map(line => line[..4]) == ["[2 =", "1 = "]
 }
 
+type ShortExponent = Int where 2000 <= it <= 16_000
+type Copies = Int where 1 <= it <= 25
+
+test "short calls wait for less than a slice of a long one for each slice's worth of their own" (
+  groups: [(ShortExponent, Copies, Bool); 3],
+) {
+  set_time_limit(120s)
+  var session = session_with([request(1, "factorial", "[205022]")])
+  for (exponent, copies, is_batch) in groups {
+    lines = List.filled(copies, request(2, "power", "[10, {exponent}]"))
+    for line in if is_batch { [batch(lines)] } else { lines } { session.receive(line) }
+  }
+
+  own_cost = session.jobs[1..].sum(job => job.cost_left())
+  var slices_waited = 0
+  while session.jobs.size > 1 {
+    before = session.jobs[0].cost_left()
+    session.run_slices(1)
+    if session.jobs[0].cost_left() != before { slices_waited += 1 }
+  }
+
+  expect slices_waited * 5_000_000 <= own_cost
+}
+
 test "an endless stream of shorter jobs doesn't hold a long one back" {
   var session = session_with([long_call(1)])
   for _ in 0..40 {

@@ -22,7 +22,7 @@
 - An exponent, `n`, `degree` or `places` that's given as a string may begin with `+`. An operand may not.
 - Zero to the power zero is 1. A negative root that's cut off to zero has no minus sign.
 - A call is quick if it's estimated at up to 1 ms, or 0.1 ms in a batch. It's answered as it's read, and is never refused for lack of room.
-- Each connection runs one slice at a time, of about 5 ms. One operation on the longest numbers can't be split, and takes up to about 0.3 s at the default limit.
+- Each connection runs one turn at a time, of about 5 ms. That's a slice of one call, or as many short calls as fit. One operation on the longest numbers can't be split, and takes up to about 0.3 s at the default limit.
 - A progress notice is sent when a call has gained at least 5 percent, and never says 100.
 - Arithmetic that's sent as a notification isn't done. A `cancel` that's sent as one is.
 - A client may reuse an id. Each of those calls is answered, and a cancel stops them all. Ids are compared as JSON text, so `1`, `1.0` and `"1"` differ.

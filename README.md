@@ -64,7 +64,7 @@ Proved:
 - **A bad call spoils no others.** What to do about each message of a batch is decided from that message alone. In a line with no valid `cancel`, each bad call gets its error, each good one is answered, started or told that there's no room, and earlier calls are left as they were.
 - **One answer for each call.** Under each id, the answers given and the calls still being worked on add up to the calls received. Once no work is left, no batch is still waiting, and each answer is handed over for sending exactly once.
 - **Canceling** an id stops the calls with that id, answers each of them as canceled, and leaves the other waiting calls as they were.
-- **Short calls go first.** A call that's estimated as quick is worked out as it's received. In three turns of four, the slice goes to the call with the least cost left, and the oldest call gets one of any four turns in a row. The threshold for quick, and working out the cost that's left, are only tested.
+- **Short calls go first.** A call that's estimated as quick is worked out as it's received. Three turns of four go to the calls with the least cost left, and the oldest call gets one of any four turns in a row. Calls share a turn only if they have 5 ms of estimated work or less between them. The threshold for quick, working out the cost that's left, and that a turn takes as many short calls as fit, are only tested.
 
 Only tested:
 - Finding a request's id, method and params, reading a cancel's target, and writing replies as JSON.

@@ -1,24 +1,52 @@
-// Decides which of a connection's long calls gets the next slice.
+// Decides which of a connection's long calls get a slice in the next turn.
 
 // One turn in this many goes to the oldest call, so that shorter ones can't hold it back forever.
 pub const turns_per_round = 4
 
+// About how much work one turn is, in the units of cost.stet.
+pub const turn_cost = 5_000_000
+
 pub type Turn = Int where 0 <= it < turns_per_round
 
-// `costs_left` has an item for each call, oldest first. Returns a position in it.
-pub fn pick(costs_left: [Int], turn: Turn) -> Size? {
-  claim (result is none) == costs_left.is_empty()
-  claim if result is some(chosen) {
-    chosen < costs_left.size
-      and if turn == 3 {
-        chosen == 0
-      } else {
-        every left in costs_left { costs_left[chosen] <= left }
-      }
+// `costs_left` has an item for each call, oldest first. Returns positions in it.
+//
+// Short calls share a turn. With one each, every few of them would wait for a slice of the oldest
+// call, and each would wait for a helper thread.
+pub fn pick(costs_left: [Int], turn: Turn) -> List<Size> {
+  claim result.is_empty() == costs_left.is_empty()
+  claim every chosen in result { chosen < costs_left.size }
+  claim if turn == 3 {
+    result.is_empty() or result == [0]
+  } else {
+    every chosen in result {
+      every other, left in costs_left { result.has(other) or costs_left[chosen] <= left }
+    }
   }
 
-  if costs_left.is_empty() { return none }
-  if turn == turns_per_round - 1 { 0 } else { costs_left.find_min_by(left => left) }
+  // No call is held up by sharing a turn with a long one.
+  claim result.size <= 1 or result.sum(chosen => costs_left[chosen]) <= 5_000_000
+
+  if costs_left.is_empty() { return [] }
+  if turn == turns_per_round - 1 { return [0] }
+
+  shortest_first = List<Size>.filled_by(costs_left.size, at => at).sorted_by(at => costs_left[at])
+  var picked = List<Size>(), total = 0
+  for position in shortest_first {
+    invariant picked.size <= total <= turn_cost
+    invariant picked.sum(chosen => costs_left[chosen]) == total
+      or (picked.size == 1 and total == turn_cost)
+
+    total += share_of_turn(costs_left[position])
+    if total > turn_cost { break }
+    picked.push(position)
+  }
+
+  picked
+}
+
+// A call that has outrun its estimate may have any amount left.
+fn share_of_turn(cost_left: Int) -> Int {
+  if 0 < cost_left < turn_cost { cost_left } else { turn_cost }
 }
 
 pub fn next_turn(turn: Turn) -> Turn { (turn + 1) % turns_per_round }
@@ -26,12 +54,14 @@ pub fn next_turn(turn: Turn) -> Turn { (turn + 1) % turns_per_round }
 // Whatever other calls come and go, the oldest gets one of any four turns in a row.
 pub proof fn oldest_is_never_starved(turn: Turn, a: [Int], b: [Int], c: [Int], d: [Int]) {
   require a.size > 0, b.size > 0, c.size > 0, d.size > 0
-  claim pick(a, turn) == 0
-    or pick(b, next_turn(turn)) == 0
-    or pick(c, next_turn(next_turn(turn))) == 0
-    or pick(d, next_turn(next_turn(next_turn(turn)))) == 0
+  claim pick(a, turn) == [0]
+    or pick(b, next_turn(turn)) == [0]
+    or pick(c, next_turn(next_turn(turn))) == [0]
+    or pick(d, next_turn(next_turn(next_turn(turn)))) == [0]
 }
 
-expect pick([], 3) is none
-expect pick([9, 2, 5, 2], 0) == 1
-expect pick([9, 2, 5, 2], 3) == 0
+expect pick([], 3) == []
+expect pick([9_000_000, 2_000_000, 4_000_000, 2_000_000], 0) == [1, 3]
+expect pick([9_000_000, 8_000_000], 0) == [1]
+expect pick([2, -1, 2], 0) == [1]
+expect pick([9, 2, 5, 2], 3) == [0]

@@ -15,7 +15,7 @@ import ./schedule
 const max_jobs = 1000
 
 // A slice ends with the step that passes this cost. One step on the longest numbers takes longer.
-const slice_cost: Cost = 5e6
+const slice_cost: Cost = F64(schedule.turn_cost)
 
 // A progress notice is sent when a job has gained this many percent since the last one.
 const progress_step = 5
@@ -44,7 +44,7 @@ pub type Session {
   max_digits: MaxDigits,
   jobs: List<Job> = [],  // The oldest is first.
   last_number: Int = 0,
-  running: Int? = none,  // The number of the job whose slice has been handed out.
+  running: List<Int> = [],  // The numbers of the jobs whose slices have been handed out.
   turn: schedule.Turn = 0,
   outbox: Outbox = Outbox(),
 }
@@ -63,7 +63,7 @@ pub type Session {
     every id: rpc.Id { @calls_with(id) == (old self).calls_with(id) }
   }
 
-  claim every pub method except [next_slice] { @turn == old @turn }
+  claim every pub method except [next_slices] { @turn == old @turn }
   claim every pub method { @max_digits == old @max_digits }
   claim every pub method {
     if (old self).has_no_stranded_batch() { @has_no_stranded_batch() }
@@ -323,31 +323,29 @@ pub fn Slice.run(self) -> Outcome {
   :advanced(Frozen.of(advanced))
 }
 
-// Returns none if there's no job, or if the last slice hasn't been finished.
-pub fn Session.next_slice(edit self) -> Slice? {
-  claim (result is none) == (old @running is not none or @jobs.is_empty())
-
-  // It's the oldest job's turn, or else no job has less of its estimate left.
-  claim if result is some(slice) {
-    any i, job in @jobs {
-      identical(job.calculation, slice.calculation)
-        and @running == job.number
-        and if old @turn == 3 {
-          i == 0
-        } else {
-          every other in @jobs { job.cost_left() <= other.cost_left() }
-        }
-    }
+// Hands out the next turn's slices. There are none until all of the last turn's are finished.
+pub fn Session.next_slices(edit self) -> List<Slice> {
+  spec picked = schedule.pick((old self).costs_left(), old @turn)
+  claim identical(@jobs, old @jobs)
+  claim if not (old @running).is_empty() or @jobs.is_empty() {
+    result.is_empty() and @turn == old @turn and @running == old @running
+  } else {
+    @turn == schedule.next_turn(old @turn)
+      and result.size == picked.size
+      and @running.size == picked.size
+      and every i, at in picked {
+        identical(result[i].calculation, @jobs[at].calculation) and @running[i] == @jobs[at].number
+      }
   }
 
-  claim if result is not none { @turn == schedule.next_turn(old @turn) }
-
-  if @running is not none { return none }
-  position = try schedule.pick(@jobs.map(job => job.cost_left()), @turn)
+  if not @running.is_empty() or not @has_jobs() { return [] }
+  positions = schedule.pick(@costs_left(), @turn)
   @turn = schedule.next_turn(@turn)
-  @running = @jobs[position].number
-  Slice { calculation: @jobs[position].calculation }
+  @running = positions.map(at => @jobs[at].number)
+  positions.map(at => Slice { calculation: @jobs[at].calculation })
 }
+
+fn Session.costs_left(self) -> List<Int> { @jobs.map(job => job.cost_left()) }
 
 // This is negative once a job has outrun its estimate.
 fn Job.cost_left(self) -> Int {
@@ -355,9 +353,10 @@ fn Job.cost_left(self) -> Int {
     else panic("the size limit bounds a job's cost")
 }
 
-// Takes the outcome of the last slice that was handed out, and drops it if its job was canceled.
+// Takes the slices' outcomes in the order that they were handed out, one in each call. It drops one
+// whose job was canceled.
 pub fn Session.finish_slice(edit self, outcome: Outcome) {
-  claim if (old @jobs).find_where(job => job.number == old @running) is some(at) {
+  claim if (old @jobs).find_where(job => job.number == (old @running).first()) is some(at) {
     if outcome is :advanced(after) and after.solved() is none {
       @outbox.posted == old @outbox.posted
         and identical(@jobs.without(at), (old @jobs).without(at))
@@ -377,7 +376,7 @@ pub fn Session.finish_slice(edit self, outcome: Outcome) {
     identical(@jobs, old @jobs) and @outbox.posted == old @outbox.posted
   }
 
-  number = @running.take() else panic("no slice is running")
+  number = @running.remove(0)
   position = @jobs.find_where(job => job.number == number) else return
   :advanced(advanced) = outcome else {
     error = rpc.Error { kind: :internal_error, detail: "the work failed, or ran out of memory" }

@@ -8,8 +8,12 @@ fn session_with(lines: [Text]) -> Session {
   session
 }
 
-fn Session.run_slices(edit self, count: Int = Int.max_value()) {
-  for _ in 0..count { @finish_slice((@next_slice() else return).run()) }
+fn Session.run_slices(edit self, turns: Int = Int.max_value()) {
+  for _ in 0..turns {
+    slices = @next_slices()
+    if slices.is_empty() { return }
+    for slice in slices { @finish_slice(slice.run()) }
+  }
 }
 
 fn Session.said(edit self) -> List<Text> { summaries(@take_output()) }
@@ -224,7 +228,7 @@ test "a root's result says whether it's exact" {
 
 test "a quick call is answered at once, even while a slice is running" {
   var session = session_with([long_call(1)])
-  slice = session.next_slice() else panic("no job")
+  [slice] = session.next_slices() else panic("one job gets the turn")
   session.receive(request(2, "add", "[1, 2]"))
   expect session.said() == [`2 = "3"`]
 
@@ -323,8 +327,8 @@ test "a batch waits for its slowest call and keeps its order, and other lines pa
 
 test "a slice that's stopped fails only its own call" {
   var session = session_with([batch([medium_call(1), short_call(2)])])
-  expect session.next_slice() is not none
-  expect session.next_slice() is none
+  expect session.next_slices().size == 1
+  expect session.next_slices().is_empty()
   session.finish_slice(:stopped)
   session.run_slices()
   expect session.said() == ["[1 = 80000 digits, 2 error -32603]"]
@@ -355,7 +359,7 @@ test "a notice has the id of the job that's being worked on" {
 
 test "a cancel answers the call at once, and its running slice is dropped" {
   var session = session_with([short_call(1), medium_call(2)])
-  slice = session.next_slice() else panic("no job")
+  [slice] = session.next_slices() else panic("one job gets the turn")
   session.receive(request(3, "cancel", `{"id": 1}`))
   expect session.said() == ["1 error 3", "3 = true"]
 
@@ -363,6 +367,16 @@ test "a cancel answers the call at once, and its running slice is dropped" {
   session.finish_slice(slice.run())
   session.run_slices()
   expect session.said() == ["2 = 80000 digits", "1 = 166714 digits"]
+}
+
+test "canceling a call leaves those that share its turn alone" {
+  var session = session_with([short_call(1), short_call(2), short_call(3)])
+  slices = session.next_slices()
+  expect slices.size == 3
+
+  session.receive(request(4, "cancel", "[2]"))
+  for slice in slices { session.finish_slice(slice.run()) }
+  expect session.said() == ["2 error 3", "4 = true", "1 = 15000 digits", "3 = 15000 digits"]
 }
 
 test "a cancel of another id, or of a call that's been answered, changes nothing" {
@@ -431,13 +445,21 @@ test "a bad call's reply doesn't take the room that a good call in its batch nee
 
 // What can happen to a session. There are few ids, so that they often collide.
 type SmallId = Int where 0 <= it <= 2
-type Message = quick(SmallId) | job(SmallId) | bad(SmallId) | cancel(SmallId, target: SmallId)
+
+type Message =
+  | quick(SmallId)
+  | short_job(SmallId)
+  | job(SmallId)
+  | bad(SmallId)
+  | cancel(SmallId, target: SmallId)
+
 type Event = single(Message) | several(Message, List<Message>) | start | finish | stop
 
 // Returns its id and its text. A call's answer has as many digits as its id determines.
 fn Message.written(self) -> (Int, Text) {
   match self {
     :quick(id) => (id, request(id, "power", "[10, {599 + id}]"))
+    :short_job(id) => (id, request(id, "power", "[10, {11_999 + id}]"))
     :job(id) => (id, request(id, "power", "[10, {41_999 + id}]"))
     :bad(id) => (id, request(id, "divide", "[1, 0]"))
     :cancel(id, target) => (id, request(id, "cancel", "[{target}]"))
@@ -453,7 +475,7 @@ fn check_output(output: Str, edit waiting: [Int; 3]) {
       if part.ends_with("%") { continue }
       waiting[id] -= 1
       if part.ends_with("digits") {
-        expect part == "{id} = {600 + id} digits" or part == "{id} = {42_000 + id} digits"
+        expect [600, 12_000, 42_000].any(size => part == "{id} = {size + id} digits")
       }
     }
   }
@@ -463,7 +485,7 @@ test "every call gets one answer and no notice after it, whatever the order of e
   events: [Event; 10],
 ) {
   set_time_limit(120s)
-  var session = new(1_000_000), waiting = [0; 3], running: Slice? = none
+  var session = new(1_000_000), waiting = [0; 3], running = List<Slice>()
   for event in events {
     match event {
       :single(message) => {
@@ -476,15 +498,18 @@ test "every call gets one answer and no notice after it, whatever the order of e
         for (id, _) in messages { waiting[id] += 1 }
         session.receive(batch(messages.map(((_, text)) => text)))
       }
-      :start => if running is none { running = session.next_slice() }
-      :finish => if running.take() is some(slice) { session.finish_slice(slice.run()) }
-      :stop => if running.take() is not none { session.finish_slice(:stopped) }
+      :start => running.append(session.next_slices())
+      :finish => if not running.is_empty() { session.finish_slice(running.remove(0).run()) }
+      :stop => if not running.is_empty() {
+        _ = running.remove(0)
+        session.finish_slice(:stopped)
+      }
     }
 
     check_output(session.take_output(), edit waiting)
   }
 
-  if running is some(slice) { session.finish_slice(slice.run()) }
+  for slice in running { session.finish_slice(slice.run()) }
   session.run_slices()
   check_output(session.take_output(), edit waiting)
   expect waiting == [0, 0, 0]
@@ -499,5 +524,5 @@ test "a sum of 5000-digit numbers is still quick" {
 test "a call over the size limit is refused before any slice is handed out" {
   var session = session_with([request(1, "factorial", "[205023]")])
   expect session.said() == ["1 error 2"]
-  expect session.next_slice() is none
+  expect session.next_slices().is_empty()
 }

@@ -16,11 +16,11 @@ const write_timeout = 60s
 // There's room for two fractions whose parts are all at the size limit.
 fn max_line_size(max_digits: MaxDigits) -> Size { 4 * max_digits + (1 << 20) }
 
-// Returns false if it couldn't listen. `run_slice` is a parameter so that a test can make it slow.
+// Returns false if it couldn't listen. `run_turn` is a parameter so that a test can make it slow.
 pub fn serve(
   address: net.Address,
   max_digits: MaxDigits,
-  run_slice: concurrent fn(Slice) -> Outcome,
+  run_turn: concurrent fn([Slice]) -> List<Outcome>,
 ) -> Bool {
   options = listener.Options {
     idle_timeout,
@@ -40,7 +40,7 @@ pub fn serve(
       with Desk = worker.Trays(changed) {
         tasks.cancel_when(
           () => converse(edit connection, changed, max_digits),
-          () => worker.run_slices(changed, run_slice),
+          () => worker.run_turns(changed, run_turn),
         )
       }
     },
@@ -74,25 +74,28 @@ fn converse(edit connection: listener.Connection, changed: tasks.Notify, max_dig
   loop {
     conversation.pass_on(edit connection)
     if not conversation.session.has_jobs() { return }
-    if not changed.wait_until(forever, () => Desk.has_outcome()) { fail listener.EndReason.aborted }
+    if not changed.wait_until(forever, () => Desk.has_outcomes()) {
+      fail listener.EndReason.aborted
+    }
   }
 }
 
 // Trades slices with the worker, and sends the client all that's ready.
 fn Conversation.pass_on(edit self, edit connection: listener.Connection) {
-  if Desk.take_outcome() is some(outcome) { @session.finish_slice(outcome) }
+  for outcome in Desk.take_outcomes() { @session.finish_slice(outcome) }
   if listener.is_draining() {
     @session.fail_all_jobs(rpc.Error { kind: :shutting_down, detail: "the call wasn't finished" })
   }
 
-  if @session.next_slice() is some(slice) { Desk.put_slice(slice) }
+  slices = @session.next_slices()
+  if not slices.is_empty() { Desk.put_slices(slices) }
 
   // A client may write many calls before it reads any answer.
   output = @session.take_output()
   if not output.is_empty() { connection.send_while_reading(output, @max_line_size) }
 }
 
-// Waits until a line arrives or a slice ends.
+// Waits until a line arrives or a turn ends.
 fn Conversation.listen(edit self, edit connection: listener.Connection) {
   line = @next_line(edit connection) catch :too_long {
     return @drop_overlong_input(edit connection)
@@ -124,7 +127,7 @@ fn Conversation.next_line(self, edit connection: listener.Connection) -> List<u8
   }
 
   connection.idle_timeout = forever  // A client that's waiting for an answer isn't idle.
-  connection.read_line_or(@max_line_size, @changed, () => Desk.has_outcome())
+  connection.read_line_or(@max_line_size, @changed, () => Desk.has_outcomes())
 }
 
 // The listener calls this whenever a connection ends, unless `converse` returned normally.

@@ -1,4 +1,4 @@
-// Work takes no time in a simulation, so these tests run a server whose slices take a minute each.
+// Work takes no time in a simulation, so these tests run a server whose turns take a minute each.
 import cli
 import server/scenarios { checkpoint, close, send_sigterm, wait, write_bytes, write_bytes_until }
 import ./wire { request, summaries }
@@ -10,8 +10,9 @@ fn slow_main() -> u8 {
   if serve(options.listen, 1_000_000, run_slowly) { 0 } else { 1 }
 }
 
-fn run_slowly(slice: Slice) -> Outcome {
-  if tasks.sleep(1m) is :woke { slice.run() } else { :stopped }
+fn run_slowly(slices: [Slice]) -> List<Outcome> {
+  has_woken = tasks.sleep(1m) is :woke
+  slices.map(slice => if has_woken { slice.run() } else { :stopped })
 }
 
 fn with_slow_server(scenario: fn()) {

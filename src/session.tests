@@ -253,6 +253,17 @@ test "a job that's nearly done goes before a shorter one that has more left" {
   expect session.said() == ["1 = 166714 digits", "2 = 100000 digits"]
 }
 
+test "a short call passes a huge one that has outrun its estimate" {
+  var session = session_with([request(1, "factorial", "[100000]")])
+  while session.jobs[0].calculation.spent() < session.jobs[0].calculation.estimate.cost {
+    session.run_slices(1)
+  }
+
+  session.receive(short_call(2))
+  session.run_slices()
+  expect session.said() == ["2 = 15000 digits", "1 = 456574 digits"]
+}
+
 test "a product passes a fraction of the same numbers, which takes longer to reduce" {
   params = "[{random_digits(20_000, 1)}, {random_digits(20_000, 2)}]"
   var session = session_with([request(1, "divide", params), request(2, "multiply", params)])

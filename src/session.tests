@@ -264,6 +264,25 @@ test "a short call passes a huge one that has outrun its estimate" {
   expect session.said() == ["2 = 15000 digits", "1 = 456574 digits"]
 }
 
+test "a short call gets one of the next two turns, at every point in a huge call's work" {
+  set_time_limit(120s)
+  (method, params) = each(
+    ("factorial", "[100000]"),
+    ("power", `["7/3", 300000]`),
+    ("root", "[3, 2, 160000]"),
+    ("root", "[2, 40, 9999]"),
+  )
+
+  var session = session_with([request(1, method, params)])
+  while session.has_jobs() {
+    var with_short_call = copy session
+    with_short_call.receive(short_call(2))
+    with_short_call.run_slices(2)
+    expect with_short_call.said().has("2 = 15000 digits")
+    session.run_slices(1)
+  }
+}
+
 test "a product passes a fraction of the same numbers, which takes longer to reduce" {
   params = "[{random_digits(20_000, 1)}, {random_digits(20_000, 2)}]"
   var session = session_with([request(1, "divide", params), request(2, "multiply", params)])

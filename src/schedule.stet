@@ -8,11 +8,13 @@ pub const turn_cost = 5_000_000
 
 pub type Turn = Int where 0 <= it < turns_per_round
 
+pub type CostLeft = Int where it > 0
+
 // `costs_left` has an item for each call, oldest first. Returns positions in it.
 //
 // Short calls share a turn. With one each, every few of them would wait for a slice of the oldest
 // call, and each would wait for a helper thread.
-pub fn pick(costs_left: [Int], turn: Turn) -> List<Size> {
+pub fn pick(costs_left: [CostLeft], turn: Turn) -> List<Size> {
   claim result.is_empty() == costs_left.is_empty()
   claim every chosen in result { chosen < costs_left.size }
   claim if turn == 3 {
@@ -36,7 +38,7 @@ pub fn pick(costs_left: [Int], turn: Turn) -> List<Size> {
     invariant picked.sum(chosen => costs_left[chosen]) == total
       or (picked.size == 1 and total == turn_cost)
 
-    total += share_of_turn(costs_left[position])
+    total += min(costs_left[position], turn_cost)
     if total > turn_cost { break }
     picked.push(position)
   }
@@ -44,15 +46,16 @@ pub fn pick(costs_left: [Int], turn: Turn) -> List<Size> {
   picked
 }
 
-// A call that has outrun its estimate may have any amount left.
-fn share_of_turn(cost_left: Int) -> Int {
-  if 0 < cost_left < turn_cost { cost_left } else { turn_cost }
-}
-
 pub fn next_turn(turn: Turn) -> Turn { (turn + 1) % turns_per_round }
 
 // Whatever other calls come and go, the oldest gets one of any four turns in a row.
-pub proof fn oldest_is_never_starved(turn: Turn, a: [Int], b: [Int], c: [Int], d: [Int]) {
+pub proof fn oldest_is_never_starved(
+  turn: Turn,
+  a: [CostLeft],
+  b: [CostLeft],
+  c: [CostLeft],
+  d: [CostLeft],
+) {
   require a.size > 0, b.size > 0, c.size > 0, d.size > 0
   claim pick(a, turn) == [0]
     or pick(b, next_turn(turn)) == [0]
@@ -63,5 +66,4 @@ pub proof fn oldest_is_never_starved(turn: Turn, a: [Int], b: [Int], c: [Int], d
 expect pick([], 3) == []
 expect pick([9_000_000, 2_000_000, 4_000_000, 2_000_000], 0) == [1, 3]
 expect pick([9_000_000, 8_000_000], 0) == [1]
-expect pick([2, -1, 2], 0) == [1]
 expect pick([9, 2, 5, 2], 3) == [0]

@@ -345,11 +345,13 @@ pub fn Session.next_slices(edit self) -> List<Slice> {
   positions.map(at => Slice { calculation: @jobs[at].calculation })
 }
 
-fn Session.costs_left(self) -> List<Int> { @jobs.map(job => job.cost_left()) }
+fn Session.costs_left(self) -> List<schedule.CostLeft> { @jobs.map(job => job.cost_left()) }
 
-// This is negative once a job has outrun its estimate.
-fn Job.cost_left(self) -> Int {
-  (@calculation.estimate.cost - @calculation.spent()).to_int()
+// Work often runs about an eighth over its estimate, so that much is always taken to be left. If it
+// weren't, a huge job would end by passing for the shortest, and take every turn.
+fn Job.cost_left(self) -> schedule.CostLeft {
+  spent = @calculation.spent()
+  max(@calculation.estimate.cost - spent, spent / 8.0).to_int()
     else panic("the size limit bounds a job's cost")
 }
 

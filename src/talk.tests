@@ -1,7 +1,7 @@
 // Work takes no time in a simulation, so these tests run a server whose turns take a minute each.
 import cli
 import server/scenarios { checkpoint, close, send_sigterm, wait, write_bytes, write_bytes_until }
-import ./wire { request, summaries }
+import ./wire { batch, request, summaries }
 
 data SlowOptions is cli.Cli { listen: net.Address }
 
@@ -129,5 +129,14 @@ test "a shutdown tells a client which calls weren't finished" with scenarios {
     send_sigterm()
     expect receive("a") == ["1 error -32002"]
     expect since.exit_codes() == [0]
+  })
+}
+
+test "a shutdown doesn't wait for a running slice, or lose a batch's finished answers"
+    with scenarios {
+  with_slow_server(() => {
+    expect send("a", batch([request(1, "add", "[2, 3]"), long_call(2)])) == []
+    send_sigterm()
+    expect receive("a") == [`[1 = "5", 2 error -32002]`]
   })
 }

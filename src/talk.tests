@@ -140,3 +140,21 @@ test "a shutdown doesn't wait for a running slice, or lose a batch's finished an
     expect receive("a") == [`[1 = "5", 2 error -32002]`]
   })
 }
+
+test "a shutdown answers every call once, whenever it comes and whatever is arriving"
+    with scenarios {
+  delay = each(0s, 30s, 57s, 58s, 59s, 90s)
+  unfinished_line = each("", `{"jsonrpc":`)
+  with_slow_server(() => {
+    calls = "{long_call(1)}\n{request(2, "factorial", "[200000]")}\n"
+    for client in ["a", "b"] { expect write(client, calls + unfinished_line) == [] }
+    wait(delay)
+    send_sigterm()
+
+    for client in ["a", "b"] {
+      answers = receive(client)
+      expect answers.map(answer => answer[..2]) == ["1 ", "2 "]
+      expect answers[1] == "2 error -32002"
+    }
+  })
+}

@@ -32,4 +32,4 @@
 - A client that closes only its sending side still gets its answers, even for a last line with no newline. If it disconnects, its work is dropped.
 - A client that reads nothing for 60 s while answers are waiting is disconnected, and loses those answers and its unfinished calls. Until it reads, its long calls are paused, and the server takes in at most another line's worth of bytes.
 - A connection with no calls waiting is closed after 60 s of silence.
-- At a shutdown, unfinished calls get error -32002 when the running slice ends. If that takes over 2 s, the connection is just closed.
+- At a shutdown, unfinished calls get error -32002 at once. A client has about 3 s to read what's waiting for it, and then loses the rest.

@@ -40,12 +40,19 @@ pub fn serve(
       with Desk = worker.Trays(changed) {
         tasks.cancel_when(
           () => converse(edit connection, changed, max_digits),
-          () => worker.run_turns(changed, run_turn),
+          () => {
+            _ = tasks.all(() => worker.run_turns(changed, run_turn), watch_for_shutdown)
+          },
         )
       }
     },
     send_goodbye,
   )
+}
+
+// A slice can outlast the time for shutting down, so a connection mustn't wait for it to end.
+fn watch_for_shutdown() {
+  if Signal.wait_for_term() is :stop { Desk.announce_shutdown() }
 }
 
 type Conversation {
@@ -74,16 +81,14 @@ fn converse(edit connection: listener.Connection, changed: tasks.Notify, max_dig
   loop {
     conversation.pass_on(edit connection)
     if not conversation.session.has_jobs() { return }
-    if not changed.wait_until(forever, () => Desk.has_outcomes()) {
-      fail listener.EndReason.aborted
-    }
+    if not changed.wait_until(forever, () => Desk.has_news()) { fail listener.EndReason.aborted }
   }
 }
 
 // Trades slices with the worker, and sends the client all that's ready.
 fn Conversation.pass_on(edit self, edit connection: listener.Connection) {
   for outcome in Desk.take_outcomes() { @session.finish_slice(outcome) }
-  if listener.is_draining() {
+  if Desk.is_shutting_down() {
     @session.fail_all_jobs(rpc.Error { kind: :shutting_down, detail: "the call wasn't finished" })
   }
 
@@ -95,7 +100,7 @@ fn Conversation.pass_on(edit self, edit connection: listener.Connection) {
   if not output.is_empty() { connection.send_while_reading(output, @max_line_size) }
 }
 
-// Waits until a line arrives or a turn ends.
+// Waits until a line arrives, a turn ends or a shutdown begins.
 fn Conversation.listen(edit self, edit connection: listener.Connection) {
   line = @next_line(edit connection) catch :too_long {
     return @drop_overlong_input(edit connection)
@@ -127,7 +132,7 @@ fn Conversation.next_line(self, edit connection: listener.Connection) -> List<u8
   }
 
   connection.idle_timeout = forever  // A client that's waiting for an answer isn't idle.
-  connection.read_line_or(@max_line_size, @changed, () => Desk.has_outcomes())
+  connection.read_line_or(@max_line_size, @changed, () => Desk.has_news())
 }
 
 // The listener calls this whenever a connection ends, unless `converse` returned normally.

@@ -5,10 +5,23 @@ import cores
 import tasks
 import ./session { Outcome, Slice }
 
-pub shared port Desk = Trays { put_slices, take_slices, put_outcomes, take_outcomes, has_outcomes }
+pub shared port Desk = Trays {
+  put_slices,
+  take_slices,
+  put_outcomes,
+  take_outcomes,
+  announce_shutdown,
+  is_shutting_down,
+  has_news,
+}
 
-// What the two tasks have left for each other. `changed` is woken when either leaves something.
-pub type Trays { changed: tasks.Notify, slices: List<Slice>? = none, outcomes: List<Outcome> = [] }
+// What a connection's tasks have left for each other. `changed` is woken when one leaves something.
+pub type Trays {
+  changed: tasks.Notify,
+  slices: List<Slice>? = none,
+  outcomes: List<Outcome> = [],
+  has_shutdown_notice: Bool = false,
+}
 
 pub fn Trays.new(changed: tasks.Notify) -> Trays { Trays { changed } }
 
@@ -26,7 +39,15 @@ pub fn Trays.put_outcomes(edit self, take outcomes: List<Outcome>) {
 
 pub fn Trays.take_outcomes(edit self) -> List<Outcome> { replace(edit @outcomes, []) }
 
-pub fn Trays.has_outcomes(self) -> Bool { not @outcomes.is_empty() }
+pub fn Trays.announce_shutdown(edit self) {
+  @has_shutdown_notice = true
+  @changed.wake_all()
+}
+
+pub fn Trays.is_shutting_down(self) -> Bool { @has_shutdown_notice }
+
+// Whether a connection that's waiting for its jobs has something to act on.
+pub fn Trays.has_news(self) -> Bool { not @outcomes.is_empty() or @has_shutdown_notice }
 
 // Runs until it's canceled. `run` returns an outcome for each slice, in the same order.
 pub fn run_turns(changed: tasks.Notify, run: concurrent fn([Slice]) -> List<Outcome>) {

@@ -210,13 +210,27 @@ def half_close_in_overlong_line():
     assert client.lines.read() == b""
 
 
+def shutdown_during_long_steps(process):
+    """One client is still connected, and the other has closed its sending side."""
+    clients = [Client(), Client()]
+    for client in clients:
+        calls = [request(1, "add", 2, 3)] + [request(2, "root", 2, 4, LIMIT - 1)] * 10
+        client.send(calls)
+        assert client.message()["method"] == "progress"
+    clients[1].socket.shutdown(socket.SHUT_WR)
+    process.terminate()
+    for client in clients:
+        replies = client.reply()
+        assert replies[0]["result"] == "5" and replies[-1]["error"]["code"] == -32002
+
+
 @contextmanager
 def server(port, *options):
     command = [os.environ["PROGRAM"], "--listen", f"127.0.0.1:{port}", *options]
     process = subprocess.Popen(command, stdout=subprocess.PIPE)
     try:
         assert process.stdout.readline().startswith(b"listening")
-        yield
+        yield process
         process.terminate()
         assert process.wait(10) == 0
     finally:
@@ -224,7 +238,7 @@ def server(port, *options):
 
 
 def main():
-    with server(PORT):
+    with server(PORT) as process:
         with ThreadPoolExecutor(6) as pool:
             list(pool.map(random_calls, range(6)))
         largest_calls()
@@ -233,6 +247,7 @@ def main():
         writing_before_reading()
         half_close()
         half_close_in_overlong_line()
+        shutdown_during_long_steps(process)
 
     with server(PORT + 1, "--max-digits", "20000"):
         calls_around_the_limit(PORT + 1, 20_000)

@@ -2,18 +2,16 @@
 """Checks the built server over real sockets, against Python's own arithmetic and at full size."""
 import decimal
 import json
-import os
 import random
 import socket
-import subprocess
 import sys
 from concurrent.futures import ThreadPoolExecutor
-from contextlib import contextmanager
 from decimal import Decimal
 from fractions import Fraction
 from math import factorial, log10
 
-PORT = int(os.environ["PORT"])
+from harness import PORT, Client, request, server
+
 LIMIT = 1_000_000
 
 if hasattr(sys, "set_int_max_str_digits"):
@@ -24,31 +22,6 @@ decimal.DefaultContext.prec = decimal.MAX_PREC
 decimal.DefaultContext.Emax = decimal.MAX_EMAX
 decimal.DefaultContext.traps[decimal.Inexact] = True
 decimal.setcontext(decimal.Context())
-
-
-def request(id, method, *params):
-    return {"jsonrpc": "2.0", "id": id, "method": method, "params": [str(p) for p in params]}
-
-
-class Client:
-    def __init__(self, port=PORT):
-        self.socket = socket.create_connection(("127.0.0.1", port), timeout=120)
-        self.lines = self.socket.makefile("rb")
-
-    def send(self, *messages):
-        self.socket.sendall("".join(json.dumps(m) + "\n" for m in messages).encode())
-
-    def message(self):
-        return json.loads(self.lines.readline())
-
-    def reply(self):
-        while "method" in (message := self.message()):
-            pass
-        return message
-
-    def call(self, method, *params):
-        self.send(request(0, method, *params))
-        return self.reply()["result"]
 
 
 def check_root(result, numerator, denominator, degree, places):
@@ -222,19 +195,6 @@ def shutdown_during_long_steps(process):
     for client in clients:
         replies = client.reply()
         assert replies[0]["result"] == "5" and replies[-1]["error"]["code"] == -32002
-
-
-@contextmanager
-def server(port, *options):
-    command = [os.environ["PROGRAM"], "--listen", f"127.0.0.1:{port}", *options]
-    process = subprocess.Popen(command, stdout=subprocess.PIPE)
-    try:
-        assert process.stdout.readline().startswith(b"listening")
-        yield process
-        process.terminate()
-        assert process.wait(10) == 0
-    finally:
-        process.kill()
 
 
 def main():

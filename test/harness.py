@@ -1,0 +1,46 @@
+"""Starts the built server and talks to it, for the scripts beside this file."""
+import json
+import os
+import socket
+import subprocess
+from contextlib import contextmanager
+
+PORT = int(os.environ["PORT"])
+
+
+def request(id, method, *params):
+    return {"jsonrpc": "2.0", "id": id, "method": method, "params": [str(p) for p in params]}
+
+
+class Client:
+    def __init__(self, port=PORT):
+        self.socket = socket.create_connection(("127.0.0.1", port), timeout=120)
+        self.lines = self.socket.makefile("rb")
+
+    def send(self, *messages):
+        self.socket.sendall("".join(json.dumps(m) + "\n" for m in messages).encode())
+
+    def message(self):
+        return json.loads(self.lines.readline())
+
+    def reply(self):
+        while "method" in (message := self.message()):
+            pass
+        return message
+
+    def call(self, method, *params):
+        self.send(request(0, method, *params))
+        return self.reply()["result"]
+
+
+@contextmanager
+def server(port, *options, **env):
+    command = [os.environ["PROGRAM"], "--listen", f"127.0.0.1:{port}", *options]
+    process = subprocess.Popen(command, stdout=subprocess.PIPE, env={**os.environ, **env})
+    try:
+        assert process.stdout.readline().startswith(b"listening")
+        yield process
+        process.terminate()
+        assert process.wait(10) == 0
+    finally:
+        process.kill()

@@ -441,6 +441,30 @@ test "a connection with too many jobs refuses another, but not a quick call or a
   expect session.said() == List<Text>.filled(room, "1 error 3") + ["3 = true"]
 }
 
+type PartSize = Int where 1 <= it <= 2000
+
+test "a job is charged for the room that its operands take, and that its answer will" (
+  sizes: [PartSize; 4],
+) {
+  set_time_limit(120s)
+  a = "\"{random_digits(sizes[0] + 2000, 1)}/{random_digits(sizes[1], 2)}\""
+  b = "\"{random_digits(sizes[2], 3)}/{random_digits(sizes[3], 4)}\""
+  lines = [
+    request(1, "add", "[{a}, {b}]"),
+    request(1, "divide", "[{a}, {b}]"),
+    request(1, "power", "[{a}, -3]"),
+    request(1, "root", "[{a}, 2, {sizes[2]}]"),
+    request(1, "root", "[{b}, 1, 4000]"),
+  ]
+
+  framing = 100  // The JSON around the numbers.
+  for line in lines {
+    charged = session_with([batch([line])]).jobs[0].held_size
+    expect line.size <= charged + framing
+    expect full_replies(line)[0].size <= charged + framing
+  }
+}
+
 test "replies that wait in a batch use up the connection's room" {
   long_id = `{"jsonrpc":"2.0","method":"unknown","id":` + "1".repeat(3 << 20) + "}"
   var session = new(15_000)

@@ -27,7 +27,8 @@
 - Arithmetic that's sent as a notification isn't done. A `cancel` that's sent as one is.
 - A client may reuse an id. Each of those calls is answered, and a cancel stops them all. Ids are compared as JSON text, so `1`, `1.0` and `"1"` differ.
 - A batch has at most 1,000 requests, and its replies keep their order.
-- A connection may have 1,000 long calls waiting, or about 32 at the size limit. Replies that wait in a batch use up that room too, but not for the calls of their own batch.
+- A connection may have 1,000 long calls waiting, or about 64 whole numbers or 32 fractions at the size limit, counting the larger of each call's operands and its answer. Replies that wait in a batch use up that room too, but not for the calls of their own batch.
+- The server lets in as many connections as could fill their room in half of its memory. At the default limit that's one for each 177 MB, and any more get error -32000.
 - A line may have 1 MiB plus four bytes for each digit of the size limit. A longer one, or one that isn't JSON, gets an error with a null id, and the connection carries on. Other calls are worked on while the rest of a long line arrives. Blank lines are ignored.
 - A client that closes only its sending side still gets its answers, even for a last line with no newline. If it disconnects, its work is dropped.
 - A client that reads nothing for 60 s while answers are waiting is disconnected, and loses those answers and its unfinished calls. Until it reads, its long calls are paused, and the server takes in at most another line's worth of bytes.

@@ -13,8 +13,9 @@ pub type MaxDigits = Int where 1 <= it <= 10_000_000
 const working_factor = 4
 
 // No number in the answer has more than `result_digits` digits. `working_digits` is the same for
-// the fraction that the answer is worked out from.
-pub data Estimate { result_digits: F64, working_digits: F64, cost: Cost }
+// the fraction that the answer is worked out from. `held_digits` is about the most that the call
+// keeps at one time, in all of its numbers together.
+pub data Estimate { result_digits: F64, working_digits: F64, held_digits: F64, cost: Cost }
 
 // Returns the call's estimate, or fails if the call has to be refused.
 pub fn admit(call: Call, max_digits: MaxDigits) -> Estimate fails rpc.Error {
@@ -37,8 +38,13 @@ fn require_at_most(subject: Str, digits: F64, limit: Int) fails rpc.Error {
 // The base-10 logarithm of a number, or a little more. Zero counts as 1.
 type Logarithm = F64
 
-// The size of a fraction before it's reduced, and the cost of getting to it.
-type Shape { numerator: Logarithm, denominator: Logarithm, cost: Cost }
+// The size of a fraction before it's reduced, the cost of getting to it, and the size of all the
+// operands that it comes from.
+type Shape { numerator: Logarithm, denominator: Logarithm, cost: Cost, operands: Logarithm = 0.0 }
+
+fn Shape.held_digits(self, exponent: F64) -> F64 {
+  max(@operands, (@numerator + @denominator) * exponent)
+}
 
 pub fn estimate(call: Call) -> Estimate {
   match call {
@@ -72,7 +78,12 @@ fn factorial_logarithm(n: F64) -> Logarithm {
 fn written(operand: Operand) -> Shape {
   numerator = logarithm(operand.numerator)
   denominator = logarithm(operand.denominator)
-  Shape { numerator, denominator, cost: cost.read(numerator) + cost.read(denominator) }
+  Shape {
+    numerator,
+    denominator,
+    cost: cost.read(numerator) + cost.read(denominator),
+    operands: numerator + denominator,
+  }
 }
 
 fn sum(a: Shape, b: Shape) -> Shape {
@@ -82,6 +93,7 @@ fn sum(a: Shape, b: Shape) -> Shape {
     numerator: max(left, right) + (1.0 + F64(10).pow(-(left - right).abs())).log10(),
     denominator: a.denominator + b.denominator,
     cost: product(a, b).cost + cost.read(a.denominator) + cost.read(b.denominator),
+    operands: a.operands + b.operands + a.denominator + b.denominator,
   }
 }
 
@@ -91,6 +103,7 @@ fn product(a: Shape, b: Shape) -> Shape {
     numerator: a.numerator + b.numerator,
     denominator: a.denominator + b.denominator,
     cost: a.cost + b.cost + products,
+    operands: a.operands + b.operands,
   }
 }
 
@@ -105,6 +118,7 @@ fn power(base: Shape, exponent: F64) -> Estimate {
   Estimate {
     result_digits: digit_count(size * exponent),
     working_digits: digit_count(size),
+    held_digits: base.held_digits(exponent),
     cost: total,
   }
 }
@@ -121,6 +135,7 @@ fn root(radicand: Operand, degree: F64, places: F64) -> Estimate {
   Estimate {
     result_digits: digit_count(whole_part) + places,
     working_digits: digit_count(max(scaled.numerator, scaled.denominator)),
+    held_digits: scaled.held_digits(1.0),
     cost: scaled.cost + finding + cost.print(size),
   }
 }

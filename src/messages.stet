@@ -3,6 +3,8 @@ import json
 import ./calculation { Solved }
 import ./rpc
 
+const piece_size = 64 << 10
+
 pub type Reply =
   | solved(Solved)
   | has_stopped_any(rpc.Id, Bool)  // The result of a cancel.
@@ -23,20 +25,33 @@ pub fn Reply.size(self) -> Size {
   100 + @id().size + if self is :solved(solved) { solved.answer.digits.size } else { 0 }
 }
 
-pub fn lines(messages: [Message]) -> Text {
-  var text = ""
-  for message in messages { text.add("{message.json()}\n") }
-  text
-}
+// Writes a line for each message. It's sent in pieces, since a batch's answers may take up all of
+// a connection's room, which leaves none for a copy of them.
+pub fn write<E>(messages: [Message], send: fn(Str) fails E) fails E {
+  var piece = ""
+  for message in messages {
+    match message {
+      :single(reply) => piece.add(reply.json())
+      :batch(replies) => {
+        piece.add("[")
+        for position, reply in replies {
+          if position > 0 { piece.add(",") }
+          piece.add(reply.json())
+          if piece.size >= piece_size { send(replace(edit piece, "")) }
+        }
 
-fn Message.json(self) -> Text {
-  match self {
-    :single(reply) => reply.json()
-    :batch(replies) => rpc.batch_reply(replies.map(reply => reply.json()))
-    :progress(id, percent) => {
-      rpc.notification("progress", json.object().raw("id", id).put("percent", percent))
+        piece.add("]")
+      }
+      :progress(id, percent) => {
+        piece.add(rpc.notification("progress", json.object().raw("id", id).put("percent", percent)))
+      }
     }
+
+    piece.add("\n")
+    if piece.size >= piece_size { send(replace(edit piece, "")) }
   }
+
+  if not piece.is_empty() { send(piece) }
 }
 
 fn Reply.json(self) -> Text {

@@ -80,8 +80,7 @@ pub fn Outbox.settle(edit self, place: Place, take reply: Reply?) {
   batch.fill(position, reply)
   if batch.unsettled > 0 { return }
 
-  replies = batch.replies()
-  @batches.swap_remove(number)
+  replies = (@batches.swap_remove(number) else panic("it was just found")).into_replies()
   if not replies.is_empty() { @ready.push(:batch(replies)) }
 }
 
@@ -93,12 +92,18 @@ fn Batch.fill(edit self, position: Size, take reply: Reply?) {
   @unsettled -= 1
 }
 
-fn Batch.replies(self) -> List<Reply> {
+// The replies are moved, since there may be no room for a copy of them.
+fn Batch.into_replies(take self) -> List<Reply> {
   claim every reply: Reply {
-    result.count_of(reply) == @slots.count(slot => slot == :filled(reply))
+    result.count_of(reply) == (old @slots).count(slot => slot == :filled(reply))
   }
 
-  @slots.filter_map(slot => if slot is :filled(reply) { reply } else { none })
+  var replies = List<Reply>()
+  for slot in take @slots {
+    if take slot is :filled(reply) { replies.push(reply) }
+  }
+
+  replies
 }
 
 pub fn Outbox.report_progress(edit self, id: rpc.Id, percent: Int) {

@@ -72,5 +72,3 @@ pub fn error_reply(id: Str, error: Error) -> Text {
 pub fn notification(method: Str, take params: json.Writer) -> Text {
   json.object().put("jsonrpc", "2.0").put("method", method).object("params", params).finish()
 }
-
-pub fn batch_reply(replies: [Text]) -> Text { "[{replies.join(",")}]" }

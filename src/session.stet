@@ -20,8 +20,8 @@ const slice_cost: Cost = F64(schedule.turn_cost)
 // A progress notice is sent when a job has gained this many percent since the last one.
 const progress_step = 5
 
-// Bounds a connection's memory. It's enough for about 32 jobs at the size limit.
-fn max_held_size(max_digits: MaxDigits) -> Int { 64 * max_digits + (4 << 20) }
+// Bounds a connection's memory. It's enough for about 32 fractions at the size limit.
+pub fn max_held_size(max_digits: MaxDigits) -> Int { 64 * max_digits + (4 << 20) }
 
 // The most that a call may cost and still be answered as it's received. That holds up every
 // connection, so it's less in a batch, which is received all at once.
@@ -243,7 +243,7 @@ fn Session.start(edit self, take calculation: Calculation, place: Place) {
     return @outbox.settle(place, :solved(calculation.finish()))
   }
 
-  digits = (estimate.result_digits + estimate.working_digits).to_int() else panic("it was checked")
+  digits = estimate.held_digits.to_int() else panic("it was checked")
   held_size = calculation.id.size + digits
   if not @has_room_for(held_size, place) {
     error = rpc.Error { kind: :busy, detail: "wait for some answers, and then try again" }
@@ -416,8 +416,10 @@ fn Session.fail_job(edit self, position: Size, error: rpc.Error) {
   @outbox.settle(job.place, :error(job.id(), error))
 }
 
-// Returns the lines that are ready for the client, and forgets them.
-pub fn Session.take_output(edit self) -> Text {
+// Returns the messages that are ready for the client, and forgets them.
+pub fn Session.take_output(edit self) -> List<messages.Message> {
+  claim @outbox.taken == old @outbox.taken + result
+
   // Once no job is left, each reply has been handed over exactly once.
   claim if (old self).has_no_stranded_batch() and @jobs.is_empty() {
     every reply: Reply {
@@ -425,5 +427,5 @@ pub fn Session.take_output(edit self) -> Text {
     }
   }
 
-  messages.lines(@outbox.take_ready())
+  @outbox.take_ready()
 }

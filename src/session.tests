@@ -16,7 +16,13 @@ fn Session.run_slices(edit self, turns: Int = Int.max_value()) {
   }
 }
 
-fn Session.said(edit self) -> List<Text> { summaries(@take_output()) }
+fn Session.written(edit self) -> Text {
+  var text = ""
+  messages.write(@take_output(), piece => text.add(piece))
+  text
+}
+
+fn Session.said(edit self) -> List<Text> { summaries(@written()) }
 
 // Returns all that a new session says to one line.
 fn replies(line: Str) -> List<Text> {
@@ -179,7 +185,7 @@ fn Item.written(self) -> Text {
 fn full_replies(line: Str) -> List<Text> {
   var session = session_with([line])
   session.run_slices()
-  session.take_output()
+  session.written()
     .lines()
     .filter_map(reply => if reply.contains(`"percent"`) { none } else { Text(reply) })
 }
@@ -367,7 +373,7 @@ test "a slice that's stopped fails only its own call" {
 test "progress rises toward 100, and then the answer comes" {
   var session = session_with([each(long_call(1), batch([long_call(1)]))])
   session.run_slices()
-  var lines = all_summaries(session.take_output())
+  var lines = all_summaries(session.written())
   expect lines.pop()?.contains("1 = 166714 digits") == true
   expect lines.size >= 4
 
@@ -384,7 +390,7 @@ test "progress rises toward 100, and then the answer comes" {
 test "a notice has the id of the job that's being worked on" {
   var session = session_with([long_call(1), request(2, "factorial", "[30000]")])
   session.run_slices(1)
-  expect all_summaries(session.take_output()).map(line => line[..4]) == ["2 at"]
+  expect all_summaries(session.written()).map(line => line[..4]) == ["2 at"]
 }
 
 test "a cancel answers the call at once, and its running slice is dropped" {
@@ -429,7 +435,11 @@ test "canceling a call in a batch leaves the rest of it alone" {
 }
 
 test "a connection with too many jobs refuses another, but not a quick call or a cancel" {
-  (job, room) = each((short_call(1), 1000), (request(1, "factorial", "[205022]"), 34))
+  (job, room) = each(
+    (short_call(1), 1000),
+    (request(1, "factorial", "[205022]"), 68),
+    (request(1, "power", `["10/9", 999999]`), 34),
+  )
   var session = session_with(List.filled(room, job))
   expect session.said() == []
 
@@ -560,12 +570,12 @@ test "every call gets one answer and no notice after it, whatever the order of e
       }
     }
 
-    check_output(session.take_output(), edit waiting)
+    check_output(session.written(), edit waiting)
   }
 
   for slice in running { session.finish_slice(slice.run()) }
   session.run_slices()
-  check_output(session.take_output(), edit waiting)
+  check_output(session.written(), edit waiting)
   expect waiting == [0, 0, 0]
   expect session.outbox.is_empty()
 }

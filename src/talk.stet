@@ -3,6 +3,7 @@ import net
 import tasks
 import server/listener
 import ./estimates { MaxDigits }
+import ./messages
 import ./rpc
 import ./session { Outcome, Session, Slice }
 import ./worker { Desk }
@@ -27,7 +28,8 @@ pub fn serve(
     write_timeout,
     shutdown_timeout: 4s,
     files_per_connection: 0,
-    memory_per_connection: 8 * max_line_size(max_digits),
+    // The input buffer takes up to three lines' worth as it grows, and a line is copied out of it.
+    memory_per_connection: session.max_held_size(max_digits) + 4 * max_line_size(max_digits),
   }
 
   listener.serve(
@@ -96,8 +98,10 @@ fn Conversation.pass_on(edit self, edit connection: listener.Connection) {
   if not slices.is_empty() { Desk.put_slices(slices) }
 
   // A client may write many calls before it reads any answer.
-  output = @session.take_output()
-  if not output.is_empty() { connection.send_while_reading(output, @max_line_size) }
+  messages.write(
+    @session.take_output(),
+    piece => connection.send_while_reading(piece, @max_line_size),
+  )
 }
 
 // Waits until a line arrives, a turn ends or a shutdown begins.

@@ -257,6 +257,13 @@ test "no call costs over twice its estimate, however lopsided its operands are" 
   }
 }
 
+test "a huge power of minus one costs about its estimate" {
+  example = call("power", "[-1, 562949953421311]")
+  var job = work.plan(example)
+  job.advance(F64.infinity())
+  expect job.spent < 2.0 * estimate(example).cost
+}
+
 test "an operand may be four times the size limit, and no more" {
   (method, params) = each(("power", "[#, 0]"), ("power", `["1/#", 0]`), ("root", `["1/#"]`))
   check(method, params.replace("#", "7".repeat(400)), 100)

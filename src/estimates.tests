@@ -264,6 +264,22 @@ test "a huge power of minus one costs about its estimate" {
   expect job.spent < 2.0 * estimate(example).cost
 }
 
+type CountBits = Int where 1 <= it <= 49
+type Unit = Int where -1 <= it <= 1
+
+test "a count that doesn't add to the estimate doesn't add to the work" (
+  unit: Unit,
+  bits: CountBits,
+) {
+  count = (1 << bits) - 1
+  for method in ["power", "root"] {
+    example = call(method, "[{unit}, {count}]")
+    var job = work.plan(example)
+    job.advance(F64.infinity())
+    expect job.spent < 2.0 * estimate(example).cost
+  }
+}
+
 test "an operand may be four times the size limit, and no more" {
   (method, params) = each(("power", "[#, 0]"), ("power", `["1/#", 0]`), ("root", `["1/#"]`))
   check(method, params.replace("#", "7".repeat(400)), 100)

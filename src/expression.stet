@@ -48,6 +48,13 @@ proof fn runs_join(after: Int, first: Int, second: Int) {
   if second > 0 { runs_join(after, first, second - 1) }
 }
 
+proof fn zero_and_one_are_their_own_powers(base: Int, exponent: Int) {
+  require 0 <= base <= 1, exponent >= 1
+  claim power(base, exponent) == base
+
+  if exponent > 1 { zero_and_one_are_their_own_powers(base, exponent - 1) }
+}
+
 // Does at most one operation on big numbers, and returns what that cost.
 pub fn Expression.step(edit self) -> Cost {
   claim @value() == (old self).value()
@@ -101,6 +108,13 @@ fn split_power(base: Integer, exponent: Size) -> Expression {
 
   if exponent == 0 { return :number(Integer.from_int(1)) }
   if exponent == 1 { return :number(base) }
+
+  // The size limit doesn't bound the exponent of 0 or 1, so halving it could take many steps.
+  if not base.negative and base.magnitude.compare(Nat.from_u64(1)) <= 0 {
+    proof zero_and_one_are_their_own_powers(base.value(), exponent)
+    return :number(base)
+  }
+
   proof big.exponents_add(base.value(), exponent / 2, exponent / 2)
   even_part = Expression.square(:power(:number(base), exponent / 2))
   if exponent % 2 == 0 { even_part } else { :product(even_part, :number(base)) }

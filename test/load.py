@@ -81,6 +81,9 @@ def main():
     every_connection_full(request(1, "root", "1/3", 1, LIMIT - 1))
     every_connection_full(request("i" * 18_000, "factorial", 47_000))
     check_time_is_its_own([request(1, "cancel", long_id(1000))] * 1000)
+    for method, params in [("cancel", ["other"]), ("add", [2, 3]), ("divide", [1, 0])]:
+        check_time_is_its_own([request(long_id(i), method, *params) for i in range(1000)])
+    check_time_is_its_own([request(i, "cancel", long_id(1000 + i)) for i in range(1000)])
 
 
 main()

@@ -3,6 +3,7 @@
 //
 // A quick call is answered as it's received. Any other becomes a job, which is handed out a slice
 // at a time.
+import sha256 { sha256 }
 import ./actions { Action, Line }
 import ./calculation { Calculation }
 import ./cost { Cost }
@@ -35,8 +36,10 @@ type Job {
   place: Place,
   held_size: Int,  // About how many bytes it will take up.
   calculation: Frozen<Calculation>,
+  id_digest: [u8; 32],
   reported_percent: Int = 0,
 }
+  claim @id_digest == sha256(@calculation.id)
 
 fn Job.id(self) -> Str { @calculation.id }
 
@@ -251,7 +254,14 @@ fn Session.start(edit self, take calculation: Calculation, place: Place) {
   }
 
   @last_number += 1
-  @jobs.push(Job { number: @last_number, place, held_size, calculation: Frozen.of(calculation) })
+  id_digest = sha256(calculation.id)
+  @jobs.push(Job {
+    number: @last_number,
+    place,
+    held_size,
+    calculation: Frozen.of(calculation),
+    id_digest,
+  })
 }
 
 // The replies in a batch count too, since they're kept for as long as it has a job. Those in the
@@ -272,10 +282,24 @@ fn Session.cancel(edit self, target: Str) -> Bool {
   claim every id: rpc.Id { @calls_with(id) == (old self).calls_with(id) }
   claim every place: Place { @is_vacant(place) == (old self).is_vacant(place) }
 
-  stopped = @jobs.filter(job => job.id() == target)
-  @jobs.retain(job => job.id() != target)
+  stopped = remove_with_id(edit @jobs, target)
   answer_with_error(edit @outbox, stopped, canceled_error())
   not stopped.is_empty()
+}
+
+// Returns the jobs that it removed.
+fn remove_with_id(edit jobs: List<Job>, id: Str) -> List<Job> {
+  claim identical(result, (old jobs).filter(job => job.id() == id))
+  claim identical(jobs, (old jobs).filter(job => job.id() != id))
+  claim every place: Place {
+    jobs_at(old jobs, place) == jobs_at(jobs, place) + jobs_at(result, place)
+  }
+
+  // Ids may be long, and a batch of cancels may compare a million pairs of them.
+  digest = sha256(id)
+  removed = jobs.filter(job => job.id_digest == digest and job.id() == id)
+  jobs.retain(job => job.id_digest != digest or job.id() != id)
+  removed
 }
 
 fn canceled_error() -> rpc.Error {

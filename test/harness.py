@@ -28,6 +28,10 @@ class Client:
             pass
         return message
 
+    def close(self):
+        self.lines.close()
+        self.socket.close()
+
     def call(self, method, *params):
         self.send(request(0, method, *params))
         return self.reply()["result"]

@@ -72,6 +72,7 @@ def check_time_is_its_own(batch):
         assert client.call("add", 2, 3) == "5"
         crowded = best_time(client)
         assert crowded < 5 * alone + 0.05, (alone, crowded)
+        client.close()
 
 
 def main():

@@ -55,16 +55,16 @@ NOTES.md has the limits and the smaller rules.
 
 ## What's proved, and what's tested
 
-The proofs start after a line has been parsed as JSON, and stop before a reply is written as JSON. They say nothing of work that panics or never ends, and they rely on the claims of Stet's big-number library.
+The proofs start after a line has been parsed as JSON, and stop before a reply is written as JSON. They say nothing of a batch that's empty or too long, or of work that panics or never ends, and they rely on the claims of Stet's big-number library.
 
 Proved:
 - **Exact digits.** An answer has exactly the characters that src/asked.stet and src/meaning.stet define for the params that the client wrote, however the work was cut into slices. That covers reading signs and digits, each arithmetic method, a negative exponent, reducing a fraction, a root and its `exact` flag, and printing. The answer has the id of the call that asked for it.
-- **Valid calls are accepted.** A call with well-formed params and a defined result is refused only for a param that's left over, by the size check, or for lack of room. Finding the left-over params and measuring the room are only tested.
+- **Valid calls are accepted.** A call with well-formed params and a defined result is refused only for a param that's left over, by the size check, or as busy, and one that's estimated at up to 0.1 ms is never refused as busy. Finding the left-over params is only tested, and so is that a longer call is refused as busy only when the room has run out.
 - **The size check comes first.** It refuses a call exactly when its estimate is over the limit, or that of an intermediate number is over four times the limit. No work is done on a call that hasn't passed it. The estimates themselves are only tested.
 - **A bad call spoils no others.** What to do about each message of a batch is decided from that message alone. In a line with no valid `cancel`, each bad call gets its error, each good one is answered, started or told that there's no room, and earlier calls are left as they were.
 - **One answer for each call.** Under each id, the answers given and the calls still being worked on add up to the calls received. Once no work is left, no batch is still waiting, and each answer is handed over for sending exactly once.
-- **Canceling** an id stops the calls with that id, answers each of them as canceled, and leaves the other waiting calls as they were.
-- **Short calls go first.** A call that's estimated as quick is worked out as it's received. Three turns of four go to the calls with the least cost left, and the oldest call gets one of any four turns in a row. Calls share a turn only if they have 5 ms of estimated work or less between them. The threshold for quick, working out the cost that's left, and that a turn takes as many short calls as fit, are only tested.
+- **Canceling** an id stops the calls with that id, answers each of them as canceled, and leaves the other waiting calls as they were. That holds for the calls from earlier lines, wherever in a line the cancel is. Canceling a call in the cancel's own batch, and the `true` or `false` that's sent back, are only tested.
+- **Short calls go first.** A call that's estimated at up to 0.1 ms is worked out as it's received. Three turns of four go to the calls with the least cost left, and the oldest call gets one of any four turns in a row. Calls share a turn only if they have 5 ms of estimated work or less between them. The threshold of 1 ms for a call on its own line, working out the cost that's left, and that a turn takes as many short calls as fit, are only tested.
 
 Only tested:
 - Finding a request's id, method and params, reading a cancel's target, and writing replies as JSON.

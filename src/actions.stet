@@ -61,8 +61,10 @@ pub fn read_line(line: [u8], max_digits: MaxDigits) -> Line {
 pub fn unreadable(take error: rpc.Error) -> Line { :single(:refuse(rpc.unknown_id, error)) }
 
 fn decide(message: json.Node, max_digits: MaxDigits) -> Action {
-  claim if rpc.read_request(message) fails _ {
-    result is :refuse(id, _) and id == (rpc.read_id(message.at("id")) else "null")
+  claim if rpc.read_request(message) fails error {
+    result is :refuse(id, given)
+      and id == (rpc.read_id(message.at("id")) else "null")
+      and given == error
   }
 
   claim if rpc.read_request(message) returns request {
@@ -74,6 +76,14 @@ fn decide(message: json.Node, max_digits: MaxDigits) -> Action {
       } else {
         result is :refuse(_, _) | :ignore
       }
+  }
+
+  claim if rpc.read_request(message) returns request and result is :refuse(id, given) {
+    if request.method == "cancel" {
+      calls.read_cancel(request) fails error and given == error
+    } else {
+      Calculation(id, request, max_digits) fails error and given == error
+    }
   }
 
   request = rpc.read_request(message) catch e {

@@ -30,6 +30,10 @@ pub fn Calculation.new(id: Str, request: rpc.Request, max_digits: MaxDigits) -> 
     result.id == id and result.goal() == asked.right_answer(request)
   }
 
+  claim if succeeds and calls.read_call(request) returns call {
+    identical(result.estimate, estimates.estimate(call))
+  }
+
   claim never uses Work.advance
 
   call = calls.read_call(request)

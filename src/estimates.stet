@@ -22,6 +22,7 @@ pub fn admit(call: Call, max_digits: MaxDigits) -> Estimate fails rpc.Error {
   claim succeeds
     == (estimate(call).result_digits <= F64(max_digits)
       and estimate(call).working_digits <= F64(4 * max_digits))
+  claim if succeeds { identical(result, estimate(call)) }
 
   found = estimate(call)
   require_at_most("the result", found.result_digits, max_digits)

@@ -96,13 +96,19 @@ spec fn Session.only_adds_to(self, before: Session) -> Bool {
 }
 
 // Since `before`, a bad call has got its error. A good one has become a job, got its right answer,
-// or been told that the connection is busy.
+// or been told that the connection is busy. If it's quick even in a batch, it's got its answer.
 spec fn Session.has_served(self, action: Action, before: Session) -> Bool {
   match action {
     :ignore | :cancel(_, _) => true
     :refuse(id, error) => any i, reply in @outbox.posted {
       i >= before.outbox.posted.size and reply == :error(id, error)
     }
+    :calculate(calculation)
+      if calculation.estimate.cost <= 100e3 => any i, reply in @outbox.posted {
+        i >= before.outbox.posted.size
+          and reply is :solved(solved)
+          and calculation.is_solved_by(solved)
+      }
     :calculate(calculation) => {
       (any i, job in @jobs {
         i >= before.jobs.size and identical(job.calculation.value, calculation)
@@ -110,6 +116,20 @@ spec fn Session.has_served(self, action: Action, before: Session) -> Bool {
         or any i, reply in @outbox.posted {
           i >= before.outbox.posted.size and is_answer_or_busy(reply, calculation)
         }
+    }
+  }
+}
+
+// Of the jobs that there were `before`, those that a cancel names have been answered as canceled,
+// and the rest are as they were.
+spec fn Session.has_obeyed_cancels(self, asked: [Action], before: Session) -> Bool {
+  before.outbox.posted.is_prefix_of(@outbox.posted) and every job in before.jobs {
+    if any action in asked { action is :cancel(_, target) and target == job.id() } {
+      any i, reply in @outbox.posted {
+        i >= before.outbox.posted.size and reply == :error(job.calculation.id, canceled_error())
+      }
+    } else {
+      any kept in @jobs { identical(kept, job) }
     }
   }
 }
@@ -144,6 +164,8 @@ pub fn Session.receive(edit self, line: [u8]) {
     @only_adds_to(old self) and every action in asked { @has_served(action, old self) }
   }
 
+  claim @has_obeyed_cancels(asked, old self)
+
   @act_on(actions.read_line(line, @max_digits))
 }
 
@@ -174,8 +196,11 @@ fn Session.act_on_batch(edit self, take batch: List<Action>) {
     @only_adds_to(old self) and every action in old batch { @has_served(action, old self) }
   }
 
+  claim @has_obeyed_cancels(old batch, old self)
+
   number = @outbox.open_batch(batch.size)
   for position, action in take batch {
+    invariant @has_obeyed_cancels((old batch)[..position], old self)
     invariant every place: Place {
       @is_vacant(place)
         == ((old self).is_vacant(place)
@@ -204,6 +229,8 @@ fn Session.act(edit self, take action: Action, place: Place) {
   claim if old action is :cancel(_, target) {
     identical(@jobs, (old @jobs).filter(job => job.id() != target))
   }
+
+  claim @has_obeyed_cancels([old action], old self)
 
   match take action {
     :ignore => @outbox.settle(place, none)

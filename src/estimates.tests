@@ -196,6 +196,12 @@ test "the largest counts are refused, unless the answer is small anyway" {
   check("root", "[2, {most}]", 1)
 }
 
+fn spent_on(example: Call) -> Cost {
+  var job = work.plan(example)
+  job.advance(F64.infinity())
+  job.spent
+}
+
 test "the estimated cost is within a factor of two of what the steps add up to" {
   long = "{"1234567".repeat(1500)}, {"891".repeat(3000)}1"
   example = each(
@@ -208,9 +214,7 @@ test "the estimated cost is within a factor of two of what the steps add up to" 
     call("root", "[\"{random_digits(4096, 1)}/{random_digits(16_384, 2)}\"]"),
   )
 
-  var job = work.plan(example)
-  job.advance(F64.infinity())
-  expect 0.5 < job.spent / estimate(example).cost < 2.0
+  expect 0.5 < spent_on(example) / estimate(example).cost < 2.0
 }
 
 test "the estimated cost of reducing a fraction is within a factor of two as well" {
@@ -223,9 +227,17 @@ test "the estimated cost of reducing a fraction is within a factor of two as wel
     call("power", "[\"{a}/{b}\", -2]"),
   )
 
-  var job = work.plan(example)
-  job.advance(F64.infinity())
-  expect 0.5 < job.spent / estimate(example).cost < 2.0
+  expect 0.5 < spent_on(example) / estimate(example).cost < 2.0
+}
+
+test "the estimate counts what a long division adds, to within a third" {
+  (method, count, divisor_size) = each(("power", 0, 300), ("root", 1, 20_000))
+  quotient = call(method, "[{random_digits(20_000, 1)}, {count}]")
+  fraction = "\"{random_digits(40_000, 1)}/{random_digits(divisor_size, 2)}\""
+  divided = call(method, "[{fraction}, {count}]")
+
+  added = spent_on(divided) - spent_on(quotient)
+  expect 0.67 < (estimate(divided).cost - estimate(quotient).cost) / added < 1.33
 }
 
 type OperandSize = Int where 0 <= it <= 7
@@ -251,17 +263,14 @@ test "no call costs over twice its estimate, however lopsided its operands are" 
   ]
 
   for example in examples {
-    var job = work.plan(example)
-    job.advance(F64.infinity())
-    expect job.spent < 2.0 * estimate(example).cost + 50e3  // Even a tiny call takes some steps.
+    // Even a tiny call takes some steps.
+    expect spent_on(example) < 2.0 * estimate(example).cost + 50e3
   }
 }
 
 test "a huge power of minus one costs about its estimate" {
   example = call("power", "[-1, 562949953421311]")
-  var job = work.plan(example)
-  job.advance(F64.infinity())
-  expect job.spent < 2.0 * estimate(example).cost
+  expect spent_on(example) < 2.0 * estimate(example).cost
 }
 
 type CountBits = Int where 1 <= it <= 49
@@ -274,9 +283,7 @@ test "a count that doesn't add to the estimate doesn't add to the work" (
   count = (1 << bits) - 1
   for method in ["power", "root"] {
     example = call(method, "[{unit}, {count}]")
-    var job = work.plan(example)
-    job.advance(F64.infinity())
-    expect job.spent < 2.0 * estimate(example).cost
+    expect spent_on(example) < 2.0 * estimate(example).cost
   }
 }
 

@@ -5,6 +5,9 @@
 - **What is an exact root of 2?** Here it's the true root cut off, never rounded, after as many decimal places as the caller asks for, with a flag that says whether anything was cut off.
 - **What is the size limit?** The spec gives no number. Here it's 1,000,000 digits unless the operator sets another.
 - **How long does the server wait for a client that doesn't read?** The spec doesn't say. Here it's 60 s, and then the connection ends and its answers are lost. Waiting forever would leave a client that's stuck writing hung for good, along with its place on the server.
+- **How many connections should fit?** Here each is allowed all the memory that it could use, so a machine with 1 GB takes five at the default limit. Less room for each, or a lower size limit, would let in more.
+- **Does a call spoil its batch if it makes the line too long, or not JSON?** Here it does: the whole line gets one error with a null id. JSON-RPC asks for that for bad JSON. Sparing the other calls in an overlong line would mean parsing it as it arrives.
+- **Should short calls pass long ones on other connections too?** Here only quick calls do. The rest share the helper threads by connection, so with 40 busy ones on four cores a 2 ms call can wait about a second. The alternative is one queue for the whole server.
 
 ## Rules that must always hold
 1. Every digit of an answer is exact, however often the work was paused.
@@ -29,7 +32,7 @@
 - A batch has at most 1,000 requests, and its replies keep their order.
 - A connection may have 1,000 long calls waiting, or about 64 whole numbers or 32 fractions at the size limit, counting the larger of each call's operands and its answer. Replies that wait in a batch use up that room too, but not for the calls of their own batch.
 - The server lets in as many connections as could fill their room in half of its memory. At the default limit that's one for each 177 MB, and any more get error -32000.
-- A line may have 1 MiB plus four bytes for each digit of the size limit. A longer one, or one that isn't JSON, gets an error with a null id, and the connection carries on. Other calls are worked on while the rest of a long line arrives. Blank lines are ignored.
+- A line may have 1 MiB plus four bytes for each digit of the size limit. A longer one, or one that isn't JSON, gets an error with a null id, and the connection carries on. Other calls are worked on while the rest of a long line arrives. Blank lines are ignored. A connection that begins as HTTP or TLS does is closed with no reply.
 - A client that closes only its sending side still gets its answers, even for a last line with no newline. If it disconnects, its work is dropped.
 - A client that reads nothing for 60 s while answers are waiting is disconnected, and loses those answers and its unfinished calls. Until it reads, its long calls are paused, and the server takes in at most another line's worth of bytes.
 - A connection with no calls waiting is closed after 60 s of silence.

@@ -73,7 +73,7 @@ Only tested:
 - The order of what's sent: that a batch's replies keep their order, and that no progress notice follows its answer.
 - Everything that touches a socket or a thread: overtaking on a real connection, keeping connections apart, carrying a slice to the helper thread and back, overlong lines, the time limits and shutdown.
 
-Drawn batches with every kind of bad call are compared with the replies that their calls get alone. test/run.py compares the built server's answers with Python's, for every method, at up to a million digits.
+Drawn batches with every kind of bad call are compared with the replies that their calls get alone. test/run.py compares the built server's answers with Python's, for every method, at up to a million digits. test/load.py fills every connection under a memory limit, and checks that waiting calls don't slow the reading of a line.
 
 Checked at run time:
 - A slice that panics or runs out of memory fails only its own call, with error -32603. A quick call isn't run in a slice, so a panic there would end its connection.

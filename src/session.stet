@@ -1,5 +1,5 @@
-// The rules of one connection. Lines come in and lines go out, and nothing here waits or touches a
-// socket, so a test can put the events in any order.
+// The rules of one connection. Lines come in and messages go out, and nothing here waits or touches
+// a socket, so a test can put the events in any order.
 //
 // A quick call is answered as it's received. Any other becomes a job, which is handed out a slice
 // at a time.

@@ -469,7 +469,12 @@ test "a job is charged for the room that its operands take, and that its answer 
 
   framing = 100  // The JSON around the numbers.
   for line in lines {
-    charged = session_with([batch([line])]).jobs[0].held_size
+    var session = session_with([batch([line])])
+    charged = session.jobs.first()?.held_size else {
+      expect session.said()[0].starts_with("[1 = ")  // It was quick, so it takes no room.
+      continue
+    }
+
     expect line.size <= charged + framing
     expect full_replies(line)[0].size <= charged + framing
   }

@@ -5,7 +5,7 @@
 - **What is an exact root of 2?** Here it's the true root cut off, never rounded, after as many decimal places as the caller asks for, with a flag that says whether anything was cut off.
 - **What is the size limit?** The spec gives no number. Here it's 1,000,000 digits unless the operator sets another.
 - **How long does the server wait for a client that doesn't read?** The spec doesn't say. Here it's 60 s, and then the connection ends and its answers are lost. Waiting forever would leave a client that's stuck writing hung for good, along with its place on the server.
-- **How many connections should fit?** Here each is allowed all the memory that it could use, so a machine with 1 GB takes five at the default limit. Less room for each, or a lower size limit, would let in more.
+- **How many connections should fit?** Here each is allowed all the memory that it could use, so a machine with 1 GB takes about six at the default limit. Less room for each, or a lower size limit, would let in more.
 - **Does a call spoil its batch if it makes the line too long, or not JSON?** Here it does: the whole line gets one error with a null id. JSON-RPC asks for that for bad JSON. Sparing the other calls in an overlong line would mean parsing it as it arrives.
 - **Should short calls pass long ones on other connections too?** Here only quick calls do. The rest share the helper threads by connection, so with 40 busy ones on four cores a 2 ms call can wait about a second. The alternative is one queue for the whole server.
 

@@ -3,7 +3,9 @@
 import big { power }
 import json
 import ./expression { product_of_run, signed }
+import ./formulas { Operator }
 import ./meaning { RightAnswer, fraction_power, scaled_root }
+import ./ratios { Ratio }
 import ./rpc { Request }
 
 // This only means something if the request `has_answer`.
@@ -25,6 +27,8 @@ pub spec fn right_answer(request: Request) -> RightAnswer {
       }
     }
     "factorial" => fraction(product_of_run(0, count(param(request, 0, "n"))), 1, 1)
+    "sum" => fraction(total(request, :add).top, total(request, :add).bottom, 1)
+    "product" => fraction(total(request, :multiply).top, total(request, :multiply).bottom, 1)
     else => {
       radicand = param(request, 0, "radicand")
       scaled = top(radicand) * power(power(10, places(request)), degree(request))
@@ -55,6 +59,11 @@ pub spec fn has_answer(request: Request) -> Bool {
         and (is_missing(request, 2, "places") or is_count(param(request, 2, "places"), 0))
         and (top(radicand) >= 0 or degree(request) % 2 == 1)
     }
+    "sum" | "product" => {
+      given(request, 0, "terms") is :list(items)
+        and items.count() <= 100_000
+        and every at in 0..items.count() { is_number(term(request, at)) }
+    }
     else => false
   }
 }
@@ -68,11 +77,26 @@ spec fn fraction(numerator: Int, denominator: Int, exponent: Int) -> RightAnswer
   }
 }
 
+spec fn total(request: Request, operator: Operator) -> Ratio {
+  size = if given(request, 0, "terms") is :list(items) { items.count() } else { 0 }
+  terms = range_list(0, size)
+    .map(at => Ratio { top: top(term(request, at)), bottom: bottom(term(request, at)) })
+  ratios.total(operator, terms)
+}
+
 // Params
 
-spec fn given(request: Request, position: Size, name: Str) -> json.Value {
+spec fn node(request: Request, position: Size, name: Str) -> json.Node {
   params = request.params
-  if params.value() is :list(_) { params.item(position).value() } else { params.at(name).value() }
+  if params.value() is :list(_) { params.item(position) } else { params.at(name) }
+}
+
+spec fn given(request: Request, position: Size, name: Str) -> json.Value {
+  node(request, position, name).value()
+}
+
+spec fn term(request: Request, at: Int) -> [u8] {
+  characters(node(request, 0, "terms").item(at).value())
 }
 
 spec fn is_missing(request: Request, position: Size, name: Str) -> Bool {

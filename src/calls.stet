@@ -1,6 +1,7 @@
 // The calls that a client can make, and how they're read from a request.
 import json
 import ./asked
+import ./formulas { Formula, Operator, Position }
 import ./meaning
 import ./roots { Degree }
 import ./rpc
@@ -36,6 +37,9 @@ const max_count = 1_000_000_000_000_000
 
 pub type Count = Int where 0 <= it <= max_count
 
+// The most operands that a formula may have.
+const max_operands = 100_000
+
 // A subtraction is a sum, a division is a product, and a negative exponent inverts its base.
 pub type Call =
   | add(Operand, Operand)
@@ -43,6 +47,7 @@ pub type Call =
   | power(base: Operand, exponent: Count)
   | factorial(Count)
   | root(radicand: Operand, degree: Degree, places: Count)
+  | formula(Formula)
 
 pub fn read_call(request: rpc.Request) -> Call fails rpc.Error {
   claim if succeeds {
@@ -71,12 +76,14 @@ pub fn read_call(request: rpc.Request) -> Call fails rpc.Error {
     }
     "power" => {
       params = read_params(request, ["base", "exponent"])
-      base = params.operand("base")
+      base = read_operand(params.get("base"), :base)
       exponent = params.count("exponent", -max_count)
       if exponent < 0 { :power(base.inverted(), -exponent) } else { :power(base, exponent) }
     }
     "factorial" => :factorial(read_params(request, ["n"]).count("n", 0))
     "root" => read_root(request)
+    "sum" => :formula(read_terms(request, :add))
+    "product" => :formula(read_terms(request, :multiply))
     else => fail rpc.Error { kind: :method_not_found, detail: "there is no such method" }
   }
 }
@@ -89,12 +96,26 @@ pub fn read_cancel(request: rpc.Request) -> rpc.Id fails rpc.Error {
 
 fn read_pair(request: rpc.Request) -> (Operand, Operand) fails rpc.Error {
   params = read_params(request, ["a", "b"])
-  (params.operand("a"), params.operand("b"))
+  (read_operand(params.get("a"), :a), read_operand(params.get("b"), :b))
+}
+
+fn read_terms(request: rpc.Request, operator: Operator) -> Formula fails rpc.Error {
+  given = read_params(request, ["terms"]).get("terms")
+  items = given.as_list() else fail invalid_params("terms must be a list of operands")
+  if items.count() > max_operands {
+    fail invalid_params("a formula may have at most {max_operands} operands")
+  }
+
+  terms = List<Formula>.filled_by(
+    items.count(),
+    at => :written(Box.of(read_operand(given.item(at), :term(at)))),
+  )
+  :terms(operator, Frozen.of(terms))
 }
 
 fn read_root(request: rpc.Request) -> Call fails rpc.Error {
   params = read_params(request, ["radicand", "degree", "places"])
-  radicand = params.operand("radicand")
+  radicand = read_operand(params.get("radicand"), :radicand)
   degree = if params.has("degree") { params.count("degree", 1) } else { 2 }
   places = if params.has("places") { params.count("places", 0) } else { 0 }
   if radicand.is_negative and not radicand.is_zero() and degree % 2 == 0 {
@@ -129,22 +150,22 @@ fn Params.get(self, name: Str) -> json.Node {
 fn Params.has(self, name: Str) -> Bool { @get(name).value() is not :missing }
 
 // Returns the text of a JSON number or string, exactly as the client wrote it.
-fn Params.number_text(self, name: Str) -> Str fails rpc.Error {
-  match @get(name).value() {
+fn number_text<Name: Shown>(given: json.Node, name: Name) -> Str fails rpc.Error {
+  match given.value() {
     :number(text) | :text(text) => text
     :missing => fail invalid_params("{name} is missing")
     else => fail invalid_params("{name} must be a number or a string")
   }
 }
 
-fn Params.operand(self, name: Str) -> Operand fails rpc.Error {
-  spec text = asked.characters(@get(name).value())
+fn read_operand(given: json.Node, name: Position) -> Operand fails rpc.Error {
+  spec text = asked.characters(given.value())
   claim succeeds == asked.is_number(text)
   claim if succeeds {
     meaning.top(result) == asked.top(text) and meaning.bottom(result) == asked.bottom(text)
   }
 
-  operand = parse_operand(@number_text(name))
+  operand = parse_operand(number_text(given, name))
     else fail invalid_params("{name} must be a whole number, or a fraction such as \"-2/3\"")
   proof only_zero_is_zero(operand.denominator)
   if operand.denominator == "0" { fail undefined("the denominator of {name} is zero") }
@@ -152,7 +173,10 @@ fn Params.operand(self, name: Str) -> Operand fails rpc.Error {
 }
 
 fn Params.count(self, name: Str, least: Int) -> Int fails rpc.Error {
-  if @number_text(name).to_int() is some(count) and least <= count <= max_count { return count }
+  if number_text(@get(name), name).to_int() is some(count) and least <= count <= max_count {
+    return count
+  }
+
   fail invalid_params("{name} must be a whole number from {least} to {max_count}")
 }
 

@@ -1,8 +1,11 @@
 // Says how large a call's answer will be and how long it will take, without any big arithmetic.
 // It follows the stages in work.stet with logarithms in place of numbers.
+part formula_estimates
+
 import math { tau }
 import ./calls { Call, Digits, Operand }
 import ./cost { Cost }
+import ./formulas { Formula, Operator }
 import ./rpc
 
 // The size limit. Beyond this range a single step would take seconds.
@@ -57,6 +60,7 @@ pub fn estimate(call: Call) -> Estimate {
       power(Shape { numerator: size, denominator: 0.0, cost: cost.factorial(size) }, 1.0)
     }
     :root(radicand, degree, places) => root(radicand, F64(degree), F64(places))
+    :formula(formula) => power(formula_shape(formula), 1.0)
   }
 }
 
@@ -68,6 +72,10 @@ fn logarithm(digits: Digits) -> Logarithm {
   rest = digits.size - leading.size
   value = leading.to_int() else panic("15 digits fit in an Int")
   F64(max(if rest > 0 { value + 1 } else { value }, 1)).log10() + F64(rest)
+}
+
+fn logarithm_of_sum(a: Logarithm, b: Logarithm) -> Logarithm {
+  max(a, b) + (1.0 + F64(10).pow(-(a - b).abs())).log10()
 }
 
 // This is Stirling's series, stopped at a term that leaves it too high.
@@ -88,10 +96,8 @@ fn written(operand: Operand) -> Shape {
 }
 
 fn sum(a: Shape, b: Shape) -> Shape {
-  left = a.numerator + b.denominator
-  right = b.numerator + a.denominator
   Shape {
-    numerator: max(left, right) + (1.0 + F64(10).pow(-(left - right).abs())).log10(),
+    numerator: logarithm_of_sum(a.numerator + b.denominator, b.numerator + a.denominator),
     denominator: a.denominator + b.denominator,
     cost: product(a, b).cost + cost.read(a.denominator) + cost.read(b.denominator),
     operands: a.operands + b.operands + a.denominator + b.denominator,

@@ -1,5 +1,6 @@
 import big { Nat }
 import ./examples { call, random_digits }
+import ./wire { list }
 import ./work
 
 fn check(method: Str, params: Str, max_digits: MaxDigits) {
@@ -34,6 +35,8 @@ test "no answer has more digits than its estimate" (parts: [Written; 4], n: u8, 
     call("power", "[{a}, {Int(n) % 40 - 20}]"),
     call("power", "[{whole}, {n % 40}]"),
     call("root", "[{a}, {n % 9 + 1}, {places % 30}]"),
+    call("sum", "[[{a}, 0, {whole}, {b}, {n}]]"),
+    call("product", "[[{a}, {whole}, {b}, {n}]]"),
   ]
 
   for example in examples {
@@ -94,6 +97,13 @@ test "rounding a short operand's logarithm doesn't lose a digit" {
   }
 
   for a in 1..1000 { check_size(call("add", "[{a}, {1000 - a}]"), 4) }
+}
+
+test "a sum or a product gains no spare digit with each term" {
+  (method, term, digits) =
+    each(("sum", "1", 4), ("sum", "0", 1), ("product", "1", 1), ("product", "2", 302))
+
+  expect estimate(call(method, "[{list(List.filled(1000, term))}]")).result_digits == F64(digits)
 }
 
 // A number that's been rounded up to 40 digits, with `zeros` after them.
@@ -209,6 +219,9 @@ test "the estimated cost is within a factor of two of what the steps add up to" 
     call("multiply", "[{long}]"),
     call("power", `["7/3", 20000]`),
     call("factorial", "[5000]"),
+    call("sum", "[{list(List.filled(2000, "1"))}]"),
+    call("sum", "[{list(List.filled_by(2000, i => "\"1/{i + 1}\""))}]"),
+    call("product", "[{list(List.filled(2000, "123456789"))}]"),
     call("root", "[2, 2, 10000]"),
     call("root", "[2, 1000, 20]"),
     call("root", "[\"{random_digits(4096, 1)}/{random_digits(16_384, 2)}\"]"),

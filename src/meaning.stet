@@ -3,8 +3,10 @@
 import big { power }
 import ./calls { Call, Operand }
 import ./expression { product_of_run, signed }
+import ./formulas { Formula }
 import ./gcd { gcd }
 import ./printing { with_point }
+import ./ratios { Ratio }
 import ./roots { whole_root }
 
 pub spec data RightAnswer { digits: [u8], is_exact: Bool? }
@@ -19,6 +21,14 @@ pub spec fn right_answer(call: Call) -> RightAnswer {
       scaled = top(radicand) * power(power(10, places), degree)
       scaled_root(scaled, bottom(radicand), degree, places)
     }
+    :formula(formula) => fraction_power(value(formula).top, value(formula).bottom, 1)
+  }
+}
+
+pub spec fn value(formula: Formula) -> Ratio {
+  match formula {
+    :written(operand) => Ratio { top: top(operand.value), bottom: bottom(operand.value) }
+    :terms(operator, terms) => ratios.total(operator, terms.map(term => value(term)))
   }
 }
 

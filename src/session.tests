@@ -1,6 +1,6 @@
 import json
 import ./examples { random_digits }
-import ./wire { all_summaries, batch, request, summaries }
+import ./wire { all_summaries, batch, list, request, summaries }
 
 fn session_with(lines: [Text]) -> Session {
   var session = new(1_000_000)
@@ -82,11 +82,28 @@ test "no method takes more params than it has" {
     ("power", "1, 2"),
     ("factorial", "1"),
     ("root", "1, 2, 3"),
+    ("sum", "[1, 2]"),
+    ("product", "[1, 2]"),
     ("cancel", "1"),
   )
 
   expect replies(request(1, method, "[{params}]"))[0].starts_with("1 = ")
   expect replies(request(1, method, "[{params}, 4]")) == ["1 error -32602"]
+}
+
+test "terms are a list of up to 100,000 operands" {
+  set_time_limit(120s)
+  expect replies(request(1, "sum", "[{list(List.filled(100_000, "1"))}]")) == [`1 = "100000"`]
+  for params in [
+    "[{list(List.filled(100_001, "1"))}]",
+    "[]",
+    "[1]",
+    "[1, 2]",
+    "[[[1]]]",
+    "[[1.5]]",
+  ] {
+    expect replies(request(1, "sum", params)) == ["1 error -32602"]
+  }
 }
 
 test "an error has the standard's members, and says what was wrong" {

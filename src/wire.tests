@@ -6,7 +6,9 @@ pub fn request(id: Int, method: Str, params: Str) -> Text {
   "\{\"jsonrpc\":\"2.0\",\"id\":{id},\"method\":\"{method}\",\"params\":{params}}"
 }
 
-pub fn batch(requests: [Text]) -> Text { "[{requests.join(",")}]" }
+pub fn list(items: [Text]) -> Text { "[{items.join(",")}]" }
+
+pub fn batch(requests: [Text]) -> Text { list(requests) }
 
 // Returns a few words for each line of the server's, such as `1 = "5"`, `2 error -32601` or
 // `3 at 40%`.

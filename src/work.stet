@@ -1,12 +1,16 @@
 // The work on one call, from its operands to the text of its answer. It's a plain value that moves
 // on in small steps, so it can be put aside after any of them.
+part evaluation
+
 import big { Integer, Nat }
 import ./calls { Call, Count, Operand }
 import ./cost { Cost }
 import ./expression { Expression }
+import ./formulas { Formula, Operator }
 import ./gcd
 import ./meaning { RightAnswer }
 import ./printing { Piece, Printer, all_printed }
+import ./ratios { Ratio }
 import ./roots { Degree, Root }
 
 // Only a root has an `is_exact`, since it's the only answer that may have been cut off.
@@ -20,9 +24,11 @@ type Fraction { numerator: Integer, denominator: Integer }
 // What's done with a fraction once it's evaluated. Most calls only want its first power.
 type Ending = power(exponent: Count) | root(Degree, places: Count)
 
+// A formula begins with `unfolding`, and a plain call with `evaluating`.
 // A power goes through `reducing` and `raising`, in that order because a power of a fraction in
 // lowest terms is in lowest terms too. A root goes through `rooting`.
 type Stage =
+  | unfolding(Evaluation, Ending)
   | evaluating(Pending, Ending)
   | reducing(Fraction, gcd.Search, exponent: Count)
   | raising(is_negative: Bool, Pending)
@@ -42,6 +48,7 @@ pub spec fn Answer.is_same_as(self, right: RightAnswer) -> Bool {
 
 spec fn Stage.goal(self) -> RightAnswer {
   match self {
+    :unfolding(evaluation, ending) => ending.goal(evaluation.value().top, evaluation.value().bottom)
     :evaluating(pending, ending) =>
       ending.goal(pending.numerator.value(), pending.denominator.value())
     :reducing(fraction, search, exponent) => fraction.goal(search.goal(), exponent)
@@ -92,6 +99,7 @@ pub fn plan(call: Call) -> Work {
       scale = Expression.power(:power(:number(Integer.from_int(10)), places), degree)
       :evaluating(product(written(radicand), whole(scale)), :root(degree, places))
     }
+    :formula(formula) => :unfolding(:waiting(formula), :power(1))
   }
 
   Work { stage }
@@ -134,7 +142,9 @@ pub fn Work.advance(edit self, budget: Cost) {
   claim @goal() == (old self).goal()
 
   stop_after = @spent + budget
-  while @stage is not :done(_) and @spent <= stop_after { @spent += @stage.step() }
+  while @stage is not :done(_) and @spent <= stop_after {
+    @spent += @stage.step(stop_after - @spent)
+  }
 }
 
 pub fn Work.finish(take self) -> Answer {
@@ -144,12 +154,17 @@ pub fn Work.finish(take self) -> Answer {
   @answer() else panic("unlimited work ends with an answer")
 }
 
-// Takes one step within the stage, or goes on to the next stage. Returns what that cost.
-fn Stage.step(edit self) -> Cost {
+// Takes one step within the stage, or goes on to the next stage. Returns what that cost. A formula
+// may take as many of its own steps as `budget` allows.
+fn Stage.step(edit self, budget: Cost) -> Cost {
   claim @goal() == (old self).goal()
 
   var spent = cost.overhead
   next: Stage = match edit self {
+    :unfolding(evaluation, ending) => {
+      :done(fraction) = evaluation else return evaluation.advance(budget)
+      :evaluating(fraction.pending(), ending)
+    }
     :evaluating(pending, ending) => {
       fraction = pending.fraction() else return pending.step()
       if ending is :root(_, _) { spent = fraction.cost_of_dividing() }

@@ -1,4 +1,5 @@
 import ./examples { call }
+import ./wire { list }
 
 fn answer(method: Str, params: Str) -> Text { plan(call(method, params)).finish().digits }
 
@@ -19,6 +20,12 @@ expect answer("divide", `["-3/4", "-3/8"]`) == "2"
 expect answer("divide", "[6, -4]") == "-3/2"
 expect answer("power", `["-4/6", 2]`) == "4/9"
 expect answer("power", `["-4/6", -3]`) == "-27/8"
+
+expect answer("sum", "[{list(List.filled_by(10, i => "\"1/{i + 1}\""))}]") == "7381/2520"
+expect answer("product", `{"terms": ["2/3", "-9/4", 24]}`) == "-36"
+expect answer("sum", "[[]]") == "0"
+expect answer("product", "[[]]") == "1"
+expect answer("sum", `[["-6/4"]]`) == "-3/2"
 
 test "a root is cut off toward zero, and says whether anything was lost" {
   (params, digits, is_exact) = each(
@@ -63,12 +70,22 @@ test "fractions follow the school rules" (a: Small, b: Positive, c: Small, d: Po
   }
 }
 
+test "a sum or a product is what its terms give one call at a time" (terms: [(Small, Positive)]) {
+  written = terms.map(((a, b)) => "\"{a}/{b}\"")
+  for (method, step, empty) in [("sum", "add", "0"), ("product", "multiply", "1")] {
+    var so_far = Text(empty)
+    for term in written { so_far = answer(step, "[\"{so_far}\", {term}]") }
+    expect answer(method, "[{list(written)}]") == so_far
+  }
+}
+
 test "the answer is the same wherever the work is paused" (budgets: [u16]) {
   examples = [
     ("factorial", "[900]"),
     ("root", `["2/3", 3, 1500]`),
     ("power", `["-14/6", 3001]`),
     ("divide", "[{"1234567".repeat(90)}, {"891".repeat(140)}]"),
+    ("sum", "[{list(List.filled_by(200, i => "\"1/{i + 1}\""))}]"),
   ]
 
   for (method, params) in examples {

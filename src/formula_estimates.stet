@@ -1,0 +1,71 @@
+// Estimates a formula, by following the steps in evaluation.stet. Logarithms are never rounded to
+// digits here, so no spare digit is gained with each term or level.
+part of estimates
+
+// A part of a formula: the size of its result before it's reduced, and the cost of getting to it.
+type Part {
+  numerator: Logarithm,
+  denominator: Logarithm = 0.0,
+  is_zero: Bool = false,  // It's false if that can't be told without working it out.
+  cost: Cost,
+  stored: F64 = 0.0,  // About how many bytes it takes up before it's worked on.
+}
+
+fn formula_shape(formula: Formula) -> Shape {
+  Part { numerator, denominator, cost, stored, .. } = part(formula)
+  Shape { numerator, denominator, cost, operands: stored }
+}
+
+fn part(formula: Formula) -> Part {
+  match formula {
+    :written(operand) => {
+      Shape { numerator, denominator, cost: reading, operands } = written(operand.value)
+      is_zero = operand.is_zero()
+      Part {
+        numerator,
+        denominator,
+        is_zero,
+        cost: reading + 2.0 * cost.overhead,
+        stored: operands,
+      }
+    }
+    :terms(operator, terms) => total(operator, terms.value)
+  }
+}
+
+fn total(operator: Operator, terms: [Formula]) -> Part {
+  if terms.is_empty() {
+    return Part { numerator: 0.0, is_zero: operator is :add, cost: 3.0 * cost.overhead }
+  }
+
+  if terms.size == 1 { return part(terms[0]) }
+  middle = terms.size / 2
+  combined(operator, total(operator, terms[..middle]), total(operator, terms[middle..]))
+}
+
+fn combined(operator: Operator, a: Part, b: Part) -> Part {
+  left = a.numerator + b.denominator
+  right = b.numerator + a.denominator
+  (numerator, is_zero, work) = match operator {
+    :add => (
+      if a.is_zero { right } else if b.is_zero { left } else { logarithm_of_sum(left, right) },
+      a.is_zero and b.is_zero,
+      multiplying(a.numerator, b.denominator)
+        + multiplying(b.numerator, a.denominator)
+        + cost.add(left, right),
+    )
+    :multiply =>
+      (a.numerator + b.numerator, a.is_zero or b.is_zero, multiplying(a.numerator, b.numerator))
+  }
+
+  Part {
+    numerator,
+    denominator: a.denominator + b.denominator,
+    is_zero,
+    cost: a.cost + b.cost + work + multiplying(a.denominator, b.denominator) + 4.0 * cost.overhead,
+    stored: a.stored + b.stored,
+  }
+}
+
+// Even multiplying by 1, whose logarithm is 0, takes a pass over the other number.
+fn multiplying(a: Logarithm, b: Logarithm) -> Cost { cost.multiply(a + 0.3, b + 0.3) }

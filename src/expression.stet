@@ -48,11 +48,11 @@ proof fn runs_join(after: Int, first: Int, second: Int) {
   if second > 0 { runs_join(after, first, second - 1) }
 }
 
-proof fn zero_and_one_are_their_own_powers(base: Int, exponent: Int) {
-  require 0 <= base <= 1, exponent >= 1
-  claim power(base, exponent) == base
+proof fn powers_of_zero_and_units(base: Int, exponent: Int) {
+  require -1 <= base <= 1, exponent >= 1
+  claim power(base, exponent) == if exponent % 2 == 0 { max(base, -base) } else { base }
 
-  if exponent > 1 { zero_and_one_are_their_own_powers(base, exponent - 1) }
+  if exponent > 1 { powers_of_zero_and_units(base, exponent - 1) }
 }
 
 // Does at most one operation on big numbers, and returns what that cost.
@@ -109,10 +109,10 @@ fn split_power(base: Integer, exponent: Size) -> Expression {
   if exponent == 0 { return :number(Integer.from_int(1)) }
   if exponent == 1 { return :number(base) }
 
-  // The size limit doesn't bound the exponent of 0 or 1, so halving it could take many steps.
-  if not base.negative and base.magnitude.compare(Nat.from_u64(1)) <= 0 {
-    proof zero_and_one_are_their_own_powers(base.value(), exponent)
-    return :number(base)
+  // The size limit doesn't bound the exponent of 0, 1 or -1, so halving it could take many steps.
+  if base.magnitude.compare(Nat.from_u64(1)) <= 0 {
+    proof powers_of_zero_and_units(base.value(), exponent)
+    return :number(if exponent % 2 == 0 { base.abs() } else { base })
   }
 
   proof big.exponents_add(base.value(), exponent / 2, exponent / 2)

@@ -17,6 +17,13 @@ test "a power is repeated multiplication" (base: Int, exponent: u8) {
   expect evaluate(:power(:number(Integer.from_int(base)), exponent)) == expected
 }
 
+test "any power of 0, 1 or -1 takes one step" {
+  (base, exponent) = (each(-1, 0, 1), each(999_999_999_999_998, 999_999_999_999_999))
+  var expression = Expression.power(:number(Integer.from_int(base)), exponent)
+  _ = expression.step()
+  expect expression == :number(Integer.from_int(base.pow(2 + exponent % 2)))
+}
+
 test "each factorial is the one before it times n" {
   var expected = Integer.from_int(1)
   for n in 0..300 {

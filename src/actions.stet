@@ -10,6 +10,10 @@ import ./rpc
 
 const max_batch_size = 1000
 
+// A call takes up to three levels: itself, its params and its terms. A batch takes one more, and so
+// does a call that's too deep, which has to be read to be refused as one.
+const max_json_depth = 3 * calls.max_depth + 2
+
 pub type Action =
   | ignore
   | refuse(rpc.Id, rpc.Error)
@@ -36,7 +40,7 @@ pub spec fn Line.actions(self) -> [Action] {
 }
 
 pub fn read_line(line: [u8], max_digits: MaxDigits) -> Line {
-  claim if not line.trim().is_empty() and rpc.parse(line) returns document {
+  claim if not line.trim().is_empty() and rpc.parse(line, max_json_depth) returns document {
     if document.root().as_list() is some(items) {
       if 1 <= items.list().size <= 1000 {
         result is :batch(actions)
@@ -48,7 +52,7 @@ pub fn read_line(line: [u8], max_digits: MaxDigits) -> Line {
   }
 
   if line.trim().is_empty() { return :single(:ignore) }
-  document = rpc.parse(line) catch e { return unreadable(e) }
+  document = rpc.parse(line, max_json_depth) catch e { return unreadable(e) }
   items = document.root().as_list() else return :single(decide(document.root(), max_digits))
   if not (1 <= items.count() <= max_batch_size) {
     return unreadable(rpc.invalid_request("a batch must have 1 to {max_batch_size} requests"))

@@ -3,7 +3,6 @@
 import big { power }
 import json
 import ./expression { product_of_run, signed }
-import ./formulas { Operator }
 import ./meaning { RightAnswer, fraction_power, scaled_root }
 import ./ratios { Ratio }
 import ./rpc { Request }
@@ -13,9 +12,6 @@ pub spec fn right_answer(request: Request) -> RightAnswer {
   a = param(request, 0, "a")
   b = param(request, 1, "b")
   match request.method {
-    "add" => fraction(top(a) * bottom(b) + top(b) * bottom(a), bottom(a) * bottom(b), 1)
-    "subtract" => fraction(top(a) * bottom(b) - top(b) * bottom(a), bottom(a) * bottom(b), 1)
-    "multiply" => fraction(top(a) * top(b), bottom(a) * bottom(b), 1)
     "divide" => fraction(top(a) * bottom(b), bottom(a) * top(b), 1)
     "power" => {
       base = param(request, 0, "base")
@@ -26,14 +22,12 @@ pub spec fn right_answer(request: Request) -> RightAnswer {
         fraction(top(base), bottom(base), exponent)
       }
     }
-    "factorial" => fraction(product_of_run(0, count(param(request, 0, "n"))), 1, 1)
-    "sum" => fraction(total(request, :add).top, total(request, :add).bottom, 1)
-    "product" => fraction(total(request, :multiply).top, total(request, :multiply).bottom, 1)
-    else => {
+    "root" => {
       radicand = param(request, 0, "radicand")
       scaled = top(radicand) * power(power(10, places(request)), degree(request))
       scaled_root(scaled, bottom(radicand), degree(request), places(request))
     }
+    else => fraction(value(request, 99).top, value(request, 99).bottom, 1)
   }
 }
 
@@ -42,7 +36,6 @@ pub spec fn has_answer(request: Request) -> Bool {
   a = param(request, 0, "a")
   b = param(request, 1, "b")
   match request.method {
-    "add" | "subtract" | "multiply" => is_number(a) and is_number(b)
     "divide" => is_number(a) and is_number(b) and top(b) != 0
     "power" => {
       base = param(request, 0, "base")
@@ -51,7 +44,6 @@ pub spec fn has_answer(request: Request) -> Bool {
         and is_count(exponent, -1_000_000_000_000_000)
         and (count(exponent) >= 0 or top(base) != 0)
     }
-    "factorial" => is_count(param(request, 0, "n"), 0)
     "root" => {
       radicand = param(request, 0, "radicand")
       is_number(radicand)
@@ -59,12 +51,7 @@ pub spec fn has_answer(request: Request) -> Bool {
         and (is_missing(request, 2, "places") or is_count(param(request, 2, "places"), 0))
         and (top(radicand) >= 0 or degree(request) % 2 == 1)
     }
-    "sum" | "product" => {
-      given(request, 0, "terms") is :list(items)
-        and items.count() <= 100_000
-        and every at in 0..items.count() { is_number(term(request, at)) }
-    }
-    else => false
+    else => is_formula(request, 99) and operand_count(request, 99) <= 100_000
   }
 }
 
@@ -77,11 +64,75 @@ spec fn fraction(numerator: Int, denominator: Int, exponent: Int) -> RightAnswer
   }
 }
 
-spec fn total(request: Request, operator: Operator) -> Ratio {
-  size = if given(request, 0, "terms") is :list(items) { items.count() } else { 0 }
-  terms = range_list(0, size)
-    .map(at => Ratio { top: top(term(request, at)), bottom: bottom(term(request, at)) })
-  ratios.total(operator, terms)
+// Formulas. `levels` is how many more calls may nest inside this one.
+
+spec fn value(request: Request, levels: Int) -> Ratio {
+  decreases (max(levels, 0), 1)
+
+  a = operand(node(request, 0, "a"), levels)
+  b = operand(node(request, 1, "b"), levels)
+  values = terms(request).map(term => operand(term, levels))
+  match request.method {
+    "add" => ratios.combined(:add, a, b)
+    "subtract" => ratios.combined(:add, a, ratios.negated(b))
+    "multiply" => ratios.combined(:multiply, a, b)
+    "factorial" => ratios.whole(product_of_run(0, count(param(request, 0, "n"))))
+    "sum" => ratios.total(:add, values)
+    else => ratios.total(:multiply, values)
+  }
+}
+
+spec fn operand(given: json.Node, levels: Int) -> Ratio {
+  decreases (max(levels, 0), 0)
+
+  if is_call(given, levels) { return value(inner_call(given), levels - 1) }
+  Ratio { top: top(characters(given.value())), bottom: bottom(characters(given.value())) }
+}
+
+spec fn is_formula(request: Request, levels: Int) -> Bool {
+  decreases (max(levels, 0), 1)
+
+  match request.method {
+    "add" | "subtract" | "multiply" =>
+      is_operand(node(request, 0, "a"), levels) and is_operand(node(request, 1, "b"), levels)
+    "factorial" => is_count(param(request, 0, "n"), 0)
+    "sum" | "product" => given(request, 0, "terms") is :list(_)
+      and every term in terms(request) { is_operand(term, levels) }
+    else => false
+  }
+}
+
+spec fn is_operand(given: json.Node, levels: Int) -> Bool {
+  decreases (max(levels, 0), 0)
+
+  if is_call(given, levels) { return is_formula(inner_call(given), levels - 1) }
+  is_number(characters(given.value()))
+}
+
+// An inner call counts as one, besides its own operands.
+spec fn operand_count(request: Request, levels: Int) -> Int {
+  decreases (max(levels, 0), 1)
+
+  match request.method {
+    "add" | "subtract" | "multiply" =>
+      counts_as(node(request, 0, "a"), levels) + counts_as(node(request, 1, "b"), levels)
+    "sum" | "product" => terms(request).sum(term => counts_as(term, levels))
+    else => 0
+  }
+}
+
+spec fn counts_as(given: json.Node, levels: Int) -> Int {
+  decreases (max(levels, 0), 0)
+
+  if is_call(given, levels) { 1 + operand_count(inner_call(given), levels - 1) } else { 1 }
+}
+
+spec fn is_call(given: json.Node, levels: Int) -> Bool {
+  levels > 0 and given.value() is :object(_)
+}
+
+spec fn inner_call(given: json.Node) -> Request {
+  Request { id: none, method: given.at("method").as_text() else "", params: given.at("params") }
 }
 
 // Params
@@ -95,8 +146,10 @@ spec fn given(request: Request, position: Size, name: Str) -> json.Value {
   node(request, position, name).value()
 }
 
-spec fn term(request: Request, at: Int) -> [u8] {
-  characters(node(request, 0, "terms").item(at).value())
+spec fn terms(request: Request) -> [json.Node] {
+  list = node(request, 0, "terms")
+  size = if list.value() is :list(items) { items.count() } else { 0 }
+  range_list(0, size).map(at => list.item(at))
 }
 
 spec fn is_missing(request: Request, position: Size, name: Str) -> Bool {

@@ -31,7 +31,7 @@ pub fn Calculation.new(id: Str, request: rpc.Request, max_digits: MaxDigits) -> 
   }
 
   claim if succeeds and calls.read_call(request) returns call {
-    identical(result.estimate, estimates.estimate(call))
+    identical(result.estimate, estimates.estimate(call, max_digits))
   }
 
   claim never uses Work.advance

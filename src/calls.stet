@@ -1,7 +1,9 @@
 // The calls that a client can make, and how they're read from a request.
+part inner_calls
+
 import json
 import ./asked
-import ./formulas { Formula, Operator, Position }
+import ./formulas { Formula, InnerCall, Operator, Position }
 import ./meaning
 import ./roots { Degree }
 import ./rpc
@@ -37,10 +39,8 @@ const max_count = 1_000_000_000_000_000
 
 pub type Count = Int where 0 <= it <= max_count
 
-// The most operands that a formula may have.
-const max_operands = 100_000
-
 // A subtraction is a sum, a division is a product, and a negative exponent inverts its base.
+// A plain call, whose operands are all written out, has a case of its own, which is quicker.
 pub type Call =
   | add(Operand, Operand)
   | multiply(Operand, Operand)
@@ -54,37 +54,28 @@ pub fn read_call(request: rpc.Request) -> Call fails rpc.Error {
     asked.has_answer(request) and meaning.right_answer(result) == asked.right_answer(request)
   }
 
-  // Only a param that the method doesn't have can get such a request refused.
-  claim if asked.has_answer(request) { succeeds or read_params failed _ }
+  // Only a param or a member that's left over can get such a request refused.
+  claim if asked.has_answer(request) { succeeds or require_only failed _ }
 
+  var operands_left: Size = max_operands
   match request.method {
-    "add" => {
-      (a, b) = read_pair(request)
-      :add(a, b)
-    }
-    "subtract" => {
-      (a, b) = read_pair(request)
-      :add(a, b.negated())
-    }
-    "multiply" => {
-      (a, b) = read_pair(request)
-      :multiply(a, b)
-    }
     "divide" => {
-      (a, b) = read_pair(request)
-      :multiply(a, b.inverted())
+      params = read_params(request, ["a", "b"])
+      :multiply(read_written(params.get("a"), :a), read_written(params.get("b"), :b).inverted())
     }
     "power" => {
       params = read_params(request, ["base", "exponent"])
-      base = read_operand(params.get("base"), :base)
+      base = read_written(params.get("base"), :base)
       exponent = params.count("exponent", -max_count)
       if exponent < 0 { :power(base.inverted(), -exponent) } else { :power(base, exponent) }
     }
-    "factorial" => :factorial(read_params(request, ["n"]).count("n", 0))
     "root" => read_root(request)
-    "sum" => :formula(read_terms(request, :add))
-    "product" => :formula(read_terms(request, :multiply))
-    else => fail rpc.Error { kind: :method_not_found, detail: "there is no such method" }
+    else => match take read_formula(request, max_depth - 1, edit operands_left) {
+      :pair(:add, :written(a), :written(b)) => :add(a.value, b.value)
+      :pair(:multiply, :written(a), :written(b)) => :multiply(a.value, b.value)
+      :factorial(n) => :factorial(n)
+      formula => :formula(formula)
+    }
   }
 }
 
@@ -94,28 +85,9 @@ pub fn read_cancel(request: rpc.Request) -> rpc.Id fails rpc.Error {
     else fail invalid_params("id must be a string, a number or null")
 }
 
-fn read_pair(request: rpc.Request) -> (Operand, Operand) fails rpc.Error {
-  params = read_params(request, ["a", "b"])
-  (read_operand(params.get("a"), :a), read_operand(params.get("b"), :b))
-}
-
-fn read_terms(request: rpc.Request, operator: Operator) -> Formula fails rpc.Error {
-  given = read_params(request, ["terms"]).get("terms")
-  items = given.as_list() else fail invalid_params("terms must be a list of operands")
-  if items.count() > max_operands {
-    fail invalid_params("a formula may have at most {max_operands} operands")
-  }
-
-  terms = List<Formula>.filled_by(
-    items.count(),
-    at => :written(Box.of(read_operand(given.item(at), :term(at)))),
-  )
-  :terms(operator, Frozen.of(terms))
-}
-
 fn read_root(request: rpc.Request) -> Call fails rpc.Error {
   params = read_params(request, ["radicand", "degree", "places"])
-  radicand = read_operand(params.get("radicand"), :radicand)
+  radicand = read_written(params.get("radicand"), :radicand)
   degree = if params.has("degree") { params.count("degree", 1) } else { 2 }
   places = if params.has("places") { params.count("places", 0) } else { 0 }
   if radicand.is_negative and not radicand.is_zero() and degree % 2 == 0 {
@@ -129,17 +101,21 @@ fn read_root(request: rpc.Request) -> Call fails rpc.Error {
 type Params { given: json.Node, names: [Str] }
 
 fn read_params(request: rpc.Request, names: [Str]) -> Params fails rpc.Error {
-  has_extra = match request.params.value() {
+  require_only(request.params, names, request.method)
+  Params { given: request.params, names }
+}
+
+// Fails if anything is left over, by position or by name.
+fn require_only(given: json.Node, names: [Str], subject: Str) fails rpc.Error {
+  has_extra = match given.value() {
     :list(items) => items.count() > names.size
     :object(members) => members.any(member => not names.has(member.name))
     else => false
   }
 
   if has_extra {
-    fail invalid_params("{request.method} takes only: {names.join(", ")}")
+    fail invalid_params("{subject} takes only: {names.join(", ")}")
   }
-
-  Params { given: request.params, names }
 }
 
 fn Params.get(self, name: Str) -> json.Node {
@@ -158,7 +134,7 @@ fn number_text<Name: Shown>(given: json.Node, name: Name) -> Str fails rpc.Error
   }
 }
 
-fn read_operand(given: json.Node, name: Position) -> Operand fails rpc.Error {
+fn read_written(given: json.Node, name: Position) -> Operand fails rpc.Error {
   spec text = asked.characters(given.value())
   claim succeeds == asked.is_number(text)
   claim if succeeds {

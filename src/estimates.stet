@@ -23,14 +23,19 @@ pub data Estimate { result_digits: F64, working_digits: F64, held_digits: F64, c
 // Returns the call's estimate, or fails if the call has to be refused.
 pub fn admit(call: Call, max_digits: MaxDigits) -> Estimate fails rpc.Error {
   claim succeeds
-    == (estimate(call).result_digits <= F64(max_digits)
-      and estimate(call).working_digits <= F64(4 * max_digits))
-  claim if succeeds { identical(result, estimate(call)) }
+    == (estimate(call, max_digits) returns expected
+      and expected.result_digits <= F64(max_digits)
+      and expected.working_digits <= F64(4 * max_digits))
+  claim if succeeds { identical(result, estimate(call, max_digits)) }
 
-  found = estimate(call)
+  found = estimate(call, max_digits)
   require_at_most("the result", found.result_digits, max_digits)
-  require_at_most("an intermediate number", found.working_digits, working_factor * max_digits)
+  require_workable(found.working_digits, max_digits)
   found
+}
+
+fn require_workable(digits: F64, max_digits: MaxDigits) fails rpc.Error {
+  require_at_most("an intermediate number", digits, working_factor * max_digits)
 }
 
 fn require_at_most(subject: Str, digits: F64, limit: Int) fails rpc.Error {
@@ -50,7 +55,8 @@ fn Shape.held_digits(self, exponent: F64) -> F64 {
   max(@operands, (@numerator + @denominator) * exponent)
 }
 
-pub fn estimate(call: Call) -> Estimate {
+// Fails at the first inner call that's too large, since what's built on that could outgrow a float.
+pub fn estimate(call: Call, max_digits: MaxDigits) -> Estimate fails rpc.Error {
   match call {
     :add(a, b) => power(sum(written(a), written(b)), 1.0)
     :multiply(a, b) => power(product(written(a), written(b)), 1.0)
@@ -60,7 +66,7 @@ pub fn estimate(call: Call) -> Estimate {
       power(Shape { numerator: size, denominator: 0.0, cost: cost.factorial(size) }, 1.0)
     }
     :root(radicand, degree, places) => root(radicand, F64(degree), F64(places))
-    :formula(formula) => power(formula_shape(formula), 1.0)
+    :formula(formula) => power(formula_shape(formula, max_digits), 1.0)
   }
 }
 

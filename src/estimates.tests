@@ -7,6 +7,8 @@ fn check(method: Str, params: Str, max_digits: MaxDigits) {
   _ = admit(call(method, params), max_digits)
 }
 
+fn estimated(call: Call) -> Estimate { estimate(call, 10_000_000) }
+
 // Returns how many digits the longest number in the answer has.
 fn actual_digits(call: Call) -> F64 {
   parts = work.plan(call).finish().digits.replace("-", "").replace(".", "")
@@ -40,13 +42,13 @@ test "no answer has more digits than its estimate" (parts: [Written; 4], n: u8, 
   ]
 
   for example in examples {
-    expect actual_digits(example) <= estimate(example).result_digits
+    expect actual_digits(example) <= estimated(example).result_digits
   }
 }
 
 // The answers below are too long to work out in a test, so their sizes are known in other ways.
 fn check_size(example: Call, digits: Int) {
-  expect F64(digits) <= estimate(example).result_digits <= F64(digits + 1)
+  expect F64(digits) <= estimated(example).result_digits <= F64(digits + 1)
   if MaxDigits.of(digits - 1) is some(limit) {
     expect admit(example, limit) fails rpc.Error { kind: :too_large, .. }
   }
@@ -103,7 +105,7 @@ test "a sum or a product gains no spare digit with each term" {
   (method, term, digits) =
     each(("sum", "1", 4), ("sum", "0", 1), ("product", "1", 1), ("product", "2", 302))
 
-  expect estimate(call(method, "[{list(List.filled(1000, term))}]")).result_digits == F64(digits)
+  expect estimated(call(method, "[{list(List.filled(1000, term))}]")).result_digits == F64(digits)
 }
 
 // A number that's been rounded up to 40 digits, with `zeros` after them.
@@ -175,7 +177,7 @@ test "a factorial's estimate is right up to the highest size limit" {
 test "a factorial's estimate is its number of digits" {
   for n in 0..400 {
     example = call("factorial", "[{n}]")
-    expect estimate(example).result_digits == actual_digits(example)
+    expect estimated(example).result_digits == actual_digits(example)
   }
 }
 
@@ -227,7 +229,7 @@ test "the estimated cost is within a factor of two of what the steps add up to" 
     call("root", "[\"{random_digits(4096, 1)}/{random_digits(16_384, 2)}\"]"),
   )
 
-  expect 0.5 < spent_on(example) / estimate(example).cost < 2.0
+  expect 0.5 < spent_on(example) / estimated(example).cost < 2.0
 }
 
 test "the estimated cost of reducing a fraction is within a factor of two as well" {
@@ -240,7 +242,7 @@ test "the estimated cost of reducing a fraction is within a factor of two as wel
     call("power", "[\"{a}/{b}\", -2]"),
   )
 
-  expect 0.5 < spent_on(example) / estimate(example).cost < 2.0
+  expect 0.5 < spent_on(example) / estimated(example).cost < 2.0
 }
 
 test "the estimate counts what a long division adds, to within a third" {
@@ -250,7 +252,7 @@ test "the estimate counts what a long division adds, to within a third" {
   divided = call(method, "[{fraction}, {count}]")
 
   added = spent_on(divided) - spent_on(quotient)
-  expect 0.67 < (estimate(divided).cost - estimate(quotient).cost) / added < 1.33
+  expect 0.67 < (estimated(divided).cost - estimated(quotient).cost) / added < 1.33
 }
 
 type OperandSize = Int where 0 <= it <= 7
@@ -277,13 +279,13 @@ test "no call costs over twice its estimate, however lopsided its operands are" 
 
   for example in examples {
     // Even a tiny call takes some steps.
-    expect spent_on(example) < 2.0 * estimate(example).cost + 50e3
+    expect spent_on(example) < 2.0 * estimated(example).cost + 50e3
   }
 }
 
 test "a huge power of minus one costs about its estimate" {
   example = call("power", "[-1, 562949953421311]")
-  expect spent_on(example) < 2.0 * estimate(example).cost
+  expect spent_on(example) < 2.0 * estimated(example).cost
 }
 
 type CountBits = Int where 1 <= it <= 49
@@ -296,7 +298,7 @@ test "a count that doesn't add to the estimate doesn't add to the work" (
   count = (1 << bits) - 1
   for method in ["power", "root"] {
     example = call(method, "[{unit}, {count}]")
-    expect spent_on(example) < 2.0 * estimate(example).cost
+    expect spent_on(example) < 2.0 * estimated(example).cost
   }
 }
 

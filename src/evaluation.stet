@@ -14,6 +14,7 @@ type Evaluation =
   | waiting(Formula)
   | run(Run)
   | pair(Operator, Evaluation, Evaluation)
+  | negated(Evaluation)
   | computing(Pending)
   | done(Frozen<Fraction>)
 
@@ -22,6 +23,7 @@ spec fn Evaluation.value(self) -> Ratio {
     :waiting(formula) => meaning.value(formula)
     :run(run) => run.value()
     :pair(operator, first, second) => ratios.combined(operator, first.value(), second.value())
+    :negated(part) => ratios.negated(part.value())
     :computing(pending) => Ratio {
       top: pending.numerator.value(),
       bottom: pending.denominator.value(),
@@ -62,6 +64,10 @@ fn Evaluation.step(edit self, budget: Cost) -> Cost {
         :multiply => product(a.pending(), b.pending())
       })
     }
+    :negated(part) => {
+      :done(a) = part else return part.advance(budget)
+      :done(Frozen.of(Fraction { numerator: a.numerator.neg(), denominator: a.denominator }))
+    }
     :computing(pending) => :done(Frozen.of(pending.fraction() else return pending.step()))
     :done(_) => return 0.0
   }
@@ -75,7 +81,11 @@ fn unfold(formula: Formula) -> Evaluation {
 
   match formula {
     :written(operand) => :computing(written(operand.value))
+    :inner(call) => :waiting(call.formula)
+    :pair(operator, a, b) => :pair(operator, :waiting(a), :waiting(b))
     :terms(operator, terms) => :run(Run { operator, terms, start: 0, end: terms.size })
+    :negated(a) => :negated(:waiting(a))
+    :factorial(n) => :computing(whole(:factors(0, n)))
   }
 }
 

@@ -11,12 +11,12 @@ type Part {
   stored: F64 = 0.0,  // About how many bytes it takes up before it's worked on.
 }
 
-fn formula_shape(formula: Formula) -> Shape {
-  Part { numerator, denominator, cost, stored, .. } = part(formula)
+fn formula_shape(formula: Formula, max_digits: MaxDigits) -> Shape fails rpc.Error {
+  Part { numerator, denominator, cost, stored, .. } = part(formula, max_digits)
   Shape { numerator, denominator, cost, operands: stored }
 }
 
-fn part(formula: Formula) -> Part {
+fn part(formula: Formula, max_digits: MaxDigits) -> Part fails rpc.Error {
   match formula {
     :written(operand) => {
       Shape { numerator, denominator, cost: reading, operands } = written(operand.value)
@@ -29,18 +29,38 @@ fn part(formula: Formula) -> Part {
         stored: operands,
       }
     }
-    :terms(operator, terms) => total(operator, terms.value)
+    :inner(call) => workable(call.formula, max_digits) catch e { fail e.inside("{call.position}") }
+    :pair(operator, a, b) => combined(operator, part(a, max_digits), part(b, max_digits))
+    :terms(operator, terms) => total(operator, terms.value, max_digits)
+    :negated(a) => part(a, max_digits).after_steps(2.0)
+    :factorial(n) => {
+      size = factorial_logarithm(F64(n))
+      Part { numerator: size, cost: cost.factorial(size) }.after_steps(F64(n) / 4.0 + 4.0)
+    }
   }
 }
 
-fn total(operator: Operator, terms: [Formula]) -> Part {
+// The same, for a part that's held to the limit on intermediate numbers.
+fn workable(formula: Formula, max_digits: MaxDigits) -> Part fails rpc.Error {
+  found = part(formula, max_digits)
+  require_workable(digit_count(max(found.numerator, found.denominator)), max_digits)
+  found.after_steps(2.0)
+}
+
+// Adds the cost of small steps. That's lost in a plain call's cost, but it adds up over many terms.
+fn Part.after_steps(self, steps: F64) -> Part {
+  Part { ..self, cost: @cost + steps * cost.overhead }
+}
+
+fn total(operator: Operator, terms: [Formula], max_digits: MaxDigits) -> Part fails rpc.Error {
   if terms.is_empty() {
     return Part { numerator: 0.0, is_zero: operator is :add, cost: 3.0 * cost.overhead }
   }
 
-  if terms.size == 1 { return part(terms[0]) }
+  if terms.size == 1 { return part(terms[0], max_digits) }
   middle = terms.size / 2
-  combined(operator, total(operator, terms[..middle]), total(operator, terms[middle..]))
+  first = total(operator, terms[..middle], max_digits)
+  combined(operator, first, total(operator, terms[middle..], max_digits))
 }
 
 fn combined(operator: Operator, a: Part, b: Part) -> Part {

@@ -1,10 +1,19 @@
 // A formula as it's been read from a request. It never changes, so each slice of the work shares
 // it.
-import ./calls { Operand }
+import ./calls { Count, Operand }
 
 pub type Operator = add | multiply
 
-pub type Formula = written(Box<Operand>) | terms(Operator, Frozen<List<Formula>>)
+pub type Formula =
+  | written(Box<Operand>)
+  | inner(Frozen<InnerCall>)
+  | pair(Operator, Formula, Formula)
+  | terms(Operator, Frozen<List<Formula>>)
+  | negated(Formula)
+  | factorial(Count)
+
+// An operand that's a call. Its position is kept for the path of an error.
+pub data InnerCall { position: Position, formula: Formula }
 
 // Where an operand is among its call's params.
 pub type Position = a | b | base | radicand | term(Size)

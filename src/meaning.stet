@@ -28,7 +28,11 @@ pub spec fn right_answer(call: Call) -> RightAnswer {
 pub spec fn value(formula: Formula) -> Ratio {
   match formula {
     :written(operand) => Ratio { top: top(operand.value), bottom: bottom(operand.value) }
+    :inner(call) => value(call.formula)
+    :pair(operator, a, b) => ratios.combined(operator, value(a), value(b))
     :terms(operator, terms) => ratios.total(operator, terms.map(term => value(term)))
+    :negated(a) => ratios.negated(value(a))
+    :factorial(n) => ratios.whole(product_of_run(0, n))
   }
 }
 

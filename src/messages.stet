@@ -22,7 +22,13 @@ pub fn Reply.id(self) -> Str {
 
 // About how many bytes it takes up.
 pub fn Reply.size(self) -> Size {
-  100 + @id().size + if self is :solved(solved) { solved.answer.digits.size } else { 0 }
+  contents = match self {
+    :solved(solved) => solved.answer.digits.size
+    :has_stopped_any(_, _) => 0
+    :error(_, error) => error.path.size
+  }
+
+  100 + @id().size + contents
 }
 
 // Writes a line for each message. It's sent in pieces, since a batch's answers may take up all of

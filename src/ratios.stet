@@ -15,6 +15,8 @@ pub spec fn combined(operator: Operator, a: Ratio, b: Ratio) -> Ratio {
   Ratio { top, bottom: a.bottom * b.bottom }
 }
 
+pub spec fn negated(a: Ratio) -> Ratio { Ratio { top: -a.top, bottom: a.bottom } }
+
 // The sum or the product, taken one term at a time.
 pub spec fn total(operator: Operator, terms: [Ratio]) -> Ratio {
   last = terms.last() else return whole(if operator is :add { 0 } else { 1 })

@@ -22,14 +22,21 @@ pub table ErrorKind | code: Int | message: Str {
 }
 
 // Why a call has no result. `detail` is a sentence for the person who wrote the client.
-pub data Error { kind: ErrorKind, detail: Text }
+// `path` leads to the param that's at fault, and is empty if that's the call itself.
+pub data Error { kind: ErrorKind, detail: Text, path: Text = "" }
+
+// Returns the same error as it's seen from outside the named param.
+pub fn Error.inside(take self, param: Str) -> Error {
+  Error { ..self, path: if @path.is_empty() { param } else { "{param}.{@path}" } }
+}
 
 // A request with no id is a notification, which is never answered.
 pub data Request { id: Id?, method: Str, params: json.Node }
 
 // A repeated name or deep nesting is a fault of one request, so it mustn't fail a whole batch here.
-pub fn parse(line: [u8]) -> json.Doc fails Error {
-  options = json.Options { allow_duplicates: true, keep_deeper_raw: true }
+// What's nested beyond `max_depth` is left unread.
+pub fn parse(line: [u8], max_depth: Size) -> json.Doc fails Error {
+  options = json.Options { max_depth, allow_duplicates: true, keep_deeper_raw: true }
   json.parse_with(line, options) catch e { fail Error { kind: :parse_error, detail: "{e}" } }
 }
 
@@ -62,10 +69,11 @@ pub fn result_reply(id: Str, value: Str) -> Text {
 }
 
 pub fn error_reply(id: Str, error: Error) -> Text {
+  explanation = if error.path.is_empty() { error.detail } else { "{error.path}: {error.detail}" }
   body = json.object()
     .put("code", error.kind.code)
     .put("message", error.kind.message)
-    .put("data", error.detail)
+    .put("data", explanation)
   json.object().put("jsonrpc", "2.0").raw("id", id).object("error", body).finish()
 }
 

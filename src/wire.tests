@@ -6,6 +6,14 @@ pub fn request(id: Int, method: Str, params: Str) -> Text {
   "\{\"jsonrpc\":\"2.0\",\"id\":{id},\"method\":\"{method}\",\"params\":{params}}"
 }
 
+// An inner call, with its params by position.
+pub fn f(method: Str, params: [Text]) -> Text {
+  "\{\"method\":\"{method}\",\"params\":{list(params)}}"
+}
+
+// Makes a request of what `f` wrote.
+pub fn outer(id: Int, call: Str) -> Text { "\{\"jsonrpc\":\"2.0\",\"id\":{id},{call[1..]}" }
+
 pub fn list(items: [Text]) -> Text { "[{items.join(",")}]" }
 
 pub fn batch(requests: [Text]) -> Text { list(requests) }

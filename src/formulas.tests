@@ -1,0 +1,126 @@
+// Formulas as a client sees them.
+import json
+import ./estimates { MaxDigits }
+import ./messages
+import ./session { Session }
+import ./wire { batch, f, list, outer, summaries }
+
+// Does all of the session's work, and returns what it says.
+fn output(take client: Session) -> Text {
+  while client.has_jobs() {
+    for slice in client.next_slices() { client.finish_slice(slice.run()) }
+  }
+
+  var text = ""
+  messages.write(client.take_output(), piece => text.add(piece))
+  text
+}
+
+fn output_for(line: Str, max_digits: MaxDigits = 1_000_000) -> Text {
+  var client = session.new(max_digits)
+  client.receive(line)
+  output(client)
+}
+
+// Returns the result, or the error's code and any path, such as `-32602 at b.terms[2]`.
+fn outcome(call: Str, max_digits: MaxDigits = 1_000_000) -> Text {
+  lines = output_for(outer(1, call), max_digits)
+  reply = json.parse(lines.lines().last() else panic("there's a reply"))
+  if reply.root().get("result") is some(value) { return value.as_text() else value.json() }
+
+  code = reply.at("error").at("code").int()
+  explanation = reply.at("error").at("data").text()
+  first_word = explanation.cut(' ').0
+  if first_word.strip_suffix(":") is some(path) { "{code} at {path}" } else { "{code}" }
+}
+
+fn factorial(n: Int) -> Text { f("factorial", ["{n}"]) }
+fn sum(terms: [Text]) -> Text { f("sum", [list(terms)]) }
+fn product(terms: [Text]) -> Text { f("product", [list(terms)]) }
+fn ones(count: Size) -> Text { sum(List.filled(count, "1")) }
+
+// Wraps `innermost` in this many calls, each of which is `pattern` with the last in place of `#`.
+fn nested(count: Size, pattern: Str, innermost: Str = "1") -> Text {
+  var call = Text(innermost)
+  for _ in 0..count { call = pattern.replace("#", call) }
+  call
+}
+
+test "an operand may be a call, with its params by position or by name" {
+  expect outcome(f("add", [factorial(3), "1"])) == "7"
+  expect outcome(f("subtract", [`"1/2"`, f("subtract", ["1", factorial(3)])])) == "11/2"
+  terms = list([`"2/3"`, `"-9/4"`, `{"params":{"n":4},"method":"factorial"}`])
+  expect outcome(`{"method":"product","params":{"terms":` + terms + "}}") == "-36"
+  expect outcome(f("multiply", [product([]), f("add", [sum([]), "5"])])) == "5"
+}
+
+test "an inner call that breaks a rule is refused, with its path" {
+  bad = each(
+    f("root", ["4"]),
+    f("cancel", ["1"]),
+    f("cube", ["2"]),
+    factorial(-1),
+    f("factorial", [factorial(1)]),
+    f("add", ["1"]),
+    f("add", ["1", "2", "3"]),
+    f("add", ["1", "1.5"]),
+    f("sum", ["1", "2"]),
+    f("sum", [sum([])]),
+    sum(["null"]),
+    `{"method":"add","params":[1,2],"id":1}`,
+    `{"jsonrpc":"2.0","method":"add","params":[1,2]}`,
+    `{"method":"add","params":"1,2"}`,
+    `{"method":7,"params":[1,2]}`,
+    `{"method":"sum"}`,
+    "\{}",
+  )
+
+  expect outcome(f("add", [bad, "1"])) == "-32602 at a"
+  expect outcome(f("subtract", ["1", sum(["1", "2", bad])])) == "-32602 at b.terms[2]"
+}
+
+test "a fault of the outer call has no path" {
+  expect outcome(f("power", ["2", f("add", ["1", "1"])])) == "-32602"
+  expect outcome(f("add", [factorial(3), "1.5"])) == "-32602"
+  expect outcome(sum([factorial(3), "1.5"])) == "-32602"
+  expect outcome(f("cube", [factorial(3)])) == "-32601"
+}
+
+test "a name that's repeated in an inner call makes the request invalid" {
+  expect outcome(f("add", ["1", `{"method":"sum","method":"sum","params":[[]]}`])) == "-32600"
+}
+
+test "calls may nest 100 deep, alone or in a batch" {
+  (pattern, step) = each((f("add", ["#", "1"]), "a"), (sum(["1", "#"]), "terms[1]"))
+  path = List<Text>.filled(100, step).join(".")
+  expect outcome(nested(100, pattern)) == "101"
+  expect outcome(nested(101, pattern)) == "-32602 at {path}"
+  expect outcome(nested(1000, pattern)) == "-32602 at {path}"
+
+  line = batch([outer(1, nested(100, pattern)), outer(2, nested(101, pattern))])
+  expect summaries(output_for(line)) == [`[1 = "101", 2 error -32602]`]
+  expect output_for(line).contains("{path}: calls may nest at most 100 deep")
+}
+
+test "a formula may have 100,000 operands, and an inner call is one besides its own" {
+  set_time_limit(120s)
+  expect outcome(f("add", [ones(49_999), ones(49_999)])) == "99998"
+  expect outcome(f("add", [ones(49_999), ones(50_000)])) == "-32602 at b"
+  expect outcome(f("add", [ones(99_998), factorial(3)])) == "100004"
+  expect outcome(f("add", [ones(99_999), factorial(3)])) == "-32602"
+}
+
+test "the result is held to the size limit, and each inner result to four times that" {
+  expect outcome(ones(1000), 10) == "1000"
+  expect outcome(f("multiply", [factorial(13), "1"]), 10) == "6227020800"
+  expect outcome(f("multiply", [factorial(13), "2"]), 10) == "2"
+
+  // These have 39 and 41 digits.
+  expect outcome(sum([f("multiply", ["0", factorial(34)]), "7"]), 10) == "7"
+  expect outcome(sum([f("multiply", ["0", factorial(35)]), "7"]), 10) == "2 at terms[0].b"
+}
+
+test "the estimate gains no spare digit with each level" {
+  pattern = each(f("multiply", ["#", "1"]), f("add", ["0", "#"]), sum(["#"]), product(["1", "#"]))
+  expect outcome(nested(100, pattern, "9"), 1) == "9"
+}

@@ -1,0 +1,93 @@
+// Reads a call whose operands may be calls too.
+//
+// `levels` is how many more calls may nest inside the one that's being read, and `operands_left` is
+// how many more operands the whole formula may have.
+part of calls
+
+// This counts the outer call.
+pub const max_depth = 100
+
+const max_operands = 100_000
+
+const inner_methods: [Str] = ["add", "subtract", "multiply", "factorial", "sum", "product"]
+
+fn read_formula(request: rpc.Request, levels: Size, edit operands_left: Size) -> Formula
+    fails rpc.Error {
+  match request.method {
+    "add" => {
+      (a, b) = read_pair(request, levels, edit operands_left)
+      :pair(:add, a, b)
+    }
+    "subtract" => {
+      (a, b) = read_pair(request, levels, edit operands_left)
+      :pair(:add, a, negated(b))
+    }
+    "multiply" => {
+      (a, b) = read_pair(request, levels, edit operands_left)
+      :pair(:multiply, a, b)
+    }
+    "factorial" => :factorial(read_params(request, ["n"]).count("n", 0))
+    "sum" => :terms(:add, read_terms(request, levels, edit operands_left))
+    "product" => :terms(:multiply, read_terms(request, levels, edit operands_left))
+    else => fail rpc.Error { kind: :method_not_found, detail: "there is no such method" }
+  }
+}
+
+fn read_pair(request: rpc.Request, levels: Size, edit operands_left: Size) -> (Formula, Formula)
+    fails rpc.Error {
+  params = read_params(request, ["a", "b"])
+  a = read_operand(params.get("a"), :a, levels, edit operands_left)
+  (a, read_operand(params.get("b"), :b, levels, edit operands_left))
+}
+
+fn read_terms(request: rpc.Request, levels: Size, edit operands_left: Size) -> Frozen<List<Formula>>
+    fails rpc.Error {
+  given = read_params(request, ["terms"]).get("terms")
+  :list(items) = given.value() else fail invalid_params("terms must be a list of operands")
+  var terms = List<Formula>()
+  for at in 0..items.count() {
+    terms.push(read_operand(given.item(at), :term(at), levels, edit operands_left))
+  }
+
+  Frozen.of(terms)
+}
+
+fn read_operand(
+  given: json.Node,
+  position: Position,
+  levels: Size,
+  edit operands_left: Size,
+) -> Formula fails rpc.Error {
+  if operands_left == 0 {
+    fail invalid_params("a formula may have at most {max_operands} operands")
+  }
+
+  operands_left -= 1
+  if given.value() is not :object(_) { return :written(Box.of(read_written(given, position))) }
+
+  formula = read_inner_call(given, levels, edit operands_left) catch e {
+    fail e.inside("{position}")
+  }
+
+  :inner(Frozen.of(InnerCall { position, formula }))
+}
+
+fn read_inner_call(given: json.Node, levels: Size, edit operands_left: Size) -> Formula
+    fails rpc.Error {
+  if levels == 0 {
+    fail invalid_params("calls may nest at most {max_depth} deep")
+  }
+
+  require_only(given, ["method", "params"], "an inner call")
+  method = given.at("method").as_text() else fail invalid_params("method must be a string")
+  if not inner_methods.has(method) {
+    fail invalid_params("an inner method must be one of {inner_methods.join(", ")}")
+  }
+
+  request = rpc.Request { id: none, method, params: given.at("params") }
+  read_formula(request, levels - 1, edit operands_left)
+}
+
+fn negated(take formula: Formula) -> Formula {
+  if formula is :written(operand) { :written(Box.of(operand.negated())) } else { :negated(formula) }
+}

@@ -3,71 +3,39 @@
 import big { power }
 import json
 import ./expression { product_of_run, signed }
-import ./meaning { RightAnswer, fraction_power, scaled_root }
+import ./meaning { RightAnswer, ratio_power, scaled_root }
 import ./ratios { Ratio }
 import ./rpc { Request }
 
-// This only means something if the request `has_answer`.
-pub spec fn right_answer(request: Request) -> RightAnswer {
-  a = param(request, 0, "a")
-  b = param(request, 1, "b")
+// This only means something if the request `is_well_formed`. It's none if any part is undefined.
+pub spec fn right_answer(request: Request) -> RightAnswer? {
   match request.method {
-    "divide" => fraction(top(a) * bottom(b), bottom(a) * top(b), 1)
-    "power" => {
-      base = param(request, 0, "base")
-      exponent = count(param(request, 1, "exponent"))
-      if exponent < 0 {
-        fraction(bottom(base), top(base), -exponent)
-      } else {
-        fraction(top(base), bottom(base), exponent)
-      }
-    }
+    "power" => ratio_power(base(request, 99), max(exponent(request), -exponent(request)))
     "root" => {
       radicand = param(request, 0, "radicand")
+      if top(radicand) < 0 and degree(request) % 2 == 0 { return none }
       scaled = top(radicand) * power(power(10, places(request)), degree(request))
       scaled_root(scaled, bottom(radicand), degree(request), places(request))
     }
-    else => fraction(value(request, 99).top, value(request, 99).bottom, 1)
+    else => ratio_power(value(request, 99), 1)
   }
 }
 
-// The method is known, its params are well formed, and the result is defined.
-pub spec fn has_answer(request: Request) -> Bool {
-  a = param(request, 0, "a")
-  b = param(request, 1, "b")
-  match request.method {
-    "divide" => is_number(a) and is_number(b) and top(b) != 0
-    "power" => {
-      base = param(request, 0, "base")
-      exponent = param(request, 1, "exponent")
-      is_number(base)
-        and is_count(exponent, -1_000_000_000_000_000)
-        and (count(exponent) >= 0 or top(base) != 0)
-    }
-    "root" => {
-      radicand = param(request, 0, "radicand")
-      is_number(radicand)
-        and (is_missing(request, 1, "degree") or is_count(param(request, 1, "degree"), 1))
-        and (is_missing(request, 2, "places") or is_count(param(request, 2, "places"), 0))
-        and (top(radicand) >= 0 or degree(request) % 2 == 1)
-    }
-    else => is_formula(request, 99) and operand_count(request, 99) <= 100_000
+// Every method is known, all the params are well formed, and the formula is within its limits.
+pub spec fn is_well_formed(request: Request) -> Bool {
+  if request.method != "root" {
+    return is_formula(request, 99) and operand_count(request, 99) <= 100_000
   }
-}
 
-// Here the denominator may be negative too.
-spec fn fraction(numerator: Int, denominator: Int, exponent: Int) -> RightAnswer {
-  if denominator < 0 {
-    fraction_power(-numerator, -denominator, exponent)
-  } else {
-    fraction_power(numerator, denominator, exponent)
-  }
+  is_number(param(request, 0, "radicand"))
+    and (is_missing(request, 1, "degree") or is_count(param(request, 1, "degree"), 1))
+    and (is_missing(request, 2, "places") or is_count(param(request, 2, "places"), 0))
 }
 
 // Formulas. `levels` is how many more calls may nest inside this one.
 
 spec fn value(request: Request, levels: Int) -> Ratio {
-  decreases (max(levels, 0), 1)
+  decreases (max(levels, 0), 2)
 
   a = operand(node(request, 0, "a"), levels)
   b = operand(node(request, 1, "b"), levels)
@@ -76,10 +44,20 @@ spec fn value(request: Request, levels: Int) -> Ratio {
     "add" => ratios.combined(:add, a, b)
     "subtract" => ratios.combined(:add, a, ratios.negated(b))
     "multiply" => ratios.combined(:multiply, a, b)
+    "divide" => ratios.combined(:multiply, a, ratios.inverted(b))
+    "power" => ratios.raised(base(request, levels), max(exponent(request), -exponent(request)))
     "factorial" => ratios.whole(product_of_run(0, count(param(request, 0, "n"))))
     "sum" => ratios.total(:add, values)
     else => ratios.total(:multiply, values)
   }
+}
+
+// A negative exponent inverts its base.
+spec fn base(request: Request, levels: Int) -> Ratio {
+  decreases (max(levels, 0), 1)
+
+  given_base = operand(node(request, 0, "base"), levels)
+  if exponent(request) < 0 { ratios.inverted(given_base) } else { given_base }
 }
 
 spec fn operand(given: json.Node, levels: Int) -> Ratio {
@@ -93,8 +71,10 @@ spec fn is_formula(request: Request, levels: Int) -> Bool {
   decreases (max(levels, 0), 1)
 
   match request.method {
-    "add" | "subtract" | "multiply" =>
+    "add" | "subtract" | "multiply" | "divide" =>
       is_operand(node(request, 0, "a"), levels) and is_operand(node(request, 1, "b"), levels)
+    "power" => is_operand(node(request, 0, "base"), levels)
+      and is_count(param(request, 1, "exponent"), -1_000_000_000_000_000)
     "factorial" => is_count(param(request, 0, "n"), 0)
     "sum" | "product" => given(request, 0, "terms") is :list(_)
       and every term in terms(request) { is_operand(term, levels) }
@@ -114,8 +94,9 @@ spec fn operand_count(request: Request, levels: Int) -> Int {
   decreases (max(levels, 0), 1)
 
   match request.method {
-    "add" | "subtract" | "multiply" =>
+    "add" | "subtract" | "multiply" | "divide" =>
       counts_as(node(request, 0, "a"), levels) + counts_as(node(request, 1, "b"), levels)
+    "power" => counts_as(node(request, 0, "base"), levels)
     "sum" | "product" => terms(request).sum(term => counts_as(term, levels))
     else => 0
   }
@@ -164,6 +145,8 @@ spec fn param(request: Request, position: Size, name: Str) -> [u8] {
 pub spec fn characters(value: json.Value) -> [u8] {
   if value is :number(text) | :text(text) { text.bytes } else { [] }
 }
+
+spec fn exponent(request: Request) -> Int { count(param(request, 1, "exponent")) }
 
 spec fn degree(request: Request) -> Int {
   if is_missing(request, 1, "degree") { 2 } else { count(param(request, 1, "degree")) }

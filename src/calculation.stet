@@ -8,17 +8,17 @@ import ./cost { Cost }
 import ./estimates { Estimate, MaxDigits }
 import ./meaning { RightAnswer }
 import ./rpc
-import ./work { Answer, Work }
+import ./work { Finding, Work }
 
 pub type Calculation { pub readonly id: rpc.Id, pub readonly estimate: Estimate, work: Work }
   claim every method { @id == old @id and @goal() == (old self).goal() }
 
-pub type Solved { pub readonly id: rpc.Id, pub readonly answer: Answer }
+pub type Solved { pub readonly id: rpc.Id, pub readonly finding: Finding }
 
-pub spec fn Calculation.goal(self) -> RightAnswer { @work.goal() }
+pub spec fn Calculation.goal(self) -> RightAnswer? { @work.goal() }
 
 pub spec fn Calculation.is_solved_by(self, solved: Solved) -> Bool {
-  solved.id == @id and solved.answer.is_same_as(@goal())
+  solved.id == @id and solved.finding.is_same_as(@goal())
 }
 
 // Checks the call and plans its work, but does none of it.
@@ -49,11 +49,11 @@ pub fn Calculation.advance(edit self, budget: Cost) { @work.advance(budget) }
 pub fn Calculation.solved(self) -> Solved? {
   claim if result is some(solved) { @is_solved_by(solved) }
 
-  Solved { id: @id, answer: try @work.answer() }
+  Solved { id: @id, finding: try @work.finding() }
 }
 
 pub fn Calculation.finish(take self) -> Solved {
   claim (old self).is_solved_by(result)
 
-  Solved { id: @id, answer: @work.finish() }
+  Solved { id: @id, finding: @work.finish() }
 }

@@ -28,7 +28,7 @@ pub fn Operand.is_zero(self) -> Bool {
 
 // Returns 1 divided by this number.
 fn Operand.inverted(self) -> Operand fails rpc.Error {
-  if @is_zero() { fail undefined("division by zero") }
+  if @is_zero() { fail division_by_zero() }
   Operand { ..self, numerator: @denominator, denominator: @numerator }
 }
 
@@ -47,34 +47,33 @@ pub type Call =
   | power(base: Operand, exponent: Count)
   | factorial(Count)
   | root(radicand: Operand, degree: Degree, places: Count)
-  | formula(Formula)
+  | formula(Formula, exponent: Count)
 
 pub fn read_call(request: rpc.Request) -> Call fails rpc.Error {
   claim if succeeds {
-    asked.has_answer(request) and meaning.right_answer(result) == asked.right_answer(request)
+    asked.is_well_formed(request) and meaning.right_answer(result) == asked.right_answer(request)
   }
 
   // Only a param or a member that's left over can get such a request refused.
-  claim if asked.has_answer(request) { succeeds or require_only failed _ }
+  claim if asked.is_well_formed(request) and asked.right_answer(request) is not none {
+    succeeds or require_only failed _
+  }
 
   var operands_left: Size = max_operands
   match request.method {
-    "divide" => {
-      params = read_params(request, ["a", "b"])
-      :multiply(read_written(params.get("a"), :a), read_written(params.get("b"), :b).inverted())
-    }
     "power" => {
-      params = read_params(request, ["base", "exponent"])
-      base = read_written(params.get("base"), :base)
-      exponent = params.count("exponent", -max_count)
-      if exponent < 0 { :power(base.inverted(), -exponent) } else { :power(base, exponent) }
+      (base, exponent) = read_power(request, max_depth - 1, edit operands_left)
+      match take base {
+        :written(operand) => :power(operand.value, exponent)
+        formula => :formula(formula, exponent)
+      }
     }
     "root" => read_root(request)
     else => match take read_formula(request, max_depth - 1, edit operands_left) {
       :pair(:add, :written(a), :written(b)) => :add(a.value, b.value)
       :pair(:multiply, :written(a), :written(b)) => :multiply(a.value, b.value)
       :factorial(n) => :factorial(n)
-      formula => :formula(formula)
+      formula => :formula(formula, 1)
     }
   }
 }
@@ -178,6 +177,8 @@ fn parse_digits(text: Str) -> Digits? {
   proof zeros_are_ignored(text, min(text.bytes.skip(0, "0"), text.size - 1))
   Digits.of(text[min(text.bytes.skip(0, "0"), text.size - 1)..])
 }
+
+pub fn division_by_zero() -> rpc.Error { undefined("division by zero") }
 
 fn undefined(detail: Str) -> rpc.Error { rpc.Error { kind: :undefined, detail } }
 

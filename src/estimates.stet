@@ -66,7 +66,7 @@ pub fn estimate(call: Call, max_digits: MaxDigits) -> Estimate fails rpc.Error {
       power(Shape { numerator: size, denominator: 0.0, cost: cost.factorial(size) }, 1.0)
     }
     :root(radicand, degree, places) => root(radicand, F64(degree), F64(places))
-    :formula(formula) => power(formula_shape(formula, max_digits), 1.0)
+    :formula(formula, exponent) => power(formula_shape(formula, max_digits), F64(exponent))
   }
 }
 

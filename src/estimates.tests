@@ -1,5 +1,5 @@
 import big { Nat }
-import ./examples { call, random_digits }
+import ./examples { answer_to, call, random_digits }
 import ./wire { list }
 import ./work
 
@@ -11,7 +11,7 @@ fn estimated(call: Call) -> Estimate { estimate(call, 10_000_000) }
 
 // Returns how many digits the longest number in the answer has.
 fn actual_digits(call: Call) -> F64 {
-  parts = work.plan(call).finish().digits.replace("-", "").replace(".", "")
+  parts = answer_to(call).digits.replace("-", "").replace(".", "")
   F64(parts.split('/').map(part => part.size).max() else panic("an answer has a part"))
 }
 
@@ -84,7 +84,7 @@ test "an estimate counts the last digit of an answer that only just reaches a po
 
   // This is just over the root of a power of ten.
   reached = 3 * degree + length
-  root = work.plan(call("root", "[{ten_to(reached)}, {degree}]")).finish().digits
+  root = answer_to(call("root", "[{ten_to(reached)}, {degree}]")).digits
   base = (Nat.parse_decimal(root) else panic("it has only digits")).add(Nat.from_u64(1))
   check_size(call("power", "[{base}{pad}, {degree}]"), reached + zeros * degree + 1)
   check_size(call("power", "[{base}{pad}, {-degree}]"), reached + zeros * degree + 1)

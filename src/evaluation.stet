@@ -12,36 +12,45 @@ type Run { operator: Operator, terms: Frozen<List<Formula>>, start: Size, end: S
 // Each slice copies this, so a part is only unfolded when its turn comes.
 type Evaluation =
   | waiting(Formula)
+  | inner(Position, Evaluation)
   | run(Run)
   | pair(Operator, Evaluation, Evaluation)
   | negated(Evaluation)
+  | inverted(Evaluation)
+  | power(base: Evaluation, exponent: Count)
   | computing(Pending)
   | done(Frozen<Fraction>)
 
 spec fn Evaluation.value(self) -> Ratio {
   match self {
     :waiting(formula) => meaning.value(formula)
+    :inner(_, part) => part.value()
     :run(run) => run.value()
     :pair(operator, first, second) => ratios.combined(operator, first.value(), second.value())
     :negated(part) => ratios.negated(part.value())
+    :inverted(part) => ratios.inverted(part.value())
+    :power(base, exponent) => ratios.raised(base.value(), exponent)
     :computing(pending) => Ratio {
       top: pending.numerator.value(),
       bottom: pending.denominator.value(),
     }
-    :done(fraction) => Ratio {
-      top: fraction.numerator.value(),
-      bottom: fraction.denominator.value(),
-    }
+    :done(fraction) => fraction.ratio()
   }
+}
+
+spec fn Fraction.ratio(self) -> Ratio {
+  Ratio { top: @numerator.value(), bottom: @denominator.value() }
 }
 
 spec fn Run.value(self) -> Ratio {
   ratios.total(@operator, @terms[@start..@end].map(term => meaning.value(term)))
 }
 
-// Takes steps until they've cost more than `budget`, or it's done. Returns what they cost.
-fn Evaluation.advance(edit self, budget: Cost) -> Cost {
+// Takes steps until they've cost more than `budget`, or it's done. Returns what they cost, or fails
+// if a part turns out to be undefined.
+fn Evaluation.advance(edit self, budget: Cost) -> Cost fails rpc.Error {
   claim @value() == (old self).value()
+  claim if fails { @value().bottom == 0 }
 
   var spent = 0.0
   while self is not :done(_) and spent <= budget { spent += @step(budget - spent) }
@@ -50,11 +59,16 @@ fn Evaluation.advance(edit self, budget: Cost) -> Cost {
 
 // Rewrites this node, or advances a part that it's waiting for. The part gets the whole budget, so
 // a deep formula is descended once for each slice, and not once for each step.
-fn Evaluation.step(edit self, budget: Cost) -> Cost {
+fn Evaluation.step(edit self, budget: Cost) -> Cost fails rpc.Error {
   claim @value() == (old self).value()
+  claim if fails { @value().bottom == 0 }
 
   next: Evaluation = match edit self {
     :waiting(formula) => unfold(formula)
+    :inner(position, part) => {
+      :done(a) = part else return part.advance(budget) catch e { fail e.inside("{position}") }
+      :done(a)
+    }
     :run(run) => run.split()
     :pair(operator, first, second) => {
       :done(a) = first else return first.advance(budget)
@@ -67,6 +81,17 @@ fn Evaluation.step(edit self, budget: Cost) -> Cost {
     :negated(part) => {
       :done(a) = part else return part.advance(budget)
       :done(Frozen.of(Fraction { numerator: a.numerator.neg(), denominator: a.denominator }))
+    }
+    :inverted(part) => {
+      :done(a) = part else return part.advance(budget)
+      :done(Frozen.of(a.inverted()))
+    }
+    :power(base, exponent) => {
+      :done(a) = base else return base.advance(budget)
+      :computing(Pending {
+        numerator: :power(:number(a.numerator), exponent),
+        denominator: :power(:number(a.denominator), exponent),
+      })
     }
     :computing(pending) => :done(Frozen.of(pending.fraction() else return pending.step()))
     :done(_) => return 0.0
@@ -81,10 +106,12 @@ fn unfold(formula: Formula) -> Evaluation {
 
   match formula {
     :written(operand) => :computing(written(operand.value))
-    :inner(call) => :waiting(call.formula)
+    :inner(call) => :inner(call.position, :waiting(call.formula))
     :pair(operator, a, b) => :pair(operator, :waiting(a), :waiting(b))
     :terms(operator, terms) => :run(Run { operator, terms, start: 0, end: terms.size })
     :negated(a) => :negated(:waiting(a))
+    :inverted(a) => :inverted(:waiting(a))
+    :power(base, exponent) => :power(:waiting(base), exponent)
     :factorial(n) => :computing(whole(:factors(0, n)))
   }
 }
@@ -103,6 +130,14 @@ fn Run.split(self) -> Evaluation {
 
   middle = @start + count / 2
   :pair(@operator, :run(Run { ..self, end: middle }), :run(Run { ..self, start: middle }))
+}
+
+fn Fraction.inverted(self) -> Fraction fails rpc.Error {
+  if @numerator.is_zero() { fail calls.division_by_zero() }
+  Fraction {
+    numerator: if @numerator.negative { @denominator.neg() } else { @denominator },
+    denominator: @numerator.abs(),
+  }
 }
 
 fn Fraction.pending(self) -> Pending {

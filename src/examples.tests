@@ -4,11 +4,17 @@ import random
 import ./calls { Call }
 import ./rpc
 import ./wire { request }
+import ./work { Answer }
 
 // `params` is JSON text.
 pub fn call(method: Str, params: Str) -> Call {
   document = json.parse(request(1, method, params))
   calls.read_call(rpc.read_request(document.root()))
+}
+
+pub fn answer_to(example: Call) -> Answer {
+  :answer(answer) = work.plan(example).finish() else panic("it's undefined")
+  answer
 }
 
 // Digits with no pattern, so that a fraction of two such numbers takes all of Euclid's rounds.

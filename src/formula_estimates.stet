@@ -33,6 +33,8 @@ fn part(formula: Formula, max_digits: MaxDigits) -> Part fails rpc.Error {
     :pair(operator, a, b) => combined(operator, part(a, max_digits), part(b, max_digits))
     :terms(operator, terms) => total(operator, terms.value, max_digits)
     :negated(a) => part(a, max_digits).after_steps(2.0)
+    :inverted(a) => part(a, max_digits).inverted()
+    :power(base, exponent) => workable(base, max_digits).raised(F64(exponent))
     :factorial(n) => {
       size = factorial_logarithm(F64(n))
       Part { numerator: size, cost: cost.factorial(size) }.after_steps(F64(n) / 4.0 + 4.0)
@@ -50,6 +52,28 @@ fn workable(formula: Formula, max_digits: MaxDigits) -> Part fails rpc.Error {
 // Adds the cost of small steps. That's lost in a plain call's cost, but it adds up over many terms.
 fn Part.after_steps(self, steps: F64) -> Part {
   Part { ..self, cost: @cost + steps * cost.overhead }
+}
+
+fn Part.inverted(self) -> Part {
+  Part { ..self, numerator: @denominator, denominator: @numerator, is_zero: false }.after_steps(2.0)
+}
+
+fn Part.raised(self, exponent: F64) -> Part {
+  var work = 0.0
+  for size in [@numerator, @denominator] {
+    // Each bit of the exponent takes about three steps, unless the number is 0 or 1.
+    if size > 0.0 and exponent > 1.0 {
+      work += cost.power(size * exponent) + 3.0 * exponent.log2() * cost.overhead
+    }
+  }
+
+  Part {
+    ..self,
+    numerator: @numerator * exponent,
+    denominator: @denominator * exponent,
+    is_zero: @is_zero and exponent > 0.0,
+    cost: @cost + work,
+  }.after_steps(4.0)
 }
 
 fn total(operator: Operator, terms: [Formula], max_digits: MaxDigits) -> Part fails rpc.Error {

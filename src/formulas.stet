@@ -10,6 +10,8 @@ pub type Formula =
   | pair(Operator, Formula, Formula)
   | terms(Operator, Frozen<List<Formula>>)
   | negated(Formula)
+  | inverted(Formula)
+  | power(base: Formula, exponent: Count)
   | factorial(Count)
 
 // An operand that's a call. Its position is kept for the path of an error.

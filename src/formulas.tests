@@ -35,6 +35,7 @@ fn outcome(call: Str, max_digits: MaxDigits = 1_000_000) -> Text {
 }
 
 fn factorial(n: Int) -> Text { f("factorial", ["{n}"]) }
+fn power(base: Str, exponent: Int) -> Text { f("power", [base, "{exponent}"]) }
 fn sum(terms: [Text]) -> Text { f("sum", [list(terms)]) }
 fn product(terms: [Text]) -> Text { f("product", [list(terms)]) }
 fn ones(count: Size) -> Text { sum(List.filled(count, "1")) }
@@ -52,6 +53,26 @@ test "an operand may be a call, with its params by position or by name" {
   terms = list([`"2/3"`, `"-9/4"`, `{"params":{"n":4},"method":"factorial"}`])
   expect outcome(`{"method":"product","params":{"terms":` + terms + "}}") == "-36"
   expect outcome(f("multiply", [product([]), f("add", [sum([]), "5"])])) == "5"
+}
+
+test "quotients and powers may be inner calls, and may have them" {
+  by_name = `{"method":"multiply","params":{"a":` + factorial(5) + `,"b":` + factorial(47) + "}}"
+  expect outcome(f("divide", [factorial(52), by_name])) == "2598960"
+  expect outcome(f("add", [f("divide", ["1", f("subtract", ["1", "3"])]), "2"])) == "3/2"
+  expect outcome(power(f("divide", ["-4", "6"]), -3)) == "-27/8"
+  expect outcome(sum([power(f("divide", ["-4", "6"]), -3), power(sum([]), 0)])) == "-19/8"
+  expect outcome(sum([power(sum(["-1"]), 999_999_999_999_999)])) == "-1"
+}
+
+test "an undefined part is found even where it's needless, with its path" {
+  zero = each("0", f("subtract", [factorial(3), "6"]), sum([]), product(["0", factorial(5000)]))
+  undefined = each(f("divide", ["1", zero]), f("divide", ["0", zero]), power(zero, -2))
+
+  expect outcome(undefined) == "1"
+  expect outcome(f("multiply", ["0", sum(["1", "2", undefined])])) == "1 at b.terms[2]"
+  expect outcome(power(undefined, 0)) == "1 at base"
+  expect outcome(f("divide", ["0", power(undefined, 0)])) == "1 at b.base"
+  expect outcome(f("subtract", [undefined, "1"])) == "1 at a"
 }
 
 test "an inner call that breaks a rule is refused, with its path" {
@@ -115,9 +136,23 @@ test "the result is held to the size limit, and each inner result to four times 
   expect outcome(f("multiply", [factorial(13), "1"]), 10) == "6227020800"
   expect outcome(f("multiply", [factorial(13), "2"]), 10) == "2"
 
+  expect outcome(f("multiply", [power("10", 5), power("10", 4)]), 10) == "1000000000"
+  expect outcome(f("multiply", [power("10", 5), power("10", 5)]), 10) == "2"
+  expect outcome(power(factorial(40), 0), 10) == "2 at base"
+  expect outcome(sum([power("7".repeat(40), 0)]), 10) == "1"
+  expect outcome(sum([power("7".repeat(41), 0)]), 10) == "2 at terms[0]"
+
   // These have 39 and 41 digits.
   expect outcome(sum([f("multiply", ["0", factorial(34)]), "7"]), 10) == "7"
   expect outcome(sum([f("multiply", ["0", factorial(35)]), "7"]), 10) == "2 at terms[0].b"
+}
+
+test "a tower of the largest powers is refused, unless it stays small" {
+  tower = power("#", 1_000_000_000_000_000)
+  expect outcome(power(nested(99, tower, "2"), 0))
+    == "2 at {List<Text>.filled(99, "base").join(".")}"
+  expect outcome(nested(100, tower, "-1")) == "1"
+  expect outcome(nested(99, tower, f("add", ["0", "1"]))) == "1"
 }
 
 test "the estimate gains no spare digit with each level" {

@@ -9,7 +9,9 @@ pub const max_depth = 100
 
 const max_operands = 100_000
 
-const inner_methods: [Str] = ["add", "subtract", "multiply", "factorial", "sum", "product"]
+const inner_methods: [Str] = [
+  "add", "subtract", "multiply", "divide", "power", "factorial", "sum", "product",
+]
 
 fn read_formula(request: rpc.Request, levels: Size, edit operands_left: Size) -> Formula
     fails rpc.Error {
@@ -26,6 +28,14 @@ fn read_formula(request: rpc.Request, levels: Size, edit operands_left: Size) ->
       (a, b) = read_pair(request, levels, edit operands_left)
       :pair(:multiply, a, b)
     }
+    "divide" => {
+      (a, b) = read_pair(request, levels, edit operands_left)
+      :pair(:multiply, a, inverted(b))
+    }
+    "power" => {
+      (base, exponent) = read_power(request, levels, edit operands_left)
+      :power(base, exponent)
+    }
     "factorial" => :factorial(read_params(request, ["n"]).count("n", 0))
     "sum" => :terms(:add, read_terms(request, levels, edit operands_left))
     "product" => :terms(:multiply, read_terms(request, levels, edit operands_left))
@@ -38,6 +48,14 @@ fn read_pair(request: rpc.Request, levels: Size, edit operands_left: Size) -> (F
   params = read_params(request, ["a", "b"])
   a = read_operand(params.get("a"), :a, levels, edit operands_left)
   (a, read_operand(params.get("b"), :b, levels, edit operands_left))
+}
+
+fn read_power(request: rpc.Request, levels: Size, edit operands_left: Size) -> (Formula, Count)
+    fails rpc.Error {
+  params = read_params(request, ["base", "exponent"])
+  base = read_operand(params.get("base"), :base, levels, edit operands_left)
+  exponent = params.count("exponent", -max_count)
+  if exponent < 0 { (inverted(base), -exponent) } else { (base, exponent) }
 }
 
 fn read_terms(request: rpc.Request, levels: Size, edit operands_left: Size) -> Frozen<List<Formula>>
@@ -90,4 +108,13 @@ fn read_inner_call(given: json.Node, levels: Size, edit operands_left: Size) -> 
 
 fn negated(take formula: Formula) -> Formula {
   if formula is :written(operand) { :written(Box.of(operand.negated())) } else { :negated(formula) }
+}
+
+// A zero that's written out is refused now. One that has to be worked out is found by the work.
+fn inverted(take formula: Formula) -> Formula fails rpc.Error {
+  if formula is :written(operand) {
+    :written(Box.of(operand.inverted()))
+  } else {
+    :inverted(formula)
+  }
 }

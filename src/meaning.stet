@@ -11,7 +11,8 @@ import ./roots { whole_root }
 
 pub spec data RightAnswer { digits: [u8], is_exact: Bool? }
 
-pub spec fn right_answer(call: Call) -> RightAnswer {
+// It's none if any part of a formula is undefined.
+pub spec fn right_answer(call: Call) -> RightAnswer? {
   match call {
     :add(a, b) => fraction_power(top(a) * bottom(b) + top(b) * bottom(a), bottom(a) * bottom(b), 1)
     :multiply(a, b) => fraction_power(top(a) * top(b), bottom(a) * bottom(b), 1)
@@ -21,7 +22,7 @@ pub spec fn right_answer(call: Call) -> RightAnswer {
       scaled = top(radicand) * power(power(10, places), degree)
       scaled_root(scaled, bottom(radicand), degree, places)
     }
-    :formula(formula) => fraction_power(value(formula).top, value(formula).bottom, 1)
+    :formula(formula, exponent) => ratio_power(value(formula), exponent)
   }
 }
 
@@ -32,6 +33,8 @@ pub spec fn value(formula: Formula) -> Ratio {
     :pair(operator, a, b) => ratios.combined(operator, value(a), value(b))
     :terms(operator, terms) => ratios.total(operator, terms.map(term => value(term)))
     :negated(a) => ratios.negated(value(a))
+    :inverted(a) => ratios.inverted(value(a))
+    :power(base, exponent) => ratios.raised(value(base), exponent)
     :factorial(n) => ratios.whole(product_of_run(0, n))
   }
 }
@@ -41,6 +44,10 @@ pub spec fn top(operand: Operand) -> Int {
 }
 
 pub spec fn bottom(operand: Operand) -> Int { value_of_digits(operand.denominator, 10) }
+
+pub spec fn ratio_power(ratio: Ratio, exponent: Int) -> RightAnswer? {
+  if ratio.bottom == 0 { none } else { fraction_power(ratio.top, ratio.bottom, exponent) }
+}
 
 // The fraction in lowest terms, raised to a power.
 pub spec fn fraction_power(numerator: Int, denominator: Int, exponent: Int) -> RightAnswer {

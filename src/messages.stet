@@ -2,6 +2,7 @@
 import json
 import ./calculation { Solved }
 import ./rpc
+import ./work { Answer }
 
 const piece_size = 64 << 10
 
@@ -23,7 +24,10 @@ pub fn Reply.id(self) -> Str {
 // About how many bytes it takes up.
 pub fn Reply.size(self) -> Size {
   contents = match self {
-    :solved(solved) => solved.answer.digits.size
+    :solved(solved) => match solved.finding {
+      :answer(answer) => answer.digits.size
+      :undefined(error) => error.path.size
+    }
     :has_stopped_any(_, _) => 0
     :error(_, error) => error.path.size
   }
@@ -62,14 +66,17 @@ pub fn write<E>(messages: [Message], send: fn(Str) fails E) fails E {
 
 fn Reply.json(self) -> Text {
   match self {
-    :solved(solved) => rpc.result_reply(solved.id, result_json(solved))
+    :solved(solved) => match solved.finding {
+      :answer(answer) => rpc.result_reply(solved.id, result_json(answer))
+      :undefined(error) => rpc.error_reply(solved.id, error)
+    }
     :has_stopped_any(id, has_stopped_any) => rpc.result_reply(id, json.encode(has_stopped_any))
     :error(id, error) => rpc.error_reply(id, error)
   }
 }
 
 // Numbers are sent as strings, because many JSON readers round a long number.
-fn result_json(solved: Solved) -> Text {
-  is_exact = solved.answer.is_exact else return json.quote(solved.answer.digits)
-  json.object().put("root", solved.answer.digits).put("exact", is_exact).finish()
+fn result_json(answer: Answer) -> Text {
+  is_exact = answer.is_exact else return json.quote(answer.digits)
+  json.object().put("root", answer.digits).put("exact", is_exact).finish()
 }

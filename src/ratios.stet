@@ -1,7 +1,9 @@
 // The school rules for fractions, on unbounded numbers. None of this runs.
+import big { power }
 import ./formulas { Operator }
 
-// It needn't be in lowest terms.
+// It needn't be in lowest terms. A `bottom` of zero means that it's undefined, and so is everything
+// that's made from it.
 pub spec data Ratio { top: Int, bottom: Int }
 
 pub spec fn whole(n: Int) -> Ratio { Ratio { top: n, bottom: 1 } }
@@ -16,6 +18,21 @@ pub spec fn combined(operator: Operator, a: Ratio, b: Ratio) -> Ratio {
 }
 
 pub spec fn negated(a: Ratio) -> Ratio { Ratio { top: -a.top, bottom: a.bottom } }
+
+// The sign stays on top.
+pub spec fn inverted(a: Ratio) -> Ratio {
+  if a.bottom == 0 { return a }
+  if a.top < 0 {
+    Ratio { top: -a.bottom, bottom: -a.top }
+  } else {
+    Ratio { top: a.bottom, bottom: a.top }
+  }
+}
+
+pub spec fn raised(a: Ratio, exponent: Int) -> Ratio {
+  if a.bottom == 0 { return a }
+  Ratio { top: power(a.top, exponent), bottom: power(a.bottom, exponent) }
+}
 
 // The sum or the product, taken one term at a time.
 pub spec fn total(operator: Operator, terms: [Ratio]) -> Ratio {

@@ -6,20 +6,26 @@ import big { Integer, Nat }
 import ./calls { Call, Count, Operand }
 import ./cost { Cost }
 import ./expression { Expression }
-import ./formulas { Formula, Operator }
+import ./formulas { Formula, Operator, Position }
 import ./gcd
 import ./meaning { RightAnswer }
 import ./printing { Piece, Printer, all_printed }
 import ./ratios { Ratio }
 import ./roots { Degree, Root }
+import ./rpc
 
 // Only a root has an `is_exact`, since it's the only answer that may have been cut off.
 pub data Answer { digits: Text, is_exact: Bool? = none }
 
+// What the work ends with. Only a formula can turn out to be undefined once it's started.
+pub type Finding = answer(Answer) | undefined(Undefined)
+
+pub type Undefined = rpc.Error where it.kind is :undefined
+
 // A fraction whose parts are still being worked out. Its denominator is positive.
 type Pending { numerator: Expression, denominator: Expression }
 
-type Fraction { numerator: Integer, denominator: Integer }
+type Fraction { numerator: Integer, denominator: Integer } where not denominator.is_zero()
 
 // What's done with a fraction once it's evaluated. Most calls only want its first power.
 type Ending = power(exponent: Count) | root(Degree, places: Count)
@@ -34,21 +40,29 @@ type Stage =
   | raising(is_negative: Bool, Pending)
   | rooting(is_negative: Bool, roots.Search, places: Count, is_radicand_whole: Bool)
   | printing(Printer, is_exact: Bool?)
-  | done(Answer)
+  | done(Finding)
 
 pub type Work { stage: Stage, pub readonly spent: Cost = 0.0 }
 
 // The answer that the work is heading for. Planning sets it to the right one, and no step changes
 // it.
-pub spec fn Work.goal(self) -> RightAnswer { @stage.goal() }
+pub spec fn Work.goal(self) -> RightAnswer? { @stage.goal() }
 
-pub spec fn Answer.is_same_as(self, right: RightAnswer) -> Bool {
-  @digits.bytes == right.digits and @is_exact == right.is_exact
+pub spec fn Finding.is_same_as(self, right: RightAnswer?) -> Bool {
+  match self {
+    :answer(answer) => right is some(wanted)
+      and answer.digits.bytes == wanted.digits
+      and answer.is_exact == wanted.is_exact
+    :undefined(_) => right is none
+  }
 }
 
-spec fn Stage.goal(self) -> RightAnswer {
+spec fn Stage.goal(self) -> RightAnswer? {
   match self {
-    :unfolding(evaluation, ending) => ending.goal(evaluation.value().top, evaluation.value().bottom)
+    :unfolding(evaluation, ending) => {
+      ratio = evaluation.value()
+      if ratio.bottom == 0 { none } else { ending.goal(ratio.top, ratio.bottom) }
+    }
     :evaluating(pending, ending) =>
       ending.goal(pending.numerator.value(), pending.denominator.value())
     :reducing(fraction, search, exponent) => fraction.goal(search.goal(), exponent)
@@ -59,7 +73,8 @@ spec fn Stage.goal(self) -> RightAnswer {
       meaning.written_root(is_negative, search.radicand.value(), search.degree, places, is_whole)
     }
     :printing(printer, is_exact) => RightAnswer { digits: printer.goal(), is_exact }
-    :done(answer) => RightAnswer { digits: answer.digits.bytes, is_exact: answer.is_exact }
+    :done(:answer(answer)) => RightAnswer { digits: answer.digits.bytes, is_exact: answer.is_exact }
+    :done(:undefined(_)) => none
   }
 }
 
@@ -99,7 +114,7 @@ pub fn plan(call: Call) -> Work {
       scale = Expression.power(:power(:number(Integer.from_int(10)), places), degree)
       :evaluating(product(written(radicand), whole(scale)), :root(degree, places))
     }
-    :formula(formula) => :unfolding(:waiting(formula), :power(1))
+    :formula(formula, exponent) => :unfolding(:waiting(formula), :power(exponent))
   }
 
   Work { stage }
@@ -131,10 +146,10 @@ fn product(take a: Pending, take b: Pending) -> Pending {
 }
 
 // Returns none until the work is finished.
-pub fn Work.answer(self) -> Answer? {
-  claim if result is some(answer) { answer.is_same_as(@goal()) }
+pub fn Work.finding(self) -> Finding? {
+  claim if result is some(finding) { finding.is_same_as(@goal()) }
 
-  if @stage is :done(answer) { answer } else { none }
+  if @stage is :done(finding) { finding } else { none }
 }
 
 // Takes steps until they've cost more than `budget`, or the work is finished.
@@ -143,21 +158,25 @@ pub fn Work.advance(edit self, budget: Cost) {
 
   stop_after = @spent + budget
   while @stage is not :done(_) and @spent <= stop_after {
-    @spent += @stage.step(stop_after - @spent)
+    @spent += @stage.step(stop_after - @spent) catch e {
+      @stage = :done(:undefined(e))
+      return
+    }
   }
 }
 
-pub fn Work.finish(take self) -> Answer {
+pub fn Work.finish(take self) -> Finding {
   claim result.is_same_as((old self).goal())
 
   @advance(F64.infinity())
-  @answer() else panic("unlimited work ends with an answer")
+  @finding() else panic("unlimited work comes to an end")
 }
 
 // Takes one step within the stage, or goes on to the next stage. Returns what that cost. A formula
 // may take as many of its own steps as `budget` allows.
-fn Stage.step(edit self, budget: Cost) -> Cost {
+fn Stage.step(edit self, budget: Cost) -> Cost fails rpc.Error {
   claim @goal() == (old self).goal()
+  claim if fails { @goal() is none }
 
   var spent = cost.overhead
   next: Stage = match edit self {
@@ -186,7 +205,7 @@ fn Stage.step(edit self, budget: Cost) -> Cost {
     }
     :printing(printer, is_exact) => {
       digits = printer.text() else return printer.step()
-      :done(Answer { digits, is_exact })
+      :done(:answer(Answer { digits, is_exact }))
     }
     :done(_) => return 0.0
   }

@@ -1,7 +1,7 @@
-import ./examples { call }
+import ./examples { answer_to, call }
 import ./wire { list }
 
-fn answer(method: Str, params: Str) -> Text { plan(call(method, params)).finish().digits }
+fn answer(method: Str, params: Str) -> Text { answer_to(call(method, params)).digits }
 
 expect answer("subtract", "[3, 10]") == "-7"
 expect answer("subtract", "[-3, -3]") == "0"
@@ -41,7 +41,7 @@ test "a root is cut off toward zero, and says whether anything was lost" {
     (`["-0", 2]`, "0", true),
   )
 
-  expect plan(call("root", params)).finish() == Answer { digits, is_exact }
+  expect answer_to(call("root", params)) == Answer { digits, is_exact }
 }
 
 // The plain version, in machine integers.
@@ -91,6 +91,6 @@ test "the answer is the same wherever the work is paused" (budgets: [u16]) {
   for (method, params) in examples {
     var work = plan(call(method, params))
     for budget in budgets { work.advance(F64(budget)) }
-    expect work.finish().digits == answer(method, params)
+    expect work.finish() == :answer(answer_to(call(method, params)))
   }
 }

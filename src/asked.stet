@@ -1,9 +1,8 @@
 // What a request asks for, from the characters that the client wrote. None of this runs.
 // calls.stet is proved to read a request this way.
-import big { power }
 import json
 import ./expression { product_of_run, signed }
-import ./meaning { RightAnswer, ratio_power, scaled_root }
+import ./meaning { RightAnswer, ratio_power, ratio_root }
 import ./ratios { Ratio }
 import ./rpc { Request }
 
@@ -11,12 +10,8 @@ import ./rpc { Request }
 pub spec fn right_answer(request: Request) -> RightAnswer? {
   match request.method {
     "power" => ratio_power(base(request, 99), max(exponent(request), -exponent(request)))
-    "root" => {
-      radicand = param(request, 0, "radicand")
-      if top(radicand) < 0 and degree(request) % 2 == 0 { return none }
-      scaled = top(radicand) * power(power(10, places(request)), degree(request))
-      scaled_root(scaled, bottom(radicand), degree(request), places(request))
-    }
+    "root" =>
+      ratio_root(operand(node(request, 0, "radicand"), 99), degree(request), places(request))
     else => ratio_power(value(request, 99), 1)
   }
 }
@@ -27,7 +22,9 @@ pub spec fn is_well_formed(request: Request) -> Bool {
     return is_formula(request, 99) and operand_count(request, 99) <= 100_000
   }
 
-  is_number(param(request, 0, "radicand"))
+  radicand = node(request, 0, "radicand")
+  is_operand(radicand, 99)
+    and counts_as(radicand, 99) <= 100_000
     and (is_missing(request, 1, "degree") or is_count(param(request, 1, "degree"), 1))
     and (is_missing(request, 2, "places") or is_count(param(request, 2, "places"), 0))
 }

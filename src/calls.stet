@@ -48,6 +48,7 @@ pub type Call =
   | factorial(Count)
   | root(radicand: Operand, degree: Degree, places: Count)
   | formula(Formula, exponent: Count)
+  | formula_root(radicand: Formula, degree: Degree, places: Count)
 
 pub fn read_call(request: rpc.Request) -> Call fails rpc.Error {
   claim if succeeds {
@@ -68,7 +69,7 @@ pub fn read_call(request: rpc.Request) -> Call fails rpc.Error {
         formula => :formula(formula, exponent)
       }
     }
-    "root" => read_root(request)
+    "root" => read_root(request, edit operands_left)
     else => match take read_formula(request, max_depth - 1, edit operands_left) {
       :pair(:add, :written(a), :written(b)) => :add(a.value, b.value)
       :pair(:multiply, :written(a), :written(b)) => :multiply(a.value, b.value)
@@ -84,16 +85,18 @@ pub fn read_cancel(request: rpc.Request) -> rpc.Id fails rpc.Error {
     else fail invalid_params("id must be a string, a number or null")
 }
 
-fn read_root(request: rpc.Request) -> Call fails rpc.Error {
+fn read_root(request: rpc.Request, edit operands_left: Size) -> Call fails rpc.Error {
   params = read_params(request, ["radicand", "degree", "places"])
-  radicand = read_written(params.get("radicand"), :radicand)
+  radicand = read_operand(params.get("radicand"), :radicand, max_depth - 1, edit operands_left)
   degree = if params.has("degree") { params.count("degree", 1) } else { 2 }
   places = if params.has("places") { params.count("places", 0) } else { 0 }
-  if radicand.is_negative and not radicand.is_zero() and degree % 2 == 0 {
-    fail undefined("a negative number has no even root")
+  match take radicand {
+    :written(operand) => {
+      if operand.is_negative and not operand.is_zero() and degree % 2 == 0 { fail no_even_root() }
+      :root(operand.value, degree, places)
+    }
+    formula => :formula_root(formula, degree, places)
   }
-
-  :root(radicand, degree, places)
 }
 
 // A request's params, which may have been given by position or by name.
@@ -179,6 +182,8 @@ fn parse_digits(text: Str) -> Digits? {
 }
 
 pub fn division_by_zero() -> rpc.Error { undefined("division by zero") }
+
+pub fn no_even_root() -> rpc.Error { undefined("a negative number has no even root") }
 
 fn undefined(detail: Str) -> rpc.Error { rpc.Error { kind: :undefined, detail } }
 

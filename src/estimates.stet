@@ -1,9 +1,9 @@
 // Says how large a call's answer will be and how long it will take, without any big arithmetic.
 // It follows the stages in work.stet with logarithms in place of numbers.
-part formula_estimates
+part formula_estimates, magnitudes
 
 import math { tau }
-import ./calls { Call, Digits, Operand }
+import ./calls { Call, Count, Digits, Operand }
 import ./cost { Cost }
 import ./formulas { Formula, Operator }
 import ./rpc
@@ -62,11 +62,19 @@ pub fn estimate(call: Call, max_digits: MaxDigits) -> Estimate fails rpc.Error {
     :multiply(a, b) => power(product(written(a), written(b)), 1.0)
     :power(base, exponent) => power(written(base), F64(exponent))
     :factorial(n) => {
-      size = factorial_logarithm(F64(n))
+      size = factorial_logarithm(n)
       power(Shape { numerator: size, denominator: 0.0, cost: cost.factorial(size) }, 1.0)
     }
-    :root(radicand, degree, places) => root(radicand, F64(degree), F64(places))
+    :root(radicand, degree, places) => {
+      // The root is largest if the denominator is the smallest that its length allows.
+      given = written(radicand)
+      root(given, given.numerator - F64(radicand.denominator.size - 1), F64(degree), F64(places))
+    }
     :formula(formula, exponent) => power(formula_shape(formula, max_digits), F64(exponent))
+    :formula_root(radicand, degree, places) => {
+      given = formula_shape(radicand, max_digits)
+      root(given, min(given.numerator, magnitude(radicand).high()), F64(degree), F64(places))
+    }
   }
 }
 
@@ -84,10 +92,25 @@ fn logarithm_of_sum(a: Logarithm, b: Logarithm) -> Logarithm {
   max(a, b) + (1.0 + F64(10).pow(-(a - b).abs())).log10()
 }
 
-// This is Stirling's series, stopped at a term that leaves it too high.
-fn factorial_logarithm(n: F64) -> Logarithm {
-  if n < 2.0 { return 0.0 }
+// Up to here a factorial fits in an Int.
+const max_small_factorial = 20
+
+// This is Stirling's series, stopped at a term that leaves it too high. For a small factorial it
+// would be high enough for a power to turn that into spare digits.
+fn factorial_logarithm(count: Count) -> Logarithm {
+  if count <= max_small_factorial {
+    var exact = 1
+    for factor in 1..=count { exact *= factor }
+    return F64(exact).log10()
+  }
+
+  n = F64(count)
   (n * n.ln() - n + 0.5 * (tau * n).ln() + 1.0 / (12.0 * n)) / F64(10).ln()
+}
+
+// The series' next term bounds how much too high that is.
+fn factorial_excess(count: Count) -> Logarithm {
+  if count <= max_small_factorial { 0.0 } else { 1.0 / (360.0 * F64(count).powi(3)) }
 }
 
 fn written(operand: Operand) -> Shape {
@@ -136,13 +159,11 @@ fn power(base: Shape, exponent: F64) -> Estimate {
   }
 }
 
-fn root(radicand: Operand, degree: F64, places: F64) -> Estimate {
+// `most` bounds the radicand's value.
+fn root(given: Shape, most: Logarithm, degree: F64, places: F64) -> Estimate {
   scale = degree * places
-  given = written(radicand)
   scaled = product(given, Shape { numerator: scale, denominator: 0.0, cost: cost.power(scale) })
-
-  // The root is largest if the denominator is the smallest that its length allows.
-  whole_part = max(given.numerator - F64(radicand.denominator.size - 1), 0.0) / degree
+  whole_part = max(most, 0.0) / degree
   size = whole_part + places
   finding = cost.divide(size * degree, given.denominator) + cost.root(size * degree, degree)
   Estimate {

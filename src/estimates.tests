@@ -168,7 +168,7 @@ test "a factorial's estimate is right up to the highest size limit" {
       digits += 1
     }
 
-    expect 0.0 <= digit_count(factorial_logarithm(F64(n))) - F64(digits) <= 1.0
+    expect 0.0 <= digit_count(factorial_logarithm(n)) - F64(digits) <= 1.0
   }
 
   check_size(:factorial(n), digits)

@@ -36,7 +36,7 @@ fn part(formula: Formula, max_digits: MaxDigits) -> Part fails rpc.Error {
     :inverted(a) => part(a, max_digits).inverted()
     :power(base, exponent) => workable(base, max_digits).raised(F64(exponent))
     :factorial(n) => {
-      size = factorial_logarithm(F64(n))
+      size = factorial_logarithm(n)
       Part { numerator: size, cost: cost.factorial(size) }.after_steps(F64(n) / 4.0 + 4.0)
     }
   }

@@ -75,6 +75,28 @@ test "an undefined part is found even where it's needless, with its path" {
   expect outcome(f("subtract", [undefined, "1"])) == "1 at a"
 }
 
+test "a root gives a formula's decimal places" {
+  payment = f("divide", [`"250000/240"`, f("subtract", ["1", power(`"241/240"`, -360)])])
+  expect outcome(f("root", [payment, "1", "2"])) == `{"root":"1342.05","exact":false}`
+  expect outcome(f("root", [f("add", [power("3", 2), power("4", 2)])]))
+    == `{"root":"5","exact":true}`
+  expect outcome(f("root", [f("divide", ["16", sum(["-2"])]), "3"])) == `{"root":"-2","exact":true}`
+  expect outcome(f("root", [f("subtract", ["1", "1"])])) == `{"root":"0","exact":true}`
+  expect outcome(f("root", [f("divide", ["1", sum([])]), "1"])) == "1 at radicand"
+}
+
+test "a formula that's undefined doesn't spoil its batch" {
+  quotient = f("divide", ["1", f("subtract", [factorial(3), "6"])])
+  output_text = output_for(batch([
+    outer(1, f("multiply", ["0", sum(["1", "2", quotient])])),
+    outer(2, f("root", [f("subtract", ["1", "2"])])),
+    outer(3, f("add", [factorial(3), "1"])),
+  ]))
+
+  expect summaries(output_text) == [`[1 error 1, 2 error 1, 3 = "7"]`]
+  expect output_text.contains(`"data":"b.terms[2]: division by zero"`)
+}
+
 test "an inner call that breaks a rule is refused, with its path" {
   bad = each(
     f("root", ["4"]),
@@ -145,6 +167,28 @@ test "the result is held to the size limit, and each inner result to four times 
   // These have 39 and 41 digits.
   expect outcome(sum([f("multiply", ["0", factorial(34)]), "7"]), 10) == "7"
   expect outcome(sum([f("multiply", ["0", factorial(35)]), "7"]), 10) == "2 at terms[0].b"
+}
+
+test "a root is sized by its radicand's value, however long that fraction is" {
+  expect outcome(f("root", [power("7", 20)]), 10) == `{"root":"282475249","exact":true}`
+  expect outcome(f("root", [power("7", 24)]), 10) == "2"
+
+  // The parts of this fraction have over 850 digits.
+  payment = f("divide", [`"250000/240"`, f("subtract", ["1", power(`"241/240"`, -360)])])
+  expect outcome(f("root", [payment, "1", "296"]), 300).starts_with(`{"root":"1342.05`)
+  expect outcome(f("root", [payment, "1", "297"]), 300) == "2"
+}
+
+test "a divisor that nearly cancels can't take a root over the limit" {
+  tiny = f("subtract", [f("add", ["1", power("10", -30)]), "1"])
+  quotient = f("root", [f("divide", ["1", tiny]), "1"])
+  expect outcome(quotient, 30) == "2"
+  expect outcome(quotient, 31) == "\{\"root\":\"1{"0".repeat(30)}\",\"exact\":true}"
+}
+
+test "a power of a small factorial gains no spare digit" {
+  expect outcome(power(factorial(2), 33_219), 10_000).size == 10_000
+  expect outcome(power(factorial(2), 33_220), 10_000) == "2"
 }
 
 test "a tower of the largest powers is refused, unless it stays small" {

@@ -23,6 +23,7 @@ pub spec fn right_answer(call: Call) -> RightAnswer? {
       scaled_root(scaled, bottom(radicand), degree, places)
     }
     :formula(formula, exponent) => ratio_power(value(formula), exponent)
+    :formula_root(radicand, degree, places) => ratio_root(value(radicand), degree, places)
   }
 }
 
@@ -47,6 +48,11 @@ pub spec fn bottom(operand: Operand) -> Int { value_of_digits(operand.denominato
 
 pub spec fn ratio_power(ratio: Ratio, exponent: Int) -> RightAnswer? {
   if ratio.bottom == 0 { none } else { fraction_power(ratio.top, ratio.bottom, exponent) }
+}
+
+pub spec fn ratio_root(ratio: Ratio, degree: Int, places: Int) -> RightAnswer? {
+  if ratio.bottom == 0 or (ratio.top < 0 and degree % 2 == 0) { return none }
+  scaled_root(ratio.top * power(power(10, places), degree), ratio.bottom, degree, places)
 }
 
 // The fraction in lowest terms, raised to a power.

@@ -31,6 +31,7 @@ type Fraction { numerator: Integer, denominator: Integer } where not denominator
 type Ending = power(exponent: Count) | root(Degree, places: Count)
 
 // A formula begins with `unfolding`, and a plain call with `evaluating`.
+//
 // A power goes through `reducing` and `raising`, in that order because a power of a fraction in
 // lowest terms is in lowest terms too. A root goes through `rooting`.
 type Stage =
@@ -59,10 +60,9 @@ pub spec fn Finding.is_same_as(self, right: RightAnswer?) -> Bool {
 
 spec fn Stage.goal(self) -> RightAnswer? {
   match self {
-    :unfolding(evaluation, ending) => {
-      ratio = evaluation.value()
-      if ratio.bottom == 0 { none } else { ending.goal(ratio.top, ratio.bottom) }
-    }
+    :unfolding(evaluation, :power(exponent)) => meaning.ratio_power(evaluation.value(), exponent)
+    :unfolding(evaluation, :root(degree, places)) =>
+      meaning.ratio_root(evaluation.value(), degree, places)
     :evaluating(pending, ending) =>
       ending.goal(pending.numerator.value(), pending.denominator.value())
     :reducing(fraction, search, exponent) => fraction.goal(search.goal(), exponent)
@@ -109,15 +109,18 @@ pub fn plan(call: Call) -> Work {
     :multiply(a, b) => :evaluating(product(written(a), written(b)), :power(1))
     :power(base, exponent) => :evaluating(written(base), :power(exponent))
     :factorial(n) => :evaluating(whole(:factors(0, n)), :power(1))
-    :root(radicand, degree, places) => {
-      // This scale moves the root's point `places` to the right, so only its whole part is needed.
-      scale = Expression.power(:power(:number(Integer.from_int(10)), places), degree)
-      :evaluating(product(written(radicand), whole(scale)), :root(degree, places))
-    }
+    :root(radicand, degree, places) => start_scaling(written(radicand), degree, places)
     :formula(formula, exponent) => :unfolding(:waiting(formula), :power(exponent))
+    :formula_root(radicand, degree, places) => :unfolding(:waiting(radicand), :root(degree, places))
   }
 
   Work { stage }
+}
+
+// The scale moves the root's point `places` to the right, so only its whole part is needed.
+fn start_scaling(take radicand: Pending, degree: Degree, places: Count) -> Stage {
+  scale = Expression.power(:power(:number(Integer.from_int(10)), places), degree)
+  :evaluating(product(radicand, whole(scale)), :root(degree, places))
 }
 
 fn whole(take numerator: Expression) -> Pending {
@@ -182,7 +185,13 @@ fn Stage.step(edit self, budget: Cost) -> Cost fails rpc.Error {
   next: Stage = match edit self {
     :unfolding(evaluation, ending) => {
       :done(fraction) = evaluation else return evaluation.advance(budget)
-      :evaluating(fraction.pending(), ending)
+      match ending {
+        :power(exponent) => start_reducing(fraction.value, exponent)
+        :root(degree, places) => {
+          if fraction.numerator.negative and degree % 2 == 0 { fail calls.no_even_root() }
+          start_scaling(fraction.pending(), degree, places)
+        }
+      }
     }
     :evaluating(pending, ending) => {
       fraction = pending.fraction() else return pending.step()

@@ -1,6 +1,7 @@
 import big { Nat }
+import ./drawn_formulas { Drawn, plain_answer }
 import ./examples { answer_to, call, random_digits }
-import ./wire { list }
+import ./wire { f, list }
 import ./work
 
 fn check(method: Str, params: Str, max_digits: MaxDigits) {
@@ -43,6 +44,46 @@ test "no answer has more digits than its estimate" (parts: [Written; 4], n: u8, 
 
   for example in examples {
     expect actual_digits(example) <= estimated(example).result_digits
+  }
+}
+
+test "no formula's answer has more digits than its estimate" (drawn: Drawn) {
+  set_time_limit(120s)
+  formula = drawn.pruned()
+  value = formula.one_at_a_time() else return
+  inverse = f("divide", ["1", formula.written()])
+  var examples: List<Call> = [
+    call("sum", "[[{formula.written()}]]"),
+    call("power", "[{formula.written()}, 7]"),
+    call("root", "[{formula.written()}, 1]"),
+    call("root", "[{formula.written()}, 3, 2]"),
+  ]
+
+  if plain_answer("divide", ["1", value]) is not none {
+    examples.push(call("root", "[{inverse}, 1]"))
+  }
+
+  for example in examples {
+    expect actual_digits(example) <= estimated(example).result_digits
+  }
+}
+
+test "a formula's value is within the bounds on its magnitude" (drawn: Drawn) {
+  set_time_limit(120s)
+  formula = drawn.pruned()
+  value = (formula.one_at_a_time() else return).replace("\"", "")
+  :formula(read, _) = call("sum", "[[{formula.written()}]]") else panic("a sum is a formula")
+  (top, bottom) = value.trim_prefix("-").cut('/')
+  if top == "0" {
+    expect magnitude(read) is not :between(_, _, _)
+    return
+  }
+
+  size = logarithm(top) - logarithm(bottom else "1")
+  rounded_by = 1e-14 * F64(value.size)
+  expect size - rounded_by <= magnitude(read).high()
+  if magnitude(read) is :between(is_negative, low, _) {
+    expect is_negative == value.starts_with("-") and low <= size + rounded_by
   }
 }
 
@@ -230,6 +271,36 @@ test "the estimated cost is within a factor of two of what the steps add up to" 
   )
 
   expect 0.5 < spent_on(example) / estimated(example).cost < 2.0
+}
+
+test "a formula's estimated cost is within a factor of two, whatever its many terms are" {
+  set_time_limit(120s)
+  term = each(
+    "123456789012345678901234567890",
+    f("add", ["1", "2"]),
+    f("divide", [f("sum", ["[1]"]), f("product", ["[]"])]),
+    f("factorial", ["0"]),
+    f("factorial", ["30"]),
+    f("factorial", ["1000"]),
+    f("power", ["-1", "562949953421311"]),
+    f("power", ["3", "31"]),
+    f("power", ["7", "20000"]),
+  )
+
+  example = call("sum", "[{list(List.filled(300, term))}]")
+  expect 0.5 < spent_on(example) / estimated(example).cost < 2.0
+}
+
+test "no formula costs over twice its estimate" (drawn: Drawn) {
+  set_time_limit(120s)
+  formula = drawn.pruned()
+  if formula.one_at_a_time() is none { return }
+  for example in [
+    call("sum", "[[{formula.written()}]]"),
+    call("root", "[{formula.written()}, 3]"),
+  ] {
+    expect spent_on(example) < 2.0 * estimated(example).cost + 50e3
+  }
 }
 
 test "the estimated cost of reducing a fraction is within a factor of two as well" {

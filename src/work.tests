@@ -1,3 +1,4 @@
+import ./drawn_formulas { Drawn, plain_answer }
 import ./examples { answer_to, call }
 import ./wire { list }
 
@@ -76,6 +77,33 @@ test "a sum or a product is what its terms give one call at a time" (terms: [(Sm
     var so_far = Text(empty)
     for term in written { so_far = answer(step, "[\"{so_far}\", {term}]") }
     expect answer(method, "[{list(written)}]") == so_far
+  }
+}
+
+// Returns none if it's undefined, whether that's found as it's read or as it's worked out.
+fn answer_with_pauses(method: Str, params: [Text], budgets: [u16]) -> Answer? {
+  var work =
+    plan(call(method, list(params)) catch rpc.Error { kind: :undefined, .. } { return none })
+  for budget in budgets { work.advance(F64(budget % 3000)) }
+  if work.finish() is :answer(found) { found } else { none }
+}
+
+test "a formula gives what its calls would one at a time, wherever it's paused" (
+  drawn: Drawn,
+  budgets: [u16],
+) {
+  set_time_limit(120s)
+  formula = drawn.pruned()
+  operand = formula.one_at_a_time()
+  for (method, rest) in [
+    ("add", "0"),
+    ("power", "-2"),
+    ("power", "0"),
+    ("root", "2,3"),
+    ("root", "3"),
+  ] {
+    expected = if operand is some(value) { plain_answer(method, [value, rest]) } else { none }
+    expect answer_with_pauses(method, [formula.written(), rest], budgets) == expected
   }
 }
 

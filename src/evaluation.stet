@@ -106,6 +106,10 @@ fn unfold(formula: Formula) -> Evaluation {
 
   match formula {
     :written(operand) => :computing(written(operand.value))
+    :small(numerator, denominator) => :done(Frozen.of(Fraction {
+      numerator: Integer.from_int(numerator),
+      denominator: Integer.from_int(denominator),
+    }))
     :inner(call) => :inner(call.position, :waiting(call.formula))
     :pair(operator, a, b) => :pair(operator, :waiting(a), :waiting(b))
     :terms(operator, terms) => :run(Run { operator, terms, start: 0, end: terms.size })

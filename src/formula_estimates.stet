@@ -29,6 +29,12 @@ fn part(formula: Formula, max_digits: MaxDigits) -> Part fails rpc.Error {
         stored: operands,
       }
     }
+    :small(numerator, denominator) => Part {
+      numerator: small_logarithm(numerator),
+      denominator: small_logarithm(denominator),
+      is_zero: numerator == 0,
+      cost: cost.overhead,
+    }
     :inner(call) => workable(call.formula, max_digits) catch e { fail e.inside("{call.position}") }
     :pair(operator, a, b) => combined(operator, part(a, max_digits), part(b, max_digits))
     :terms(operator, terms) => total(operator, terms.value, max_digits)
@@ -112,4 +118,11 @@ fn combined(operator: Operator, a: Part, b: Part) -> Part {
 }
 
 // Even multiplying by 1, whose logarithm is 0, takes a pass over the other number.
-fn multiplying(a: Logarithm, b: Logarithm) -> Cost { cost.multiply(a + 0.3, b + 0.3) }
+fn multiplying(a: Logarithm, b: Logarithm) -> Cost {
+  // Most of a long sum's numbers are short, and every connection waits while they're estimated.
+  if max(a, b) < 20.0 { cost.overhead } else { cost.multiply(a + 0.3, b + 0.3) }
+}
+
+fn small_logarithm(n: Int) -> Logarithm {
+  if n.abs() <= 1 { 0.0 } else { F64(n.abs()).log10() }
+}

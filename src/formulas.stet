@@ -6,6 +6,7 @@ pub type Operator = add | multiply
 
 pub type Formula =
   | written(Box<Operand>)
+  | small(numerator: Int, denominator: Int)  // A short term, which takes a sixth of the memory.
   | inner(Frozen<InnerCall>)
   | pair(Operator, Formula, Formula)
   | terms(Operator, Frozen<List<Formula>>)

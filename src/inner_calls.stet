@@ -63,8 +63,8 @@ fn read_terms(request: rpc.Request, levels: Size, edit operands_left: Size) -> F
   given = read_params(request, ["terms"]).get("terms")
   :list(items) = given.value() else fail invalid_params("terms must be a list of operands")
   var terms = List<Formula>()
-  for at in 0..items.count() {
-    terms.push(read_operand(given.item(at), :term(at), levels, edit operands_left))
+  for at, item in items {
+    terms.push(compacted(read_operand(item, :term(at), levels, edit operands_left)))
   }
 
   Frozen.of(terms)
@@ -104,6 +104,15 @@ fn read_inner_call(given: json.Node, levels: Size, edit operands_left: Size) -> 
 
   request = rpc.Request { id: none, method, params: given.at("params") }
   read_formula(request, levels - 1, edit operands_left)
+}
+
+fn compacted(take term: Formula) -> Formula {
+  claim meaning.value(result) == meaning.value(old term)
+
+  :written(operand) = term else return term
+  numerator = operand.numerator.to_int() else return term
+  denominator = operand.denominator.to_int() else return term
+  :small(if operand.is_negative { -numerator } else { numerator }, denominator)
 }
 
 fn negated(take formula: Formula) -> Formula {

@@ -13,12 +13,11 @@ type Magnitude =
 // The formula has passed the size check, so the only infinite bound is that of an unknown inverse.
 fn magnitude(formula: Formula) -> Magnitude {
   match formula {
-    :written(operand) => {
-      if operand.is_zero() { return :zero }
-      top = near(logarithm(operand.numerator))
-      ratio = top.times(near(logarithm(operand.denominator)).inverted())
-      if operand.is_negative { ratio.negated() } else { ratio }
-    }
+    :written(operand) if operand.is_zero() => :zero
+    :written(operand) =>
+      quotient(operand.is_negative, logarithm(operand.numerator), logarithm(operand.denominator))
+    :small(0, _) => :zero
+    :small(top, bottom) => quotient(top < 0, small_logarithm(top), small_logarithm(bottom))
     :inner(call) => magnitude(call.formula)
     :pair(operator, a, b) => magnitude(a).combined(operator, magnitude(b))
     :terms(operator, terms) => {
@@ -44,6 +43,11 @@ fn below(bound: Logarithm) -> Logarithm { bound - rounding * bound.abs() }
 fn above(bound: Logarithm) -> Logarithm { bound + rounding * bound.abs() }
 
 fn near(size: Logarithm) -> Magnitude { :between(false, below(size), above(size)) }
+
+fn quotient(is_negative: Bool, top: Logarithm, bottom: Logarithm) -> Magnitude {
+  positive = near(top).times(near(bottom).inverted())
+  if is_negative { positive.negated() } else { positive }
+}
 
 fn Magnitude.high(self) -> Logarithm {
   match self {

@@ -30,6 +30,7 @@ pub spec fn right_answer(call: Call) -> RightAnswer? {
 pub spec fn value(formula: Formula) -> Ratio {
   match formula {
     :written(operand) => Ratio { top: top(operand.value), bottom: bottom(operand.value) }
+    :small(numerator, denominator) => Ratio { top: numerator, bottom: denominator }
     :inner(call) => value(call.formula)
     :pair(operator, a, b) => ratios.combined(operator, value(a), value(b))
     :terms(operator, terms) => ratios.total(operator, terms.map(term => value(term)))

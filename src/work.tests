@@ -27,6 +27,8 @@ expect answer("product", `{"terms": ["2/3", "-9/4", 24]}`) == "-36"
 expect answer("sum", "[[]]") == "0"
 expect answer("product", "[[]]") == "1"
 expect answer("sum", `[["-6/4"]]`) == "-3/2"
+expect answer("sum", "[[-9223372036854775807, -9223372036854775808]]") == "-18446744073709551615"
+expect answer("product", `[["-0/3", "1/9223372036854775808"]]`) == "0"
 
 test "a root is cut off toward zero, and says whether anything was lost" {
   (params, digits, is_exact) = each(

@@ -48,7 +48,7 @@ fn require_at_most(subject: Str, digits: F64, limit: Int) fails rpc.Error {
 type Logarithm = F64
 
 // The size of a fraction before it's reduced, the cost of getting to it, and the size of all the
-// operands that it comes from.
+// operands that it comes from. For a formula, those include the inner results that it holds.
 type Shape { numerator: Logarithm, denominator: Logarithm, cost: Cost, operands: Logarithm = 0.0 }
 
 fn Shape.held_digits(self, exponent: F64) -> F64 {

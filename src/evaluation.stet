@@ -111,7 +111,8 @@ fn unfold(formula: Formula) -> Evaluation {
       denominator: Integer.from_int(denominator),
     }))
     :inner(call) => :inner(call.position, :waiting(call.formula))
-    :pair(operator, a, b) => :pair(operator, :waiting(a), :waiting(b))
+    :pair(operator, a, b) =>
+      heavier_first(operator, :waiting(a), :waiting(b), b.weight() > a.weight())
     :terms(operator, terms) => :run(Run { operator, terms, start: 0, end: terms.size })
     :negated(a) => :negated(:waiting(a))
     :inverted(a) => :inverted(:waiting(a))
@@ -133,7 +134,19 @@ fn Run.split(self) -> Evaluation {
   if count == 1 { return :waiting(@terms[@start]) }
 
   middle = @start + count / 2
-  :pair(@operator, :run(Run { ..self, end: middle }), :run(Run { ..self, start: middle }))
+  (a, b) = (Run { ..self, end: middle }, Run { ..self, start: middle })
+  heavier_first(@operator, :run(a), :run(b), b.weight() > a.weight())
+}
+
+fn Run.weight(self) -> Int { @terms[@start..@end].sum(term => term.weight()) }
+
+fn heavier_first(
+  operator: Operator,
+  take a: Evaluation,
+  take b: Evaluation,
+  is_b_heavier: Bool,
+) -> Evaluation {
+  if is_b_heavier { :pair(operator, b, a) } else { :pair(operator, a, b) }
 }
 
 fn Fraction.inverted(self) -> Fraction fails rpc.Error {

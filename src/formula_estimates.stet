@@ -8,12 +8,28 @@ type Part {
   denominator: Logarithm = 0.0,
   is_zero: Bool = false,  // It's false if that can't be told without working it out.
   cost: Cost,
+  weight: Int = 0,
   stored: F64 = 0.0,  // About how many bytes it takes up before it's worked on.
+  peak: F64 = 0.0,    // The most digits that are held at once on the way to its result.
 }
 
+// About how many bytes each kind of operand takes up, apart from its digits.
+const small_size = 24.0
+const written_size = 144.0
+const inner_call_size = 168.0
+
+fn Part.size(self) -> F64 { @numerator + @denominator }
+
+fn Part.most_held(self) -> F64 { max(@peak, @size()) }
+
 fn formula_shape(formula: Formula, max_digits: MaxDigits) -> Shape fails rpc.Error {
-  Part { numerator, denominator, cost, stored, .. } = part(formula, max_digits)
-  Shape { numerator, denominator, cost, operands: stored }
+  found = part(formula, max_digits)
+  Shape {
+    numerator: found.numerator,
+    denominator: found.denominator,
+    cost: found.cost,
+    operands: found.stored + found.most_held(),
+  }
 }
 
 fn part(formula: Formula, max_digits: MaxDigits) -> Part fails rpc.Error {
@@ -26,7 +42,8 @@ fn part(formula: Formula, max_digits: MaxDigits) -> Part fails rpc.Error {
         denominator,
         is_zero,
         cost: reading + 2.0 * cost.overhead,
-        stored: operands,
+        weight: 1,
+        stored: written_size + operands,
       }
     }
     :small(numerator, denominator) => Part {
@@ -34,8 +51,13 @@ fn part(formula: Formula, max_digits: MaxDigits) -> Part fails rpc.Error {
       denominator: small_logarithm(denominator),
       is_zero: numerator == 0,
       cost: cost.overhead,
+      weight: 1,
+      stored: small_size,
     }
-    :inner(call) => workable(call.formula, max_digits) catch e { fail e.inside("{call.position}") }
+    :inner(call) => {
+      found = workable(call.formula, max_digits) catch e { fail e.inside("{call.position}") }
+      Part { ..found, weight: formula.weight(), stored: inner_call_size + found.stored }
+    }
     :pair(operator, a, b) => combined(operator, part(a, max_digits), part(b, max_digits))
     :terms(operator, terms) => total(operator, terms.value, max_digits)
     :negated(a) => part(a, max_digits).after_steps(2.0)
@@ -79,6 +101,7 @@ fn Part.raised(self, exponent: F64) -> Part {
     denominator: @denominator * exponent,
     is_zero: @is_zero and exponent > 0.0,
     cost: @cost + work,
+    peak: @most_held(),
   }.after_steps(4.0)
 }
 
@@ -108,12 +131,15 @@ fn combined(operator: Operator, a: Part, b: Part) -> Part {
       (a.numerator + b.numerator, a.is_zero or b.is_zero, multiplying(a.numerator, b.numerator))
   }
 
+  (first, second) = if b.weight > a.weight { (b, a) } else { (a, b) }
   Part {
     numerator,
     denominator: a.denominator + b.denominator,
     is_zero,
     cost: a.cost + b.cost + work + multiplying(a.denominator, b.denominator) + 4.0 * cost.overhead,
+    weight: a.weight + b.weight,
     stored: a.stored + b.stored,
+    peak: max(first.peak, first.size() + second.most_held()),
   }
 }
 

@@ -16,7 +16,19 @@ pub type Formula =
   | factorial(Count)
 
 // An operand that's a call. Its position is kept for the path of an error.
-pub data InnerCall { position: Position, formula: Formula }
+pub data InnerCall { position: Position, operand_count: Int, formula: Formula }
+
+// How many operands this operand counts as, with those inside it.
+//
+// The heavier side of an operation is worked out first. Each result that then waits for its other
+// side at least halves the weight that's left, so at most 17 wait at once, however deep it goes.
+pub fn Formula.weight(self) -> Int {
+  match self {
+    :inner(call) => 1 + call.operand_count
+    :negated(a) | :inverted(a) => a.weight()
+    else => 1
+  }
+}
 
 // Where an operand is among its call's params.
 pub type Position = a | b | base | radicand | term(Size)

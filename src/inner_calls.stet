@@ -83,11 +83,12 @@ fn read_operand(
   operands_left -= 1
   if given.value() is not :object(_) { return :written(Box.of(read_written(given, position))) }
 
+  left_before = operands_left
   formula = read_inner_call(given, levels, edit operands_left) catch e {
     fail e.inside("{position}")
   }
 
-  :inner(Frozen.of(InnerCall { position, formula }))
+  :inner(Frozen.of(InnerCall { position, operand_count: left_before - operands_left, formula }))
 }
 
 fn read_inner_call(given: json.Node, levels: Size, edit operands_left: Size) -> Formula

@@ -293,7 +293,10 @@ fn Session.start(edit self, take calculation: Calculation, place: Place) {
 
 // The replies in a batch count too, since they're kept for as long as it has a job. Those in the
 // call's own batch don't, or a bad call's reply could take a good call's room.
+//
+// A formula may be charged more than all of the room. It's let in alone, or it never would be.
 fn Session.has_room_for(self, size: Int, place: Place) -> Bool {
+  if @jobs.is_empty() { return true }
   held = @jobs.sum(job => job.held_size) + @outbox.size_held_outside(place)
   @jobs.size < max_jobs and held + size <= max_held_size(@max_digits)
 }

@@ -1,6 +1,6 @@
 import json
 import ./examples { random_digits }
-import ./wire { all_summaries, batch, list, request, summaries }
+import ./wire { all_summaries, batch, f, list, request, summaries }
 
 fn session_with(lines: [Text]) -> Session {
   var session = new(1_000_000)
@@ -466,6 +466,30 @@ test "a connection with too many jobs refuses another, but not a quick call or a
   session.receive(request(3, "cancel", "[1]"))
   session.receive(job)
   expect session.said() == List<Text>.filled(room, "1 error 3") + ["3 = true"]
+}
+
+test "a formula is charged for its terms, and for the inner results that it holds" {
+  set_time_limit(120s)
+  huge = f("power", ["10", "3999998"])
+  (job, room) = each(
+    (request(1, "sum", "[{list(List.filled(10_000, f("factorial", ["1"])))}]"), 40),
+    (request(1, "power", list([f("subtract", [huge, huge]), "0"])), 8),
+  )
+
+  var session = session_with(List.filled(room, job))
+  expect session.said() == []
+  session.receive(job)
+  expect session.said() == ["1 error -32001"]
+}
+
+test "a formula that needs all of the room is let in alone" {
+  set_time_limit(120s)
+  line = request(1, "sum", "[{list(List.filled(29_000, f("factorial", ["1"])))}]")
+  var session = new(10)
+  for _ in 0..2 { session.receive(line) }
+  session.receive(request(2, "add", "[1, 2]"))
+  session.run_slices()
+  expect session.said() == ["1 error -32001", `2 = "3"`, `1 = "29000"`]
 }
 
 type PartSize = Int where 1 <= it <= 2000

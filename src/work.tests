@@ -1,6 +1,7 @@
 import ./drawn_formulas { Drawn, plain_answer }
+import ./estimates
 import ./examples { answer_to, call }
-import ./wire { list }
+import ./wire { f, list }
 
 fn answer(method: Str, params: Str) -> Text { answer_to(call(method, params)).digits }
 
@@ -106,6 +107,38 @@ test "a formula gives what its calls would one at a time, wherever it's paused" 
   ] {
     expected = if operand is some(value) { plain_answer(method, [value, rest]) } else { none }
     expect answer_with_pauses(method, [formula.written(), rest], budgets) == expected
+  }
+}
+
+// The digits of the results that are waiting for their other sides.
+fn Evaluation.digits_held(self) -> F64 {
+  match self {
+    :pair(_, first, second) => first.digits_held() + second.digits_held()
+    :inner(_, part) | :negated(part) | :inverted(part) | :power(part, _) => part.digits_held()
+    :done(fraction) => cost.digits(fraction.numerator.magnitude)
+    :waiting(_) | :run(_) | :computing(_) => 0.0
+  }
+}
+
+test "a deep formula holds few results at once, whichever side it nests on" {
+  set_time_limit(120s)
+  large = f("power", ["10", "20000"])
+  pattern = each(
+    f("add", ["#", large]),
+    f("subtract", [large, "#"]),
+    f("sum", [list([large, large, "#", large, large])]),
+  )
+
+  var formula = "1"
+  for _ in 0..30 { formula = pattern.replace("#", formula) }
+  example = call("power", "[{formula}, 0]")
+  charged = estimates.estimate(example, 1_000_000).held_digits
+  expect charged < 130_000.0
+
+  var work = plan(example)
+  while work.stage is :unfolding(evaluation, _) {
+    expect evaluation.digits_held() <= charged
+    work.advance(0.0)
   }
 }
 

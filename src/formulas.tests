@@ -3,7 +3,7 @@ import json
 import ./estimates { MaxDigits }
 import ./messages
 import ./session { Session }
-import ./wire { batch, f, list, outer, summaries }
+import ./wire { all_summaries, batch, f, list, outer, request, summaries }
 
 // Does all of the session's work, and returns what it says.
 fn output(take client: Session) -> Text {
@@ -202,4 +202,60 @@ test "a tower of the largest powers is refused, unless it stays small" {
 test "the estimate gains no spare digit with each level" {
   pattern = each(f("multiply", ["#", "1"]), f("add", ["0", "#"]), sum(["#"]), product(["1", "#"]))
   expect outcome(nested(100, pattern, "9"), 1) == "9"
+}
+
+// Returns the percents of the notices about call 1.
+fn percents(lines: Str) -> List<Int> {
+  all_summaries(lines).filter_map(line => line.trim_prefix("1 at ").trim_suffix("%").to_int())
+}
+
+fn choose_half() -> Text {
+  f("divide", [factorial(200_000), power(factorial(100_000), 2)])
+}
+
+test "a quick call passes a long formula, which has its own progress and one answer" {
+  set_time_limit(120s)
+  var client = session.new(1_000_000)
+  client.receive(outer(1, choose_half()))
+  client.receive(request(2, "add", "[1, 2]"))
+
+  lines = output(client)
+  expect all_summaries(lines)[0] == `2 = "3"`
+  expect summaries(lines) == [`2 = "3"`, "1 = 60204 digits"]
+  expect lines.contains(`"result":"178056288727`) and lines.ends_with("718784350784\"}\n")
+  expect percents(lines).size >= 2 and percents(lines).is_sorted()
+}
+
+test "progress covers the whole of a formula, and doesn't start again for each part" {
+  set_time_limit(120s)
+  found = percents(output_for(outer(1, power(sum(List.filled(60, factorial(10_000))), 0))))
+  expect found.size >= 8 and found[0] < 20 and found[found.size - 1] > 75
+  for i in 1..found.size { expect found[i - 1] < found[i] }
+}
+
+test "a cancel stops the whole of a formula, whenever it comes" {
+  var client = session.new(1_000_000)
+  client.receive(outer(1, choose_half()))
+  for _ in 0..each(0, 1, 3) {
+    for slice in client.next_slices() { client.finish_slice(slice.run()) }
+  }
+
+  client.receive(request(2, "cancel", "[1]"))
+  expect not client.has_jobs()
+  expect summaries(output(client)) == ["1 error 3", "2 = true"]
+}
+
+test "a formula of many tiny terms is a long call, which a shorter one passes" {
+  var client = session.new(1_000_000)
+  client.receive(outer(1, ones(20_000)))
+  client.receive(outer(2, ones(2000)))
+  client.receive(outer(3, ones(20)))
+  expect summaries(output(client)) == [`3 = "20"`, `2 = "2000"`, `1 = "20000"`]
+}
+
+test "a formula that's over the limit is refused before any part of it is worked on" {
+  var client = session.new(1_000_000)
+  client.receive(outer(1, sum([factorial(200_000), power(factorial(200_000), 2)])))
+  expect not client.has_jobs()
+  expect summaries(output(client)) == ["1 error 2"]
 }

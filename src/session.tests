@@ -148,6 +148,8 @@ table Sample       | code: Int? | members: Str {
   root             | none       | `"id":#,"method":"root","params":{"radicand":2,"places":9}`
   quick_if_alone   | none       | `"id":#,"method":"factorial","params":[900]`
   job              | none       | `"id":#,"method":"power","params":["-2/3",-25001]`
+  formula          | none       | `"id":#,"method":"add","params":[1,{"method":"sum","params":[[2]]}]`
+  formula_job      | none       | `"id":#,"method":"sum","params":[[{"method":"factorial","params":[900]}]]`
   idle_cancel      | none       | `"id":#,"method":"cancel","params":["nothing"]`
   no_method        | -32600     | `"id":#`
   bad_method       | -32600     | `"id":#,"method":7`
@@ -160,9 +162,13 @@ table Sample       | code: Int? | members: Str {
   bad_operand      | -32602     | `"id":#,"method":"add","params":[1e99999,"1/-2"]`
   bad_count        | -32602     | `"id":#,"method":"factorial","params":[-1]`
   bad_target       | -32602     | `"id":#,"method":"cancel","params":[[#]]`
+  bad_inner_call   | -32602     | `"id":#,"method":"add","params":[1,{"method":"cancel","params":[#]}]`
   zero_divisor     | 1          | `"id":#,"method":"divide","params":[1,0]`
   zero_below       | 1          | `"id":#,"method":"add","params":[1,"1/0"]`
   even_root        | 1          | `"id":#,"method":"root","params":[-4]`
+  zero_worked_out  | 1          | `"id":#,"method":"divide","params":[1,{"method":"sum","params":[[]]}]`
+  negative_at_last | 1          | `"id":#,"method":"root","params":[{"method":"power","params":[-7,30001]}]`
+  inner_too_large  | 2          | `"id":#,"method":"power","params":[{"method":"factorial","params":[9000000]},0]`
   too_large        | 2          | `"id":#,"method":"factorial","params":[1000000000000000]`
   too_large_midway | 2          | `"id":#,"method":"root","params":[2,1000000,5]`
 }
@@ -561,6 +567,8 @@ type Message =
   | short_job(SmallId)
   | job(SmallId)
   | bad(SmallId)
+  | formula(SmallId)
+  | undefined_formula(SmallId)
   | cancel(SmallId, target: SmallId)
 
 type Event = single(Message) | several(Message, List<Message>) | start | finish | stop
@@ -572,6 +580,8 @@ fn Message.written(self) -> (Int, Text) {
     :short_job(id) => (id, request(id, "power", "[10, {11_999 + id}]"))
     :job(id) => (id, request(id, "power", "[10, {41_999 + id}]"))
     :bad(id) => (id, request(id, "divide", "[1, 0]"))
+    :formula(id) => (id, request(id, "multiply", "[10, {f("power", ["10", "{41_998 + id}"])}]"))
+    :undefined_formula(id) => (id, request(id, "root", "[{f("power", ["-10", "41999"])}]"))
     :cancel(id, target) => (id, request(id, "cancel", "[{target}]"))
   }
 }

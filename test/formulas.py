@@ -1,0 +1,190 @@
+#!/usr/bin/env python3
+"""Checks the built server's formulas against Python's own fractions, and at their largest."""
+import random
+import re
+import sys
+import time
+from collections import Counter
+from fractions import Fraction
+from math import comb, factorial, prod
+
+from harness import PORT, Client, request, server
+
+UNDEFINED, TOO_LARGE, BUSY = 1, 2, -32001
+
+if hasattr(sys, "set_int_max_str_digits"):
+    sys.set_int_max_str_digits(0)
+
+
+def f(method, *params):
+    return {"method": method, "params": list(params)}
+
+
+def outer(id, call):
+    return {"jsonrpc": "2.0", "id": id, **call}
+
+
+def ask(client, call):
+    client.send(outer(0, call))
+    return client.reply()
+
+
+def value(operand):
+    """Raises ZeroDivisionError if any part is undefined."""
+    if not isinstance(operand, dict):
+        return Fraction(operand)
+    match operand["method"], operand["params"]:
+        case "add", [a, b]: return value(a) + value(b)
+        case "subtract", [a, b]: return value(a) - value(b)
+        case "multiply", [a, b]: return value(a) * value(b)
+        case "divide", [a, b]: return value(a) / value(b)
+        case "power", [base, exponent]: return value(base) ** exponent
+        case "factorial", [n]: return Fraction(factorial(n))
+        case "sum", [terms]: return sum(map(value, terms), Fraction(0))
+        case "product", [terms]: return prod(map(value, terms), start=Fraction(1))
+
+
+def uncanceled(operand, inner_sizes):
+    """Returns the numerator and denominator if nothing canceled, and lists each call's larger."""
+    if not isinstance(operand, dict):
+        top, _, bottom = str(operand).lstrip("-").partition("/")
+        return int(top), int(bottom or 1)
+    method, params = operand["method"], operand["params"]
+    if method == "factorial":
+        top, bottom = factorial(params[0]), 1
+    elif method == "power":
+        top, bottom = uncanceled(params[0], inner_sizes)
+        inner_sizes.append(max(top, bottom))
+        if params[1] < 0:
+            top, bottom = bottom, max(top, 1)
+        top, bottom = top ** abs(params[1]), bottom ** abs(params[1])
+    else:
+        operands = params[0] if method in ("sum", "product") else params
+        parts = [uncanceled(each, inner_sizes) for each in operands]
+        if method == "divide":
+            parts[1] = (parts[1][1], max(parts[1][0], 1))
+        bottom = prod(part[1] for part in parts)
+        if method in ("add", "subtract", "sum"):
+            top = sum(part[0] * bottom // part[1] for part in parts)
+        else:
+            top = prod(part[0] for part in parts)
+    inner_sizes.append(max(top, bottom))
+    return top, bottom
+
+
+def drawn_call(rng, levels, least):
+    def operand():
+        if levels > 0 and rng.random() < 0.55:
+            return drawn_call(rng, levels - 1, least)
+        top = rng.choice([rng.randint(least, 3), 10 ** rng.randint(1, 20) + rng.randint(-1, 1)])
+        return rng.choice([top, -top, f"{top}/{rng.choice([2, 7, 999, 1000])}"])
+
+    method = rng.choice("add subtract multiply divide power factorial sum product close".split())
+    match method:
+        case "power": return f(method, operand(), rng.randint(-3, 3))
+        case "factorial": return f(method, rng.randrange(30))
+        case "sum" | "product": return f(method, [operand() for _ in range(rng.randint(least, 4))])
+        case "close":
+            shared = operand()
+            return f("subtract", f("add", shared, operand()), shared)
+        case _: return f(method, operand(), operand())
+
+
+def check_path(call, data):
+    """The path leads to a call that's undefined although its operands aren't."""
+    path = data.partition(": ")[0] if ": " in data else ""
+    for name, index in re.findall(r"([a-z]+)(?:\[(\d+)\])?", path):
+        call = call["params"][name == "b"]
+        call = call[int(index)] if index else call
+    divisor = {"divide": call["params"][-1], "power": call["params"][0]}[call["method"]]
+    assert value(divisor) == 0
+
+
+def drawn_formulas(client, limit):
+    """Each is right and within the limit, or undefined, or has no digit to spare."""
+    rng, counts = random.Random(0), Counter()
+    for _ in range(4000):
+        least = rng.randint(0, 1)
+        call, places = drawn_call(rng, 4, least), rng.randrange(limit)
+        reply, as_decimal = ask(client, call), ask(client, f("root", call, 1, places))
+        code = reply.get("error", {}).get("code")
+        counts[code] += 1
+        if code == TOO_LARGE:
+            # A zero factor is estimated as a 1, as it is in a plain call.
+            sizes = []
+            longest = max(uncanceled(call, sizes))
+            assert least == 0 or longest >= 10 ** (limit - 1) or max(sizes) >= 10 ** (4 * limit - 1)
+        elif code == UNDEFINED:
+            check_path(call, reply["error"]["data"])
+        else:
+            assert reply["result"] == str(value(call)), call
+            assert max(map(len, reply["result"].lstrip("-").split("/"))) <= limit, call
+
+        if "result" in as_decimal:
+            counts["root"] += 1
+            digits, scaled = as_decimal["result"]["root"].replace(".", ""), value(call) * 10**places
+            assert int(digits) == int(scaled) and len(digits.lstrip("-")) <= limit, call
+            assert as_decimal["result"]["exact"] == (int(scaled) == scaled), call
+        else:
+            assert as_decimal["error"]["code"] in (UNDEFINED, TOO_LARGE)
+
+    assert all(counts[kind] > 100 for kind in (None, UNDEFINED, TOO_LARGE, "root")), counts
+
+
+def largest_formulas(client):
+    choose_half = f("divide", f("factorial", 200_000), f("power", f("factorial", 100_000), 2))
+    assert ask(client, choose_half)["result"] == str(comb(200_000, 100_000))
+
+    telescope = f("sum", [f"1/{n * (n + 1)}" for n in range(1, 100_001)])
+    assert ask(client, telescope)["result"] == "100000/100001"
+    assert ask(client, f("product", [f("factorial", 1)] * 100_000))["result"] == "1"
+
+    deep_and_wide = 1
+    for _ in range(100):
+        deep_and_wide = f("sum", [1] * 999 + [deep_and_wide])
+    assert ask(client, deep_and_wide)["result"] == "99901"
+
+
+def faster_than_one_at_a_time(client):
+    for method, step, terms in [
+        ("sum", "add", [f"1/{n}" for n in range(1, 2001)]),
+        ("product", "multiply", [f"{n + 1}/{n}" for n in range(1, 5001)]),
+    ]:
+        started, so_far = time.monotonic(), terms[0]
+        for term in terms[1:]:
+            so_far = client.call(step, so_far, term)
+        halfway = time.monotonic()
+        assert ask(client, f(method, terms))["result"] == so_far
+        assert time.monotonic() - halfway < halfway - started
+
+
+def heaviest_formulas(client, limit):
+    """More is sent than there's room for, and the connection outlasts it."""
+    deep = 1
+    for _ in range(98):
+        deep = f("subtract", f("power", 10, 4 * limit - 3), deep)
+    assert ask(client, f("power", deep, 0))["result"] == "1"
+
+    for term, count, copies in [(1, 100_000, 5), (10**19, 80_000, 1), (f("add", 1, 1), 24_000, 2)]:
+        batch = [outer(1, f("sum", [term] * count))] * copies + [request(2, "add", 2, 3)]
+        client.send(*[batch] * 4)
+        replies = [reply for _ in range(4) for reply in client.reply()]
+        results = Counter(reply.get("result") or reply["error"]["code"] for reply in replies)
+        total = str(value(term) * count)
+        assert results["5"] == 4 and results[total] >= 1 and set(results) <= {"5", total, BUSY}
+
+
+def main():
+    with server(PORT):
+        client = Client()
+        largest_formulas(client)
+        faster_than_one_at_a_time(client)
+
+    with server(PORT + 1, "--max-digits", "40"):
+        drawn_formulas(Client(PORT + 1), 40)
+
+    with server(PORT + 2, "--max-digits", "200000", STET_MEMORY="100M"):
+        heaviest_formulas(Client(PORT + 2), 200_000)
+
+
+main()

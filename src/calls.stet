@@ -3,7 +3,7 @@ part inner_calls
 
 import json
 import ./asked
-import ./formulas { Formula, InnerCall, Operator, Position }
+import ./formulas { Formula, InnerCall, Operator, Position, Power }
 import ./meaning
 import ./roots { Degree }
 import ./rpc
@@ -71,8 +71,8 @@ pub fn read_call(request: rpc.Request) -> Call fails rpc.Error {
     }
     "root" => read_root(request, edit operands_left)
     else => match take read_formula(request, max_depth - 1, edit operands_left) {
-      :pair(:add, :written(a), :written(b)) => :add(a.value, b.value)
-      :pair(:multiply, :written(a), :written(b)) => :multiply(a.value, b.value)
+      :terms(:add, [:written(a), :written(b)]) => :add(a.value, b.value)
+      :terms(:multiply, [:written(a), :written(b)]) => :multiply(a.value, b.value)
       :factorial(n) => :factorial(n)
       formula => :formula(formula, 1)
     }

@@ -14,9 +14,9 @@ type Part {
 }
 
 // About how many bytes each kind of operand takes up, apart from its digits.
-const small_size = 24.0
-const written_size = 144.0
-const inner_call_size = 168.0
+const small_size = 16.0
+const written_size = 128.0
+const inner_call_size = 128.0
 
 fn Part.size(self) -> F64 { @numerator + @denominator }
 
@@ -50,7 +50,7 @@ fn part(formula: Formula, max_digits: MaxDigits) -> Part fails rpc.Error {
       numerator: small_logarithm(numerator),
       denominator: small_logarithm(denominator),
       is_zero: numerator == 0,
-      cost: cost.overhead,
+      cost: 2.0 * cost.overhead,
       weight: 1,
       stored: small_size,
     }
@@ -58,11 +58,10 @@ fn part(formula: Formula, max_digits: MaxDigits) -> Part fails rpc.Error {
       found = workable(call.formula, max_digits) catch e { fail e.inside("{call.position}") }
       Part { ..found, weight: formula.weight(), stored: inner_call_size + found.stored }
     }
-    :pair(operator, a, b) => combined(operator, part(a, max_digits), part(b, max_digits))
     :terms(operator, terms) => total(operator, terms.value, max_digits)
     :negated(a) => part(a, max_digits).after_steps(2.0)
     :inverted(a) => part(a, max_digits).inverted()
-    :power(base, exponent) => workable(base, max_digits).raised(F64(exponent))
+    :power(raised) => workable(raised.base, max_digits).raised(F64(raised.exponent))
     :factorial(n) => {
       size = factorial_logarithm(n)
       Part { numerator: size, cost: cost.factorial(size) }.after_steps(F64(n) / 4.0 + 4.0)
@@ -136,7 +135,7 @@ fn combined(operator: Operator, a: Part, b: Part) -> Part {
     numerator,
     denominator: a.denominator + b.denominator,
     is_zero,
-    cost: a.cost + b.cost + work + multiplying(a.denominator, b.denominator) + 4.0 * cost.overhead,
+    cost: a.cost + b.cost + work + multiplying(a.denominator, b.denominator) + 2.0 * cost.overhead,
     weight: a.weight + b.weight,
     stored: a.stored + b.stored,
     peak: max(first.peak, first.size() + second.most_held()),

@@ -1,22 +1,27 @@
-// A formula as it's been read from a request. It never changes, so each slice of the work shares
-// it.
+// A formula as it's been read from a request.
+//
+// Nothing in it is Frozen. A connection can only freeze a value if there's room to copy all else
+// that it holds, and while a line is being read that includes its JSON, at 13 times the line's
+// size.
 import ./calls { Count, Operand }
 
 pub type Operator = add | multiply
 
+// A line may hold millions of these, so each case is kept to 16 bytes.
 pub type Formula =
   | written(Box<Operand>)
-  | small(numerator: Int, denominator: Int)  // A short term, which takes a sixth of the memory.
-  | inner(Frozen<InnerCall>)
-  | pair(Operator, Formula, Formula)
-  | terms(Operator, Frozen<List<Formula>>)
+  | small(numerator: Int, denominator: u32)
+  | inner(Box<InnerCall>)
+  | terms(Operator, Box<List<Formula>>)
   | negated(Formula)
   | inverted(Formula)
-  | power(base: Formula, exponent: Count)
+  | power(Box<Power>)
   | factorial(Count)
 
 // An operand that's a call. Its position is kept for the path of an error.
 pub data InnerCall { position: Position, operand_count: Int, formula: Formula }
+
+pub data Power { base: Formula, exponent: Count }
 
 // How many operands this operand counts as, with those inside it.
 //

@@ -18,23 +18,23 @@ fn read_formula(request: rpc.Request, levels: Size, edit operands_left: Size) ->
   match request.method {
     "add" => {
       (a, b) = read_pair(request, levels, edit operands_left)
-      :pair(:add, a, b)
+      pair(:add, a, b)
     }
     "subtract" => {
       (a, b) = read_pair(request, levels, edit operands_left)
-      :pair(:add, a, negated(b))
+      pair(:add, a, negated(b))
     }
     "multiply" => {
       (a, b) = read_pair(request, levels, edit operands_left)
-      :pair(:multiply, a, b)
+      pair(:multiply, a, b)
     }
     "divide" => {
       (a, b) = read_pair(request, levels, edit operands_left)
-      :pair(:multiply, a, inverted(b))
+      pair(:multiply, a, inverted(b))
     }
     "power" => {
       (base, exponent) = read_power(request, levels, edit operands_left)
-      :power(base, exponent)
+      :power(Box.of(Power { base, exponent }))
     }
     "factorial" => :factorial(read_params(request, ["n"]).count("n", 0))
     "sum" => :terms(:add, read_terms(request, levels, edit operands_left))
@@ -58,16 +58,17 @@ fn read_power(request: rpc.Request, levels: Size, edit operands_left: Size) -> (
   if exponent < 0 { (inverted(base), -exponent) } else { (base, exponent) }
 }
 
-fn read_terms(request: rpc.Request, levels: Size, edit operands_left: Size) -> Frozen<List<Formula>>
+fn read_terms(request: rpc.Request, levels: Size, edit operands_left: Size) -> Box<List<Formula>>
     fails rpc.Error {
   given = read_params(request, ["terms"]).get("terms")
   :list(items) = given.value() else fail invalid_params("terms must be a list of operands")
   var terms = List<Formula>()
+  terms.reserve(min(items.count(), operands_left))
   for at, item in items {
-    terms.push(compacted(read_operand(item, :term(at), levels, edit operands_left)))
+    terms.push(read_operand(item, :term(at), levels, edit operands_left))
   }
 
-  Frozen.of(terms)
+  Box.of(terms)
 }
 
 fn read_operand(
@@ -81,14 +82,19 @@ fn read_operand(
   }
 
   operands_left -= 1
-  if given.value() is not :object(_) { return :written(Box.of(read_written(given, position))) }
+  if given.value() is not :object(_) {
+    operand = read_written(given, position)
+    may_be_in_plain_call = levels == max_depth - 1 and position is not :term(_)
+    if not may_be_in_plain_call and as_small(operand) is some(small) { return small }
+    return :written(Box.of(operand))
+  }
 
   left_before = operands_left
   formula = read_inner_call(given, levels, edit operands_left) catch e {
     fail e.inside("{position}")
   }
 
-  :inner(Frozen.of(InnerCall { position, operand_count: left_before - operands_left, formula }))
+  :inner(Box.of(InnerCall { position, operand_count: left_before - operands_left, formula }))
 }
 
 fn read_inner_call(given: json.Node, levels: Size, edit operands_left: Size) -> Formula
@@ -107,13 +113,15 @@ fn read_inner_call(given: json.Node, levels: Size, edit operands_left: Size) -> 
   read_formula(request, levels - 1, edit operands_left)
 }
 
-fn compacted(take term: Formula) -> Formula {
-  claim meaning.value(result) == meaning.value(old term)
-
-  :written(operand) = term else return term
-  numerator = operand.numerator.to_int() else return term
-  denominator = operand.denominator.to_int() else return term
+// Returns none if it's too long.
+fn as_small(operand: Operand) -> Formula? {
+  numerator = try operand.numerator.to_int()
+  denominator = try u32.of(try operand.denominator.to_int())
   :small(if operand.is_negative { -numerator } else { numerator }, denominator)
+}
+
+fn pair(operator: Operator, take a: Formula, take b: Formula) -> Formula {
+  :terms(operator, Box.of([a, b]))
 }
 
 fn negated(take formula: Formula) -> Formula {

@@ -19,7 +19,6 @@ fn magnitude(formula: Formula) -> Magnitude {
     :small(0, _) => :zero
     :small(top, bottom) => quotient(top < 0, small_logarithm(top), small_logarithm(bottom))
     :inner(call) => magnitude(call.formula)
-    :pair(operator, a, b) => magnitude(a).combined(operator, magnitude(b))
     :terms(operator, terms) => {
       var so_far: Magnitude = if operator is :add { :zero } else { near(0.0) }
       for term in terms.value { so_far = so_far.combined(operator, magnitude(term)) }
@@ -27,7 +26,7 @@ fn magnitude(formula: Formula) -> Magnitude {
     }
     :negated(a) => magnitude(a).negated()
     :inverted(a) => magnitude(a).inverted()
-    :power(base, exponent) => magnitude(base).raised(exponent)
+    :power(raised) => magnitude(raised.base).raised(raised.exponent)
     :factorial(n) => {
       size = factorial_logarithm(n)
       :between(false, below(size - factorial_excess(n)), above(size))

@@ -3,7 +3,7 @@
 import big { power }
 import ./calls { Call, Operand }
 import ./expression { product_of_run, signed }
-import ./formulas { Formula }
+import ./formulas { Formula, Operator }
 import ./gcd { gcd }
 import ./printing { with_point }
 import ./ratios { Ratio }
@@ -32,13 +32,16 @@ pub spec fn value(formula: Formula) -> Ratio {
     :written(operand) => Ratio { top: top(operand.value), bottom: bottom(operand.value) }
     :small(numerator, denominator) => Ratio { top: numerator, bottom: denominator }
     :inner(call) => value(call.formula)
-    :pair(operator, a, b) => ratios.combined(operator, value(a), value(b))
     :terms(operator, terms) => ratios.total(operator, terms.map(term => value(term)))
     :negated(a) => ratios.negated(value(a))
     :inverted(a) => ratios.inverted(value(a))
-    :power(base, exponent) => ratios.raised(value(base), exponent)
+    :power(raised) => ratios.raised(value(raised.base), raised.exponent)
     :factorial(n) => ratios.whole(product_of_run(0, n))
   }
+}
+
+pub spec fn total(operator: Operator, terms: [Formula]) -> Ratio {
+  ratios.total(operator, terms.map(term => value(term)))
 }
 
 pub spec fn top(operand: Operand) -> Int {

@@ -478,7 +478,7 @@ test "a formula is charged for its terms, and for the inner results that it hold
   set_time_limit(120s)
   huge = f("power", ["10", "3999998"])
   (job, room) = each(
-    (request(1, "sum", "[{list(List.filled(10_000, f("factorial", ["1"])))}]"), 40),
+    (request(1, "sum", "[{list(List.filled(10_000, f("factorial", ["1"])))}]"), 53),
     (request(1, "power", list([f("subtract", [huge, huge]), "0"])), 8),
   )
 
@@ -490,12 +490,12 @@ test "a formula is charged for its terms, and for the inner results that it hold
 
 test "a formula that needs all of the room is let in alone" {
   set_time_limit(120s)
-  line = request(1, "sum", "[{list(List.filled(29_000, f("factorial", ["1"])))}]")
+  line = request(1, "sum", "[{list(List.filled(33_000, f("factorial", ["1"])))}]")
   var session = new(10)
   for _ in 0..2 { session.receive(line) }
   session.receive(request(2, "add", "[1, 2]"))
   session.run_slices()
-  expect session.said() == ["1 error -32001", `2 = "3"`, `1 = "29000"`]
+  expect session.said() == ["1 error -32001", `2 = "3"`, `1 = "33000"`]
 }
 
 type PartSize = Int where 1 <= it <= 2000

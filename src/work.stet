@@ -6,7 +6,7 @@ import big { Integer, Nat }
 import ./calls { Call, Count, Operand }
 import ./cost { Cost }
 import ./expression { Expression }
-import ./formulas { Formula, Operator, Position }
+import ./formulas { Formula, Operator }
 import ./gcd
 import ./meaning { RightAnswer }
 import ./printing { Piece, Printer, all_printed }
@@ -30,11 +30,12 @@ type Fraction { numerator: Integer, denominator: Integer } where not denominator
 // What's done with a fraction once it's evaluated. Most calls only want its first power.
 type Ending = power(exponent: Count) | root(Degree, places: Count)
 
-// A formula begins with `unfolding`, and a plain call with `evaluating`.
+// A formula begins with `planned` and then `unfolding`, and a plain call with `evaluating`.
 //
 // A power goes through `reducing` and `raising`, in that order because a power of a fraction in
 // lowest terms is in lowest terms too. A root goes through `rooting`.
 type Stage =
+  | planned(Formula, Ending)
   | unfolding(Evaluation, Ending)
   | evaluating(Pending, Ending)
   | reducing(Fraction, gcd.Search, exponent: Count)
@@ -60,9 +61,8 @@ pub spec fn Finding.is_same_as(self, right: RightAnswer?) -> Bool {
 
 spec fn Stage.goal(self) -> RightAnswer? {
   match self {
-    :unfolding(evaluation, :power(exponent)) => meaning.ratio_power(evaluation.value(), exponent)
-    :unfolding(evaluation, :root(degree, places)) =>
-      meaning.ratio_root(evaluation.value(), degree, places)
+    :planned(formula, ending) => ending.goal_for(formula)
+    :unfolding(evaluation, ending) => ending.goal_for(evaluation.formula.value)
     :evaluating(pending, ending) =>
       ending.goal(pending.numerator.value(), pending.denominator.value())
     :reducing(fraction, search, exponent) => fraction.goal(search.goal(), exponent)
@@ -85,6 +85,13 @@ spec fn Ending.goal(self, numerator: Int, denominator: Int) -> RightAnswer {
   }
 }
 
+spec fn Ending.goal_for(self, formula: Formula) -> RightAnswer? {
+  match self {
+    :power(exponent) => meaning.ratio_power(meaning.value(formula), exponent)
+    :root(degree, places) => meaning.ratio_root(meaning.value(formula), degree, places)
+  }
+}
+
 spec fn Fraction.goal(self, divisor: Int, exponent: Int) -> RightAnswer {
   meaning.written_fraction(
     @numerator.negative and exponent % 2 == 1,
@@ -101,17 +108,17 @@ proof fn sign_and_size(number: Integer) {
 }
 
 // Plans the work, and does none of it.
-pub fn plan(call: Call) -> Work {
-  claim result.goal() == meaning.right_answer(call)
+pub fn plan(take call: Call) -> Work {
+  claim result.goal() == meaning.right_answer(old call)
 
-  stage: Stage = match call {
+  stage: Stage = match take call {
     :add(a, b) => :evaluating(sum(written(a), written(b)), :power(1))
     :multiply(a, b) => :evaluating(product(written(a), written(b)), :power(1))
     :power(base, exponent) => :evaluating(written(base), :power(exponent))
     :factorial(n) => :evaluating(whole(:factors(0, n)), :power(1))
     :root(radicand, degree, places) => start_scaling(written(radicand), degree, places)
-    :formula(formula, exponent) => :unfolding(:waiting(formula), :power(exponent))
-    :formula_root(radicand, degree, places) => :unfolding(:waiting(radicand), :root(degree, places))
+    :formula(formula, exponent) => :planned(formula, :power(exponent))
+    :formula_root(radicand, degree, places) => :planned(radicand, :root(degree, places))
   }
 
   Work { stage }
@@ -183,8 +190,9 @@ fn Stage.step(edit self, budget: Cost) -> Cost fails rpc.Error {
 
   var spent = cost.overhead
   next: Stage = match edit self {
+    :planned(formula, ending) => :unfolding(Evaluation { formula: Frozen.of(formula) }, ending)
     :unfolding(evaluation, ending) => {
-      :done(fraction) = evaluation else return evaluation.advance(budget)
+      :done(fraction) = evaluation.progress else return evaluation.advance(budget)
       match ending {
         :power(exponent) => start_reducing(fraction.value, exponent)
         :root(degree, places) => {

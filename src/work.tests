@@ -111,12 +111,12 @@ test "a formula gives what its calls would one at a time, wherever it's paused" 
 }
 
 // The digits of the results that are waiting for their other sides.
-fn Evaluation.digits_held(self) -> F64 {
+fn Progress.digits_held(self) -> F64 {
   match self {
-    :pair(_, first, second) => first.digits_held() + second.digits_held()
-    :inner(_, part) | :negated(part) | :inverted(part) | :power(part, _) => part.digits_held()
+    :halves(_, first, second) => first.digits_held() + second.digits_held()
+    :inside(below) => below.digits_held()
     :done(fraction) => cost.digits(fraction.numerator.magnitude)
-    :waiting(_) | :run(_) | :computing(_) => 0.0
+    :unstarted | :computing(_) => 0.0
   }
 }
 
@@ -136,8 +136,10 @@ test "a deep formula holds few results at once, whichever side it nests on" {
   expect charged < 130_000.0
 
   var work = plan(example)
+  work.advance(0.0)
+  expect work.stage is :unfolding(_, _)
   while work.stage is :unfolding(evaluation, _) {
-    expect evaluation.digits_held() <= charged
+    expect evaluation.progress.digits_held() <= charged
     work.advance(0.0)
   }
 }

@@ -1,5 +1,6 @@
 #!/usr/bin/env python3
 """Checks the built server's formulas against Python's own fractions, and at their largest."""
+import json
 import random
 import re
 import sys
@@ -10,7 +11,7 @@ from math import comb, factorial, prod
 
 from harness import PORT, Client, request, server
 
-UNDEFINED, TOO_LARGE, BUSY = 1, 2, -32001
+UNDEFINED, TOO_LARGE, BUSY, INVALID_PARAMS = 1, 2, -32001, -32602
 
 if hasattr(sys, "set_int_max_str_digits"):
     sys.set_int_max_str_digits(0)
@@ -174,6 +175,18 @@ def heaviest_formulas(client, limit):
         assert results["5"] == 4 and results[total] >= 1 and set(results) <= {"5", total, BUSY}
 
 
+def longest_lines(client):
+    """Each line is as long as it may be, and has as many operands as will fit in it."""
+    ones = outer(1, f("sum", [1] * 100_000))
+    too_wide = outer(1, f("add", f("factorial", 1), f("sum", [1] * 2_500_000)))
+    for batch in [ones] * 25, [ones] * 25, [too_wide]:
+        client.socket.sendall(json.dumps(batch, separators=(",", ":")).encode() + b"\n")
+    replies = [reply for _ in range(3) for reply in client.reply()]
+    results = Counter(reply.get("result") or reply["error"]["code"] for reply in replies)
+    assert results["100000"] >= 25 and results["100000"] + results[BUSY] == 50, results
+    assert results[INVALID_PARAMS] == 1, results
+
+
 def main():
     with server(PORT):
         client = Client()
@@ -185,6 +198,9 @@ def main():
 
     with server(PORT + 2, "--max-digits", "200000", STET_MEMORY="100M"):
         heaviest_formulas(Client(PORT + 2), 200_000)
+
+    with server(PORT + 3, STET_MEMORY="260M"):
+        longest_lines(Client(PORT + 3))
 
 
 main()

@@ -75,11 +75,13 @@ fn decide(message: json.Node, max_digits: MaxDigits) -> Action {
     result.id() == request.id
       and if request.method == "cancel" and calls.read_cancel(request) returns target {
         result is :cancel(_, given) and given == target
-      } else if request.id is some(id) and Calculation(id, request, max_digits) returns planned {
-        result is :calculate(given) and identical(given, planned)
-      } else {
-        result is :refuse(_, _) | :ignore
-      }
+      } else if request.method != "cancel"
+          and request.id is some(id)
+          and Calculation(id, request, max_digits) returns planned {
+            result is :calculate(given) and identical(given, planned)
+          } else {
+            result is :refuse(_, _) | :ignore
+          }
   }
 
   claim if rpc.read_request(message) returns request and result is :refuse(id, given) {

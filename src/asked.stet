@@ -31,7 +31,7 @@ pub spec fn is_well_formed(request: Request) -> Bool {
 
 // Formulas. `levels` is how many more calls may nest inside this one.
 
-spec fn value(request: Request, levels: Int) -> Ratio {
+pub spec fn value(request: Request, levels: Int) -> Ratio {
   decreases (max(levels, 0), 2)
 
   a = operand(node(request, 0, "a"), levels)
@@ -50,21 +50,21 @@ spec fn value(request: Request, levels: Int) -> Ratio {
 }
 
 // A negative exponent inverts its base.
-spec fn base(request: Request, levels: Int) -> Ratio {
+pub spec fn base(request: Request, levels: Int) -> Ratio {
   decreases (max(levels, 0), 1)
 
   given_base = operand(node(request, 0, "base"), levels)
   if exponent(request) < 0 { ratios.inverted(given_base) } else { given_base }
 }
 
-spec fn operand(given: json.Node, levels: Int) -> Ratio {
+pub spec fn operand(given: json.Node, levels: Int) -> Ratio {
   decreases (max(levels, 0), 0)
 
   if is_call(given, levels) { return value(inner_call(given), levels - 1) }
   Ratio { top: top(characters(given.value())), bottom: bottom(characters(given.value())) }
 }
 
-spec fn is_formula(request: Request, levels: Int) -> Bool {
+pub spec fn is_formula(request: Request, levels: Int) -> Bool {
   decreases (max(levels, 0), 1)
 
   match request.method {
@@ -79,7 +79,7 @@ spec fn is_formula(request: Request, levels: Int) -> Bool {
   }
 }
 
-spec fn is_operand(given: json.Node, levels: Int) -> Bool {
+pub spec fn is_operand(given: json.Node, levels: Int) -> Bool {
   decreases (max(levels, 0), 0)
 
   if is_call(given, levels) { return is_formula(inner_call(given), levels - 1) }
@@ -87,8 +87,9 @@ spec fn is_operand(given: json.Node, levels: Int) -> Bool {
 }
 
 // An inner call counts as one, besides its own operands.
-spec fn operand_count(request: Request, levels: Int) -> Int {
+pub spec fn operand_count(request: Request, levels: Int) -> Int {
   decreases (max(levels, 0), 1)
+  claim result >= 0
 
   match request.method {
     "add" | "subtract" | "multiply" | "divide" =>
@@ -99,8 +100,9 @@ spec fn operand_count(request: Request, levels: Int) -> Int {
   }
 }
 
-spec fn counts_as(given: json.Node, levels: Int) -> Int {
+pub spec fn counts_as(given: json.Node, levels: Int) -> Int {
   decreases (max(levels, 0), 0)
+  claim result >= 1
 
   if is_call(given, levels) { 1 + operand_count(inner_call(given), levels - 1) } else { 1 }
 }
@@ -109,13 +111,13 @@ spec fn is_call(given: json.Node, levels: Int) -> Bool {
   levels > 0 and given.value() is :object(_)
 }
 
-spec fn inner_call(given: json.Node) -> Request {
+pub spec fn inner_call(given: json.Node) -> Request {
   Request { id: none, method: given.at("method").as_text() else "", params: given.at("params") }
 }
 
 // Params
 
-spec fn node(request: Request, position: Size, name: Str) -> json.Node {
+pub spec fn node(request: Request, position: Size, name: Str) -> json.Node {
   params = request.params
   if params.value() is :list(_) { params.item(position) } else { params.at(name) }
 }
@@ -124,10 +126,17 @@ spec fn given(request: Request, position: Size, name: Str) -> json.Value {
   node(request, position, name).value()
 }
 
-spec fn terms(request: Request) -> [json.Node] {
-  list = node(request, 0, "terms")
-  size = if list.value() is :list(items) { items.count() } else { 0 }
-  range_list(0, size).map(at => list.item(at))
+pub spec fn terms(request: Request) -> [json.Node] {
+  if given(request, 0, "terms") is :list(items) { next_items(items, items.count()) } else { [] }
+}
+
+pub spec fn next_items(items: json.Items, size: Int) -> [json.Node] {
+  decreases size
+
+  if size <= 0 { return [] }
+  var rest = items
+  first = rest.next() else return []
+  [first] + next_items(rest, size - 1)
 }
 
 spec fn is_missing(request: Request, position: Size, name: Str) -> Bool {
@@ -143,7 +152,7 @@ pub spec fn characters(value: json.Value) -> [u8] {
   if value is :number(text) | :text(text) { text.bytes } else { [] }
 }
 
-spec fn exponent(request: Request) -> Int { count(param(request, 1, "exponent")) }
+pub spec fn exponent(request: Request) -> Int { count(param(request, 1, "exponent")) }
 
 spec fn degree(request: Request) -> Int {
   if is_missing(request, 1, "degree") { 2 } else { count(param(request, 1, "degree")) }

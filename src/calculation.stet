@@ -27,7 +27,9 @@ pub fn Calculation.new(id: Str, request: rpc.Request, max_digits: MaxDigits) -> 
   claim succeeds
     == (calls.read_call(request) returns call and estimates.admit(call, max_digits) succeeds)
   claim if succeeds {
-    result.id == id and result.goal() == asked.right_answer(request)
+    asked.is_well_formed(request)
+      and result.id == id
+      and result.goal() == asked.right_answer(request)
   }
 
   claim if succeeds and calls.read_call(request) returns call {

@@ -5,6 +5,7 @@ import json
 import ./asked
 import ./formulas { Formula, InnerCall, Operator, Position, Power }
 import ./meaning
+import ./ratios
 import ./roots { Degree }
 import ./rpc
 
@@ -70,12 +71,20 @@ pub fn read_call(request: rpc.Request) -> Call fails rpc.Error {
       }
     }
     "root" => read_root(request, edit operands_left)
-    else => match take read_formula(request, max_depth - 1, edit operands_left) {
-      :terms(:add, [:written(a), :written(b)]) => :add(a.value, b.value)
-      :terms(:multiply, [:written(a), :written(b)]) => :multiply(a.value, b.value)
-      :factorial(n) => :factorial(n)
-      formula => :formula(formula, 1)
+    else => plain_if_possible(read_formula(request, max_depth - 1, edit operands_left))
+  }
+}
+
+fn plain_if_possible(take formula: Formula) -> Call {
+  claim meaning.right_answer(result) == meaning.ratio_power(meaning.value(old formula), 1)
+
+  match formula {
+    :terms(operator, [:written(a), :written(b)]) => {
+      proof ratios.total_of_two(operator, meaning.ratio(a.value), meaning.ratio(b.value))
+      if operator is :add { :add(a.value, b.value) } else { :multiply(a.value, b.value) }
     }
+    :factorial(n) => :factorial(n)
+    else => :formula(formula, 1)
   }
 }
 

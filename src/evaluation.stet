@@ -77,6 +77,7 @@ fn Progress.advance(edit self, formula: Formula, edit meter: Meter) fails rpc.Er
 
   next: Progress = match formula {
     :inner(call) => {
+      // allow(may-not-terminate): each call is on a smaller part, and calls nest at most 100 deep.
       below.advance(call.formula, edit meter) catch e { fail e.inside("{call.position}") }
       :done(fraction) = below else return
       :done(fraction)
@@ -131,6 +132,7 @@ fn Progress.advance_terms(edit self, operator: Operator, terms: [Formula], edit 
 
   if meter.has_run_out() { return }
   if self is :unstarted { self = start_terms(operator, terms) }
+  proof halves_join(operator, terms)
 
   next: Progress = match edit self {
     :inside(below) => {
@@ -173,6 +175,15 @@ fn weight(terms: [Formula]) -> Int { terms.sum(term => term.weight()) }
 
 // Works on the part's own operation, if its operands are done.
 fn Progress.compute(edit self, edit meter: Meter) {
+  claim if old self is :computing(pending) {
+    self is not :unstarted and @is_heading_for(Ratio {
+      top: pending.numerator.value(),
+      bottom: pending.denominator.value(),
+    })
+  } else {
+    identical(self, old self)
+  }
+
   :computing(pending) = edit self else return
   while not meter.has_run_out() {
     if pending.fraction() is some(fraction) {
@@ -206,4 +217,19 @@ fn Fraction.raised(self, exponent: Count) -> Pending {
     numerator: :power(:number(@numerator), exponent),
     denominator: :power(:number(@denominator), exponent),
   }
+}
+
+// Lemmas
+
+proof fn halves_join(operator: Operator, terms: [Formula]) {
+  spec left = terms[..terms.size / 2]
+  spec right = terms[terms.size / 2..]
+  claim meaning.total(operator, terms)
+    == ratios.combined(operator, meaning.total(operator, left), meaning.total(operator, right))
+
+  ratios.totals_join(
+    operator,
+    left.map(term => meaning.value(term)),
+    right.map(term => meaning.value(term)),
+  )
 }

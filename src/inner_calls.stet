@@ -15,8 +15,22 @@ const inner_methods: [Str] = [
 
 fn read_formula(request: rpc.Request, levels: Size, edit operands_left: Size) -> Formula
     fails rpc.Error {
+  spec count = asked.operand_count(request, levels)
+  claim if succeeds {
+    asked.is_formula(request, levels)
+      and meaning.value(result) == asked.value(request, levels)
+      and operands_left == old operands_left - count
+  }
+
+  claim if asked.is_formula(request, levels)
+      and asked.value(request, levels).bottom != 0
+      and count <= old operands_left {
+    succeeds or require_only failed _
+  }
+
   match request.method {
     "add" => {
+      // allow(may-not-terminate): `levels` is lower inside each inner call.
       (a, b) = read_pair(request, levels, edit operands_left)
       pair(:add, a, b)
     }
@@ -60,12 +74,39 @@ fn read_power(request: rpc.Request, levels: Size, edit operands_left: Size) -> (
 
 fn read_terms(request: rpc.Request, levels: Size, edit operands_left: Size) -> Box<List<Formula>>
     fails rpc.Error {
+  spec nodes = asked.terms(request)
+  spec count = nodes.sum(term => asked.counts_as(term, levels))
+  spec is_list = asked.node(request, 0, "terms").value() is :list(_)
+  claim if succeeds {
+    is_list
+      and (every term in nodes { asked.is_operand(term, levels) })
+      and result.map(term => meaning.value(term)) == nodes.map(term => asked.operand(term, levels))
+      and operands_left == old operands_left - count
+  }
+
+  claim if is_list and count <= old operands_left and every term in nodes {
+    asked.is_operand(term, levels) and asked.operand(term, levels).bottom != 0
+  } {
+    succeeds or require_only failed _
+  }
+
   given = read_params(request, ["terms"]).get("terms")
   :list(items) = given.value() else fail invalid_params("terms must be a list of operands")
   var terms = List<Formula>()
-  terms.reserve(min(items.count(), operands_left))
-  for at, item in items {
-    terms.push(read_operand(item, :term(at), levels, edit operands_left))
+  size = items.count()
+  terms.reserve(min(size, operands_left))
+  var rest = copy items
+  while terms.size < size and rest.next() is some(item) {
+    invariant terms.size <= nodes.size
+      and identical(nodes[terms.size..], asked.next_items(rest, size - terms.size))
+    invariant every i, term in terms {
+      asked.is_operand(nodes[i], levels) and meaning.value(term) == asked.operand(nodes[i], levels)
+    }
+
+    invariant operands_left
+      == old operands_left - nodes[..terms.size].sum(term => asked.counts_as(term, levels))
+
+    terms.push(read_operand(item, :term(terms.size), levels, edit operands_left))
   }
 
   Box.of(terms)
@@ -77,6 +118,19 @@ fn read_operand(
   levels: Size,
   edit operands_left: Size,
 ) -> Formula fails rpc.Error {
+  spec count = asked.counts_as(given, levels)
+  claim if succeeds {
+    asked.is_operand(given, levels)
+      and meaning.value(result) == asked.operand(given, levels)
+      and operands_left == old operands_left - count
+  }
+
+  claim if asked.is_operand(given, levels)
+      and asked.operand(given, levels).bottom != 0
+      and count <= old operands_left {
+    succeeds or require_only failed _
+  }
+
   if operands_left == 0 {
     fail invalid_params("a formula may have at most {max_operands} operands")
   }
@@ -121,6 +175,10 @@ fn as_small(operand: Operand) -> Formula? {
 }
 
 fn pair(operator: Operator, take a: Formula, take b: Formula) -> Formula {
+  claim meaning.value(result)
+    == ratios.combined(operator, meaning.value(old a), meaning.value(old b))
+
+  proof ratios.total_of_two(operator, meaning.value(a), meaning.value(b))
   :terms(operator, Box.of([a, b]))
 }
 

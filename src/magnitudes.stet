@@ -95,7 +95,10 @@ fn Magnitude.times(self, other: Magnitude) -> Magnitude {
 fn Magnitude.plus(self, other: Magnitude) -> Magnitude {
   if self is :zero { return other }
   if other is :zero { return self }
-  if other.high() > @high() { return other.plus(self) }
+  if other.high() > @high() { other.plus_smaller(self) } else { @plus_smaller(other) }
+}
+
+fn Magnitude.plus_smaller(self, other: Magnitude) -> Magnitude {
   if @high() == F64.infinity() { return self }
 
   // Near a logarithm of 0, the rounding of a sum isn't in proportion to it.

@@ -14,13 +14,17 @@ pub spec data RightAnswer { digits: [u8], is_exact: Bool? }
 // It's none if any part of a formula is undefined.
 pub spec fn right_answer(call: Call) -> RightAnswer? {
   match call {
-    :add(a, b) => fraction_power(top(a) * bottom(b) + top(b) * bottom(a), bottom(a) * bottom(b), 1)
-    :multiply(a, b) => fraction_power(top(a) * top(b), bottom(a) * bottom(b), 1)
-    :power(base, exponent) => fraction_power(top(base), bottom(base), exponent)
-    :factorial(n) => fraction_power(product_of_run(0, n), 1, 1)
+    :add(a, b) => ratio_power(ratios.combined(:add, ratio(a), ratio(b)), 1)
+    :multiply(a, b) => ratio_power(ratios.combined(:multiply, ratio(a), ratio(b)), 1)
+    :power(base, exponent) => ratio_power(ratio(base), exponent)
+    :factorial(n) => ratio_power(ratios.whole(product_of_run(0, n)), 1)
     :root(radicand, degree, places) => {
       scaled = top(radicand) * power(power(10, places), degree)
-      scaled_root(scaled, bottom(radicand), degree, places)
+      if bottom(radicand) == 0 {
+        none
+      } else {
+        scaled_root(scaled, bottom(radicand), degree, places)
+      }
     }
     :formula(formula, exponent) => ratio_power(value(formula), exponent)
     :formula_root(radicand, degree, places) => ratio_root(value(radicand), degree, places)
@@ -29,7 +33,7 @@ pub spec fn right_answer(call: Call) -> RightAnswer? {
 
 pub spec fn value(formula: Formula) -> Ratio {
   match formula {
-    :written(operand) => Ratio { top: top(operand.value), bottom: bottom(operand.value) }
+    :written(operand) => ratio(operand.value)
     :small(numerator, denominator) => Ratio { top: numerator, bottom: denominator }
     :inner(call) => value(call.formula)
     :terms(operator, terms) => ratios.total(operator, terms.map(term => value(term)))
@@ -44,19 +48,23 @@ pub spec fn total(operator: Operator, terms: [Formula]) -> Ratio {
   ratios.total(operator, terms.map(term => value(term)))
 }
 
+pub spec fn ratio(operand: Operand) -> Ratio {
+  Ratio { top: top(operand), bottom: bottom(operand) }
+}
+
 pub spec fn top(operand: Operand) -> Int {
   signed(operand.is_negative, value_of_digits(operand.numerator, 10))
 }
 
 pub spec fn bottom(operand: Operand) -> Int { value_of_digits(operand.denominator, 10) }
 
-pub spec fn ratio_power(ratio: Ratio, exponent: Int) -> RightAnswer? {
-  if ratio.bottom == 0 { none } else { fraction_power(ratio.top, ratio.bottom, exponent) }
+pub spec fn ratio_power(a: Ratio, exponent: Int) -> RightAnswer? {
+  if a.bottom == 0 { none } else { fraction_power(a.top, a.bottom, exponent) }
 }
 
-pub spec fn ratio_root(ratio: Ratio, degree: Int, places: Int) -> RightAnswer? {
-  if ratio.bottom == 0 or (ratio.top < 0 and degree % 2 == 0) { return none }
-  scaled_root(ratio.top * power(power(10, places), degree), ratio.bottom, degree, places)
+pub spec fn ratio_root(a: Ratio, degree: Int, places: Int) -> RightAnswer? {
+  if a.bottom == 0 or (a.top < 0 and degree % 2 == 0) { return none }
+  scaled_root(a.top * power(power(10, places), degree), a.bottom, degree, places)
 }
 
 // The fraction in lowest terms, raised to a power.

@@ -36,6 +36,26 @@ pub spec fn raised(a: Ratio, exponent: Int) -> Ratio {
 
 // The sum or the product, taken one term at a time.
 pub spec fn total(operator: Operator, terms: [Ratio]) -> Ratio {
+  claim (result.bottom == 0) == any term in terms { term.bottom == 0 }
+
   last = terms.last() else return whole(if operator is :add { 0 } else { 1 })
   combined(operator, total(operator, terms[..terms.size - 1]), last)
+}
+
+// Lemmas
+
+// The terms can be taken in two groups, which gives the very same top and bottom.
+pub proof fn totals_join(operator: Operator, left: [Ratio], right: [Ratio]) {
+  decreases right.size
+  claim total(operator, left + right)
+    == combined(operator, total(operator, left), total(operator, right))
+
+  if right.size > 0 {
+    totals_join(operator, left, right[..right.size - 1])
+    prove (left + right)[..left.size + right.size - 1] == left + right[..right.size - 1]
+  }
+}
+
+pub proof fn total_of_two(operator: Operator, a: Ratio, b: Ratio) {
+  claim total(operator, [a, b]) == combined(operator, a, b)
 }

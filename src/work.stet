@@ -78,7 +78,8 @@ spec fn Stage.goal(self) -> RightAnswer? {
   }
 }
 
-spec fn Ending.goal(self, numerator: Int, denominator: Int) -> RightAnswer {
+spec fn Ending.goal(self, numerator: Int, denominator: Int) -> RightAnswer? {
+  if denominator == 0 { return none }
   match self {
     :power(exponent) => meaning.fraction_power(numerator, denominator, exponent)
     :root(degree, places) => meaning.scaled_root(numerator, denominator, degree, places)
@@ -196,6 +197,7 @@ fn Stage.step(edit self, budget: Cost) -> Cost fails rpc.Error {
       match ending {
         :power(exponent) => start_reducing(fraction.value, exponent)
         :root(degree, places) => {
+          proof sign_and_size(fraction.numerator)
           if fraction.numerator.negative and degree % 2 == 0 { fail calls.no_even_root() }
           start_scaling(fraction.pending(), degree, places)
         }

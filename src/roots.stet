@@ -96,7 +96,7 @@ fn Search.take_more_bits(edit self) {
 
 // Lemmas
 
-proof fn power_of_product(a: Int, b: Int, n: Int) {
+pub proof fn power_of_product(a: Int, b: Int, n: Int) {
   claim power(a * b, n) == power(a, n) * power(b, n)
 
   if n > 0 { power_of_product(a, b, n - 1) }

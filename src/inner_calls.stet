@@ -178,7 +178,6 @@ fn pair(operator: Operator, take a: Formula, take b: Formula) -> Formula {
   claim meaning.value(result)
     == ratios.combined(operator, meaning.value(old a), meaning.value(old b))
 
-  proof ratios.total_of_two(operator, meaning.value(a), meaning.value(b))
   :terms(operator, Box.of([a, b]))
 }
 

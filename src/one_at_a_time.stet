@@ -123,11 +123,7 @@ proof fn gcd_scales(x: Int, y: Int, factor: Int) {
   require x >= 0, y >= 0, factor > 0
   claim gcd(factor * x, factor * y) == factor * gcd(x, y)
 
-  if y > 0 {
-    quotient_ignores_scale(x, y, factor)
-    prove (factor * x) % (factor * y) == factor * (x % y)
-    gcd_scales(y, x % y, factor)
-  }
+  if y > 0 { gcd_scales(y, x % y, factor) }
 }
 
 proof fn quotient_ignores_scale(x: Int, y: Int, factor: Int) {
@@ -141,8 +137,6 @@ proof fn power_ignores_scale(a: Ratio, factor: Int, exponent: Int) {
 
   spec top = max(a.top, -a.top)
   spec bottom = max(a.bottom, -a.bottom)
-  prove max(factor * a.top, -(factor * a.top)) == factor * top
-  prove max(factor * a.bottom, -(factor * a.bottom)) == factor * bottom
   gcd_scales(top, bottom, factor)
   quotient_ignores_scale(top, gcd(top, bottom), factor)
   quotient_ignores_scale(bottom, gcd(top, bottom), factor)

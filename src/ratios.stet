@@ -50,10 +50,7 @@ pub proof fn totals_join(operator: Operator, left: [Ratio], right: [Ratio]) {
   claim total(operator, left + right)
     == combined(operator, total(operator, left), total(operator, right))
 
-  if right.size > 0 {
-    totals_join(operator, left, right[..right.size - 1])
-    prove (left + right)[..left.size + right.size - 1] == left + right[..right.size - 1]
-  }
+  if right.size > 0 { totals_join(operator, left, right[..right.size - 1]) }
 }
 
 pub proof fn total_of_two(operator: Operator, a: Ratio, b: Ratio) {

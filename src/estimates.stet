@@ -57,6 +57,8 @@ fn Shape.held_digits(self, exponent: F64) -> F64 {
 
 // Fails at the first inner call that's too large, since what's built on that could outgrow a float.
 pub fn estimate(call: Call, max_digits: MaxDigits) -> Estimate fails rpc.Error {
+  claim if fails { call is :formula(_, _) | :formula_root(_, _, _) }
+
   match call {
     :add(a, b) => power(sum(written(a), written(b)), 1.0)
     :multiply(a, b) => power(product(written(a), written(b)), 1.0)

@@ -27,17 +27,21 @@
 - A client may reuse an id. Each of those calls is answered, and a cancel stops them all. Ids are compared as JSON text, so `1`, `1.0` and `"1"` differ.
 - A batch has at most 1,000 requests, and its replies keep their order. It's answered with one array, so it waits for its slowest call. Calls on other lines still pass it.
 - A connection may have 1,000 long calls waiting, or about 64 whole numbers or 32 fractions at the size limit, counting the larger of each call's operands and its answer. Replies that wait in a batch use up that room too, but not for the calls of their own batch.
-- The server lets in as many connections as could fill their room in half of its memory. At the default limit that's one for each 177 MB, so about six in 1 GB, and any more get error -32000.
+- The server lets in as many connections as could fill their room in half of its memory. At the default limit that's one for each 177 MB, so about six in 1 GB, and any more get error -32000. Reading the longest line needs some of the other half, so at the default limit a server needs at least 260 MB.
 - A line may have 1 MiB plus four bytes for each digit of the size limit. A longer one, or one that isn't JSON, gets one error with a null id, even if it's a batch and only one call was to blame, and the connection carries on. Other calls are worked on while the rest of a long line arrives. Blank lines are ignored. A connection that begins as HTTP or TLS does is closed with no reply.
 - A client that closes only its sending side still gets its answers, even for a last line with no newline. If it disconnects, its work is dropped.
 - A client that reads nothing for 60 s while answers are waiting is disconnected, and loses those answers and its unfinished calls. Until it reads, its long calls are paused, and the server takes in at most another line's worth of bytes.
 - A connection with no calls waiting is closed after 60 s of silence.
 - At a shutdown, unfinished calls get error -32002 at once. A client has about 3 s to read what's waiting for it, and then loses the rest.
 
-## Formulas
+## Rules for formulas
 - A formula is one call, with one id, one estimated cost and one answer. Every rule above applies to it as a whole.
 - Calls may nest 100 deep, counting the outer one. A formula may have 100,000 operands, where an inner call counts as one besides its own. An `exponent`, `n`, `degree` or `places` isn't an operand.
-- Each inner result is an intermediate number, held to four times the size limit. It's estimated as if nothing canceled, so the denominators of a sum's terms multiply, even if they're all the same.
+- Each inner result is an intermediate number, held to four times the size limit. It's estimated as if nothing canceled, so the denominators of a sum's terms multiply, even if they're all the same. A zero adds nothing to a formula's sum, but as a factor it counts as 1.
+- A root is sized by its radicand's value, however long that fraction is. Where a difference cancels in about its first 12 digits, the estimate can be far too high.
+- A percent is of the whole estimate, so a formula in which much cancels is answered well before its notices near 100.
+- A formula takes room for its digits, for the inner results that it holds at once, and for each operand: 16 bytes for a short one, and 128 for a long one or an inner call. One that needs more than all of the room is let in when the connection has no other long call.
+- A formula is read and estimated as its line arrives, and all connections wait for that. It takes about 25 ms for 100,000 operands, and about 0.5 s for a batch that fills the longest line at the default limit.
 - An undefined part is error 1 even where the rest makes it needless. It may only be found after some work, and some progress notices.
 - An error's path leads to the innermost call that's at fault: for a zero divisor that's the `divide`, and for too many operands it's the call whose operand was one too many. A fault of the outer call has no path.
 - A name that's repeated anywhere in a request is error -32600, with no path, even inside an inner call.

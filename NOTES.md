@@ -1,5 +1,8 @@
 # Notes
 
+## Open questions
+- Which "equal fraction" should a decimal be sized as? It's taken as the one that it spells out, since nothing cancels before an estimate. So `"0.5"` is sized as `"5/10"`, and its 2,000,000th power is refused although that of `"1/2"` isn't. An answer that's given is the same either way.
+
 ## Rules that must always hold
 1. Every digit of an answer is exact, however often the work was paused.
 2. A call whose estimated result exceeds the size limit is refused before work starts, and no answer is larger than the limit.
@@ -10,12 +13,16 @@
 7. A formula's result is exactly what its calls would give one at a time with no size limit, however often it was paused. If any of them is undefined, it gives no number.
 8. A formula that's estimated over the size limit is refused before any part of it is worked on. One that has started is never refused for its size.
 9. No formula, however deep, wide or bad, spoils another call or ends its connection.
+10. A decimal stands for exactly the number that's written. It's never rounded, even when it's sent as a JSON number.
+11. The server has the memory for each connection that it lets in.
 
 ## Other rules
 - The size limit is 1,000,000 digits unless the operator sets another. It applies to a numerator and a denominator separately, and to a root's digits on both sides of its point.
 - The estimate is made before anything cancels, so `"1000/1000"` to a huge power is refused. It can also be a digit over, as for a long run of nines.
 - A call is also refused if an intermediate number would be over four times the size limit. For a root, that number has `degree` times `places` more digits than the radicand.
-- An exponent, `n`, `degree` or `places` beyond 10^15 is an invalid param. So is an operand with a decimal point or an exponent, and a param that the method doesn't have.
+- An exponent, `n`, `degree` or `places` beyond 10^15 is an invalid param. So is one that's written as a decimal, even `5.0`, and a param that the method doesn't have.
+- A decimal is sized as its digits, with the zeros that its point and exponent add above or below the line: `"1.50"` as `"150/100"`, and `"1.5e3"` as `"1500"`. A zero is sized as `"0"`, whatever its exponent is.
+- A decimal's exponent may have any number of digits. One that makes the number too long is error 2, and not an invalid param.
 - An exponent, `n`, `degree` or `places` that's given as a string may begin with `+`. An operand may not.
 - A root is the true root cut off, never rounded, after as many decimal places as the caller asks for, with a flag that says whether anything was cut off.
 - Zero to the power zero is 1. A negative root that's cut off to zero has no minus sign.
@@ -27,7 +34,8 @@
 - A client may reuse an id. Each of those calls is answered, and a cancel stops them all. Ids are compared as JSON text, so `1`, `1.0` and `"1"` differ.
 - A batch has at most 1,000 requests, and its replies keep their order. It's answered with one array, so it waits for its slowest call. Calls on other lines still pass it.
 - A connection may have 1,000 long calls waiting, or about 64 whole numbers or 32 fractions at the size limit, counting the larger of each call's operands and its answer. Replies that wait in a batch use up that room too, but not for the calls of their own batch.
-- The server lets in as many connections as could fill their room in half of its memory. At the default limit that's one for each 177 MB, so about six in 1 GB, and any more get error -32000. Reading the longest line needs some of the other half, so at the default limit a server needs at least 260 MB.
+- The server lets in only as many connections as could all fill their room and read the longest line at once. That may be none. Any more get error -32000.
+- A line of over 256 KiB is read in turns, so other connections are served meanwhile. Its own connection waits for it, and so may other long lines.
 - A line may have 1 MiB plus four bytes for each digit of the size limit. A longer one, or one that isn't JSON, gets one error with a null id, even if it's a batch and only one call was to blame, and the connection carries on. Other calls are worked on while the rest of a long line arrives. Blank lines are ignored. A connection that begins as HTTP or TLS does is closed with no reply.
 - A client that closes only its sending side still gets its answers, even for a last line with no newline. If it disconnects, its work is dropped.
 - A client that reads nothing for 60 s while answers are waiting is disconnected, and loses those answers and its unfinished calls. Until it reads, its long calls are paused, and the server takes in at most another line's worth of bytes.
@@ -41,7 +49,7 @@
 - A root is sized by its radicand's value, however long that fraction is. Where a difference cancels in about its first 12 digits, the estimate can be far too high.
 - A percent is of the whole estimate, so a formula in which much cancels is answered well before its notices near 100.
 - A formula takes room for its digits, for the inner results that it holds at once, and for each operand: 16 bytes for a short one, and 128 for a long one or an inner call. One that needs more than all of the room is let in when the connection has no other long call.
-- A formula is read and estimated as its line arrives, and all connections wait for that. It takes about 25 ms for 100,000 operands, and about 0.5 s for a batch that fills the longest line at the default limit.
+- A formula is read and estimated as its line arrives. That takes about 25 ms for 100,000 operands, and about 0.5 s for a batch that fills the longest line at the default limit. A quick call on another connection waits for at most about 0.1 s of that.
 - An undefined part is error 1 even where the rest makes it needless. It may only be found after some work, and some progress notices.
 - An error's path leads to the innermost call that's at fault: for a zero divisor that's the `divide`, and for too many operands it's the call whose operand was one too many. A fault of the outer call has no path.
 - A name that's repeated anywhere in a request is error -32600, with no path, even inside an inner call.

@@ -1,5 +1,6 @@
 // What a request asks for, from the characters that the client wrote. None of this runs.
 // calls.stet is proved to read a request this way.
+import big { power }
 import json
 import ./expression { product_of_run, signed }
 import ./meaning { RightAnswer, ratio_power, ratio_root }
@@ -61,7 +62,7 @@ pub spec fn operand(given: json.Node, levels: Int) -> Ratio {
   decreases (max(levels, 0), 0)
 
   if is_call(given, levels) { return value(inner_call(given), levels - 1) }
-  Ratio { top: top(characters(given.value())), bottom: bottom(characters(given.value())) }
+  number(characters(given.value()))
 }
 
 pub spec fn is_formula(request: Request, levels: Int) -> Bool {
@@ -162,9 +163,21 @@ spec fn places(request: Request) -> Int {
   if is_missing(request, 2, "places") { 0 } else { count(param(request, 2, "places")) }
 }
 
-// Numbers, such as "-12" and "22/7"
+// Numbers
 
-pub spec fn is_number(text: [u8]) -> Bool { is_fraction(text) and bottom(text) != 0 }
+pub spec fn is_number(text: [u8]) -> Bool {
+  if is_fraction(text) { bottom(text) != 0 } else { is_decimal(text) and has_shift_in_range(text) }
+}
+
+pub spec fn number(text: [u8]) -> Ratio {
+  if is_fraction(text) {
+    Ratio { top: top(text), bottom: bottom(text) }
+  } else {
+    decimal_value(text)
+  }
+}
+
+// Whole numbers and fractions, such as "-12" and "22/7"
 
 pub spec fn is_fraction(text: [u8]) -> Bool {
   is_numeral(above_slash(text)) and is_numeral(below_slash(text))
@@ -193,3 +206,42 @@ spec fn is_count(text: [u8], least: Int) -> Bool {
 }
 
 spec fn count(text: [u8]) -> Int { parsed_int(text) else 0 }
+
+// Decimals, such as "19.99" and "6.02e23"
+
+pub spec fn is_decimal(text: [u8]) -> Bool {
+  is_numeral(before_point(text))
+    and is_numeral(after_point(text) else "0")
+    and parsed_int(after_e(text)) is not none
+}
+
+// `power` is 1 unless its exponent is positive, so only one side gains zeros.
+pub spec fn decimal_value(text: [u8]) -> Ratio {
+  Ratio {
+    top: signed(text.starts_with("-"), without_point(text) * power(10, shift(text))),
+    bottom: power(10, -shift(text)),
+  }
+}
+
+// Any other decimal has over 10^15 digits, which is beyond every size limit.
+pub spec fn has_shift_in_range(text: [u8]) -> Bool {
+  -1_000_000_000_000_000 <= shift(text) <= 1_000_000_000_000_000
+}
+
+spec fn shift(text: [u8]) -> Int {
+  if without_point(text) == 0 { 0 } else { count(after_e(text)) - (after_point(text) else "").size }
+}
+
+spec fn without_point(text: [u8]) -> Int {
+  value_of_digits(before_point(text) + (after_point(text) else ""), 10)
+}
+
+spec fn before_point(text: [u8]) -> [u8] { cut_at_e(text).0.cut('.').0 }
+
+spec fn after_point(text: [u8]) -> [u8]? { cut_at_e(text).0.cut('.').1 }
+
+spec fn after_e(text: [u8]) -> [u8] { cut_at_e(text).1 else "0" }
+
+spec fn cut_at_e(text: [u8]) -> ([u8], [u8]?) {
+  without_minus(text).cut(if without_minus(text).has('E') { 'E' } else { 'e' })
+}

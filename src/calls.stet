@@ -1,5 +1,5 @@
 // The calls that a client can make, and how they're read from a request.
-part inner_calls
+part decimals, inner_calls
 
 import json
 import ./asked
@@ -16,9 +16,9 @@ fn is_digits(text: Str) -> Bool {
   text == "0" or (text.size > 0 and text[0] != '0' and text.bytes.all(byte => byte.is_digit()))
 }
 
-// A fraction as the client wrote it, whose denominator is 1 for a whole number and is never 0.
-// Converting long numbers to binary is slow, so that's left until the call is worked on.
-pub data Operand { is_negative: Bool, numerator: Digits, denominator: Digits }
+// A number as the client wrote it: a fraction, whose denominator is never 0, times 10 to the power
+// `shift`. Converting long numbers to binary is slow, so that's left until the call is worked on.
+pub data Operand { is_negative: Bool, numerator: Digits, denominator: Digits, shift: Shift = 0 }
 
 pub fn Operand.is_zero(self) -> Bool {
   claim result == (meaning.top(self) == 0)
@@ -30,7 +30,7 @@ pub fn Operand.is_zero(self) -> Bool {
 // Returns 1 divided by this number.
 fn Operand.inverted(self) -> Operand fails rpc.Error {
   if @is_zero() { fail division_by_zero() }
-  Operand { ..self, numerator: @denominator, denominator: @numerator }
+  Operand { ..self, numerator: @denominator, denominator: @numerator, shift: -@shift }
 }
 
 fn Operand.negated(self) -> Operand { Operand { ..self, is_negative: not @is_negative } }
@@ -39,6 +39,7 @@ fn Operand.negated(self) -> Operand { Operand { ..self, is_negative: not @is_neg
 const max_count = 1_000_000_000_000_000
 
 pub type Count = Int where 0 <= it <= max_count
+pub type Shift = Int where -max_count <= it <= max_count
 
 // A subtraction is a sum, a division is a product, and a negative exponent inverts its base.
 // A plain call, whose operands are all written out, has a case of its own, which is quicker.
@@ -148,12 +149,10 @@ fn number_text<Name: Shown>(given: json.Node, name: Name) -> Str fails rpc.Error
 fn read_written(given: json.Node, name: Position) -> Operand fails rpc.Error {
   spec text = asked.characters(given.value())
   claim succeeds == asked.is_number(text)
-  claim if succeeds {
-    meaning.top(result) == asked.top(text) and meaning.bottom(result) == asked.bottom(text)
-  }
+  claim if succeeds { meaning.ratio(result) == asked.number(text) }
 
-  operand = parse_operand(number_text(given, name))
-    else fail invalid_params("{name} must be a whole number, or a fraction such as \"-2/3\"")
+  written = number_text(given, name)
+  operand = parse_operand(written) else return read_decimal(written, name)
   proof only_zero_is_zero(operand.denominator)
   if operand.denominator == "0" { fail undefined("the denominator of {name} is zero") }
   operand
@@ -167,6 +166,7 @@ fn Params.count(self, name: Str, least: Int) -> Int fails rpc.Error {
   fail invalid_params("{name} must be a whole number from {least} to {max_count}")
 }
 
+// Returns none unless it's a whole number or a fraction.
 fn parse_operand(text: Str) -> Operand? {
   claim (result is not none) == asked.is_fraction(text)
   claim if result is some(operand) {

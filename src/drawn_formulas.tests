@@ -8,6 +8,7 @@ import ./work { Answer }
 type Tiny = Int where -3 <= it <= 3
 type Divisor = Int where 1 <= it <= 12
 type Zeros = Int where 0 <= it <= 30
+type Exponent = Int where -12 <= it <= 12
 type Factors = Int where 0 <= it <= 40
 
 pub type Pairing = add | subtract | multiply | divide
@@ -16,6 +17,7 @@ pub type Pairing = add | subtract | multiply | divide
 pub type Drawn =
   | whole(Tiny)
   | fraction(Tiny, Divisor)
+  | decimal(Tiny, after_point: Zeros, exponent: Exponent)
   | near_power_of_ten(Zeros, offset: Tiny)
   | pair(Pairing, Drawn, Drawn)
   | nearly_canceled(Drawn, rest: Drawn)
@@ -26,7 +28,14 @@ pub type Drawn =
 
 // A formula's numbers can grow exponentially with its depth, so only its top is kept.
 pub fn Drawn.pruned(self, levels: Size = 4) -> Drawn {
-  if self is :whole(_) | :fraction(_, _) | :near_power_of_ten(_, _) | :factorial(_) { return self }
+  if self is :whole(_)
+      | :fraction(_, _)
+      | :decimal(_, _, _)
+      | :near_power_of_ten(_, _)
+      | :factorial(_) {
+    return self
+  }
+
   if levels == 0 { return :fraction(-2, 7) }
   below = levels - 1
   match self {
@@ -44,6 +53,7 @@ pub fn Drawn.written(self) -> Text {
   match self {
     :whole(n) => "{n}"
     :fraction(top, bottom) => "\"{top}/{bottom}\""
+    :decimal(whole, after_point, exponent) => "{whole}.{after_point}e{exponent}"
     :near_power_of_ten(zeros, offset) => "{Integer.from_int(10).pow(zeros).add_int(offset)}"
     :pair(method, a, b) => f(method.name, [a.written(), b.written()])
     :nearly_canceled(a, rest) =>
@@ -59,6 +69,7 @@ pub fn Drawn.written(self) -> Text {
 pub fn Drawn.one_at_a_time(self) -> Text? {
   match self {
     :whole(_) | :fraction(_, _) | :near_power_of_ten(_, _) => @written()
+    :decimal(_, _, _) => result_of("add", [@written(), "0"])
     :pair(method, a, b) => result_of(method.name, [try a.one_at_a_time(), try b.one_at_a_time()])
     :nearly_canceled(a, rest) => Drawn.pair(:subtract, :pair(:add, a, rest), a).one_at_a_time()
     :power(base, exponent) => result_of("power", [try base.one_at_a_time(), "{exponent}"])

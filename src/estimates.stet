@@ -3,7 +3,7 @@
 part formula_estimates, magnitudes
 
 import math { tau }
-import ./calls { Call, Count, Digits, Operand }
+import ./calls { Call, Count, Digits, Operand, Shift }
 import ./cost { Cost }
 import ./formulas { Formula, Operator }
 import ./rpc
@@ -70,7 +70,8 @@ pub fn estimate(call: Call, max_digits: MaxDigits) -> Estimate fails rpc.Error {
     :root(radicand, degree, places) => {
       // The root is largest if the denominator is the smallest that its length allows.
       given = written(radicand)
-      root(given, given.numerator - F64(radicand.denominator.size - 1), F64(degree), F64(places))
+      length = radicand.denominator.size + max(-radicand.shift, 0)
+      root(given, given.numerator - F64(length - 1), F64(degree), F64(places))
     }
     :formula(formula, exponent) => power(formula_shape(formula, max_digits), F64(exponent))
     :formula_root(radicand, degree, places) => {
@@ -115,7 +116,9 @@ fn factorial_excess(count: Count) -> Logarithm {
   if count <= max_small_factorial { 0.0 } else { 1.0 / (360.0 * F64(count).powi(3)) }
 }
 
-fn written(operand: Operand) -> Shape {
+fn written(operand: Operand) -> Shape { unshifted(operand).shifted(operand.shift) }
+
+fn unshifted(operand: Operand) -> Shape {
   numerator = logarithm(operand.numerator)
   denominator = logarithm(operand.denominator)
   Shape {
@@ -123,6 +126,20 @@ fn written(operand: Operand) -> Shape {
     denominator,
     cost: cost.read(numerator) + cost.read(denominator),
     operands: numerator + denominator,
+  }
+}
+
+// The same number, times 10 to the power `shift`.
+fn Shape.shifted(self, shift: Shift) -> Shape {
+  if shift == 0 { return self }
+  zeros = F64(shift.abs())
+  Shape {
+    numerator: @numerator + F64(max(shift, 0)),
+    denominator: @denominator + F64(max(-shift, 0)),
+    cost: @cost
+      + raising(1.0, zeros)
+      + multiplying(if shift > 0 { @numerator } else { @denominator }, zeros),
+    operands: @operands + zeros,
   }
 }
 

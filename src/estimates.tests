@@ -381,3 +381,29 @@ test "an operand may be four times the size limit, and no more" {
     ..,
   }
 }
+
+test "a decimal's zeros count toward the size limit, to the digit" {
+  (method, largest, too_large) = each(
+    ("multiply", "[1e999999, 1]", "[1e1000000, 1]"),
+    ("multiply", "[0.1e-999998, 1]", "[0.1e-999999, 1]"),
+    ("divide", "[1, 3e999999]", "[1, 3e1000000]"),
+    ("sum", "[[9.9e999999]]", "[[9.9e999999, 1e999998]]"),
+    ("power", "[1e-3999999, 0]", "[1e-4000000, 0]"),
+    ("root", "[1e1999999]", "[1e2000000]"),
+    ("root", "[99.9999, 2, 999999]", "[100.0000, 2, 999999]"),
+  )
+
+  check(method, largest, 1_000_000)
+  expect check(method, too_large, 1_000_000) fails rpc.Error { kind: :too_large, .. }
+}
+
+test "a decimal's power of ten is in the estimated cost" {
+  set_time_limit(120s)
+  term = each("19.99", "6.02e23", "7e20000", "1234567890123456789012.5e20000")
+  for example in [
+    call("power", "[{f("sum", [list(List.filled(300, term))])}, 0]"),
+    call("power", "[{each("7e200000", "7e-200000")}, 0]"),
+  ] {
+    expect 0.5 < spent_on(example) / estimated(example).cost < 2.0
+  }
+}

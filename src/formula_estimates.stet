@@ -35,7 +35,8 @@ fn formula_shape(formula: Formula, max_digits: MaxDigits) -> Shape fails rpc.Err
 fn part(formula: Formula, max_digits: MaxDigits) -> Part fails rpc.Error {
   match formula {
     :written(operand) => {
-      Shape { numerator, denominator, cost: reading, operands } = written(operand.value)
+      digits = unshifted(operand.value)
+      Shape { numerator, denominator, cost: reading, .. } = digits.shifted(operand.shift)
       is_zero = operand.is_zero()
       Part {
         numerator,
@@ -43,7 +44,7 @@ fn part(formula: Formula, max_digits: MaxDigits) -> Part fails rpc.Error {
         is_zero,
         cost: reading + 2.0 * cost.overhead,
         weight: 1,
-        stored: written_size + operands,
+        stored: written_size + digits.operands,
       }
     }
     :small(numerator, denominator) => Part {
@@ -86,14 +87,7 @@ fn Part.inverted(self) -> Part {
 }
 
 fn Part.raised(self, exponent: F64) -> Part {
-  var work = 0.0
-  for size in [@numerator, @denominator] {
-    // Each bit of the exponent takes about three steps, unless the number is 0 or 1.
-    if size > 0.0 and exponent > 1.0 {
-      work += cost.power(size * exponent) + 3.0 * exponent.log2() * cost.overhead
-    }
-  }
-
+  work = raising(@numerator, exponent) + raising(@denominator, exponent)
   Part {
     ..self,
     numerator: @numerator * exponent,
@@ -140,6 +134,12 @@ fn combined(operator: Operator, a: Part, b: Part) -> Part {
     stored: a.stored + b.stored,
     peak: max(first.peak, first.size() + second.most_held()),
   }
+}
+
+// Each bit of the exponent takes about three steps, unless the number is 0 or 1.
+fn raising(size: Logarithm, exponent: F64) -> Cost {
+  if size <= 0.0 or exponent <= 1.0 { return 0.0 }
+  cost.power(size * exponent) + 3.0 * exponent.log2() * cost.overhead
 }
 
 // Even multiplying by 1, whose logarithm is 0, takes a pass over the other number.

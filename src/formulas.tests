@@ -1,38 +1,7 @@
 // Formulas as a client sees them.
-import json
-import ./estimates { MaxDigits }
-import ./messages
-import ./session { Session }
+import ./outcomes { outcome, output, output_for }
+import ./session
 import ./wire { all_summaries, batch, f, list, outer, request, summaries }
-
-// Does all of the session's work, and returns what it says.
-fn output(take client: Session) -> Text {
-  while client.has_jobs() {
-    for slice in client.next_slices() { client.finish_slice(slice.run()) }
-  }
-
-  var text = ""
-  messages.write(client.take_output(), piece => text.add(piece))
-  text
-}
-
-fn output_for(line: Str, max_digits: MaxDigits = 1_000_000) -> Text {
-  var client = session.new(max_digits)
-  client.receive(line)
-  output(client)
-}
-
-// Returns the result, or the error's code and any path, such as `-32602 at b.terms[2]`.
-fn outcome(call: Str, max_digits: MaxDigits = 1_000_000) -> Text {
-  lines = output_for(outer(1, call), max_digits)
-  reply = json.parse(lines.lines().last() else panic("there's a reply"))
-  if reply.root().get("result") is some(value) { return value.as_text() else value.json() }
-
-  code = reply.at("error").at("code").int()
-  explanation = reply.at("error").at("data").text()
-  first_word = explanation.cut(' ').0
-  if first_word.strip_suffix(":") is some(path) { "{code} at {path}" } else { "{code}" }
-}
 
 fn factorial(n: Int) -> Text { f("factorial", ["{n}"]) }
 fn power(base: Str, exponent: Int) -> Text { f("power", [base, "{exponent}"]) }
@@ -106,7 +75,7 @@ test "an inner call that breaks a rule is refused, with its path" {
     f("factorial", [factorial(1)]),
     f("add", ["1"]),
     f("add", ["1", "2", "3"]),
-    f("add", ["1", "1.5"]),
+    f("add", ["1", `"1,5"`]),
     f("sum", ["1", "2"]),
     f("sum", [sum([])]),
     sum(["null"]),
@@ -124,8 +93,8 @@ test "an inner call that breaks a rule is refused, with its path" {
 
 test "a fault of the outer call has no path" {
   expect outcome(f("power", ["2", f("add", ["1", "1"])])) == "-32602"
-  expect outcome(f("add", [factorial(3), "1.5"])) == "-32602"
-  expect outcome(sum([factorial(3), "1.5"])) == "-32602"
+  expect outcome(f("add", [factorial(3), `"1,5"`])) == "-32602"
+  expect outcome(sum([factorial(3), `"1,5"`])) == "-32602"
   expect outcome(f("cube", [factorial(3)])) == "-32601"
 }
 

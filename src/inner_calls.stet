@@ -169,6 +169,7 @@ fn read_inner_call(given: json.Node, levels: Size, edit operands_left: Size) -> 
 
 // Returns none if it's too long.
 fn as_small(operand: Operand) -> Formula? {
+  if operand.shift != 0 { return none }
   numerator = try operand.numerator.to_int()
   denominator = try u32.of(try operand.denominator.to_int())
   :small(if operand.is_negative { -numerator } else { numerator }, denominator)

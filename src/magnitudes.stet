@@ -14,8 +14,10 @@ type Magnitude =
 fn magnitude(formula: Formula) -> Magnitude {
   match formula {
     :written(operand) if operand.is_zero() => :zero
-    :written(operand) =>
-      quotient(operand.is_negative, logarithm(operand.numerator), logarithm(operand.denominator))
+    :written(operand) => {
+      given = written(operand.value)
+      quotient(operand.is_negative, given.numerator, given.denominator)
+    }
     :small(0, _) => :zero
     :small(top, bottom) => quotient(top < 0, small_logarithm(top), small_logarithm(bottom))
     :inner(call) => magnitude(call.formula)

@@ -53,10 +53,12 @@ pub spec fn ratio(operand: Operand) -> Ratio {
 }
 
 pub spec fn top(operand: Operand) -> Int {
-  signed(operand.is_negative, value_of_digits(operand.numerator, 10))
+  signed(operand.is_negative, value_of_digits(operand.numerator, 10) * power(10, operand.shift))
 }
 
-pub spec fn bottom(operand: Operand) -> Int { value_of_digits(operand.denominator, 10) }
+pub spec fn bottom(operand: Operand) -> Int {
+  value_of_digits(operand.denominator, 10) * power(10, -operand.shift)
+}
 
 pub spec fn ratio_power(a: Ratio, exponent: Int) -> RightAnswer? {
   if a.bottom == 0 { none } else { fraction_power(a.top, a.bottom, exponent) }

@@ -64,8 +64,8 @@ test "a malformed message gets the standard's error" {
   expect replies(request(4, "foobar", "[]")) == ["4 error -32601"]
 }
 
-test "an operand that isn't exact is refused" {
-  operand = each("1.5", "1e3", `""`, `"-"`, `"--1"`, `"+1"`, `" 1"`, `"0x10"`, `"٣"`, "null", "[1]")
+test "an operand that isn't a number is refused" {
+  operand = each(`""`, `"-"`, `"--1"`, `"+1"`, `" 1"`, `"0x10"`, `"٣"`, "null", "[1]")
   expect replies(request(1, "add", "[1, {operand}]")) == ["1 error -32602"]
 }
 
@@ -100,7 +100,7 @@ test "terms are a list of up to 100,000 operands" {
     "[1]",
     "[1, 2]",
     "[[[1]]]",
-    "[[1.5]]",
+    `[["1,5"]]`,
   ] {
     expect replies(request(1, "sum", params)) == ["1 error -32602"]
   }
@@ -134,7 +134,8 @@ test "one bad call in a batch doesn't spoil the others" {
     (request(2, "divide", "[1, 0]"), "2 error 1"),
     (request(2, "foobar", "[]"), "2 error -32601"),
     (request(2, `\ud800`, "[]"), "2 error -32601"),
-    (request(2, "add", "[1e99999, 1]"), "2 error -32602"),
+    (request(2, "add", "[1e9999999, 1]"), "2 error 2"),
+    (request(2, "factorial", "[1e99999]"), "2 error -32602"),
     (request(2, "add", "[1, {"[".repeat(20_000)}{"]".repeat(20_000)}]"), "2 error -32602"),
   )
 
@@ -150,6 +151,7 @@ table Sample       | code: Int? | members: Str {
   job              | none       | `"id":#,"method":"power","params":["-2/3",-25001]`
   formula          | none       | `"id":#,"method":"add","params":[1,{"method":"sum","params":[[2]]}]`
   formula_job      | none       | `"id":#,"method":"sum","params":[[{"method":"factorial","params":[900]}]]`
+  decimals         | none       | `"id":#,"method":"add","params":[0.1,"2e-3"]`
   idle_cancel      | none       | `"id":#,"method":"cancel","params":["nothing"]`
   no_method        | -32600     | `"id":#`
   bad_method       | -32600     | `"id":#,"method":7`
@@ -170,6 +172,7 @@ table Sample       | code: Int? | members: Str {
   negative_at_last | 1          | `"id":#,"method":"root","params":[{"method":"power","params":[-7,30001]}]`
   inner_too_large  | 2          | `"id":#,"method":"power","params":[{"method":"factorial","params":[9000000]},0]`
   too_large        | 2          | `"id":#,"method":"factorial","params":[1000000000000000]`
+  endless_decimal  | 2          | `"id":#,"method":"add","params":[1,1e99999999999999999999]`
   too_large_midway | 2          | `"id":#,"method":"root","params":[2,1000000,5]`
 }
 

@@ -3,7 +3,7 @@
 part evaluation
 
 import big { Integer, Nat }
-import ./calls { Call, Count, Operand }
+import ./calls { Call, Count, Operand, Shift }
 import ./cost { Cost }
 import ./expression { Expression }
 import ./formulas { Formula, Operator }
@@ -137,8 +137,19 @@ fn whole(take numerator: Expression) -> Pending {
 
 fn written(operand: Operand) -> Pending {
   Pending {
-    numerator: :written(operand.is_negative, operand.numerator),
-    denominator: :written(false, operand.denominator),
+    numerator: with_zeros(:written(operand.is_negative, operand.numerator), operand.shift),
+    denominator: with_zeros(:written(false, operand.denominator), -operand.shift),
+  }
+}
+
+// Adds none unless `zeros` is positive.
+fn with_zeros(take number: Expression, zeros: Shift) -> Expression {
+  claim result.value() == (old number).value() * big.power(10, zeros)
+
+  if zeros <= 0 {
+    number
+  } else {
+    :product(number, :power(:number(Integer.from_int(10)), zeros))
   }
 }
 

@@ -25,7 +25,7 @@ spec fn Progress.is_on(self, formula: Formula) -> Bool {
     :terms(operator, terms) => below.is_on_terms(operator, terms.value)
     :negated(a) | :inverted(a) => below.is_on(a)
     :power(raised) => below.is_on(raised.base)
-    :written(_) | :small(_, _) | :factorial(_) => true
+    :written(_) | :small(_, _) | :small_decimal(_, _) | :factorial(_) => true
   }
 }
 
@@ -102,7 +102,8 @@ fn Progress.advance(edit self, formula: Formula, edit meter: Meter) fails rpc.Er
       :done(fraction) = below else return
       :computing(fraction.raised(raised.exponent))
     }
-    :written(_) | :small(_, _) | :factorial(_) => panic("it has nothing inside it")
+    :written(_) | :small(_, _) | :small_decimal(_, _) | :factorial(_) =>
+      panic("it has nothing inside it")
   }
 
   self = next
@@ -117,6 +118,8 @@ fn start(formula: Formula) -> Progress {
       numerator: :number(Integer.from_int(numerator)),
       denominator: :number(Integer.from_int(denominator)),
     })
+    :small_decimal(digits, shift) =>
+      :computing(whole(:number(Integer.from_int(digits))).shifted(shift))
     :factorial(n) => :computing(whole(:factors(0, n)))
     :inner(_) | :terms(_, _) | :negated(_) | :inverted(_) | :power(_) => :inside(:unstarted)
   }

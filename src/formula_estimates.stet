@@ -55,6 +55,17 @@ fn part(formula: Formula, max_digits: MaxDigits) -> Part fails rpc.Error {
       weight: 1,
       stored: small_size,
     }
+    :small_decimal(digits, shift) => {
+      Shape { numerator, denominator, cost: shifting, .. } = small_decimal(digits, shift)
+      Part {
+        numerator,
+        denominator,
+        is_zero: digits == 0,
+        cost: shifting + 2.0 * cost.overhead,
+        weight: 1,
+        stored: small_size,
+      }
+    }
     :inner(call) => {
       found = workable(call.formula, max_digits) catch e { fail e.inside("{call.position}") }
       Part { ..found, weight: formula.weight(), stored: inner_call_size + found.stored }
@@ -146,6 +157,10 @@ fn raising(size: Logarithm, exponent: F64) -> Cost {
 fn multiplying(a: Logarithm, b: Logarithm) -> Cost {
   // Most of a long sum's numbers are short, and every connection waits while they're estimated.
   if max(a, b) < 20.0 { cost.overhead } else { cost.multiply(a + 0.3, b + 0.3) }
+}
+
+fn small_decimal(digits: Int, shift: Shift) -> Shape {
+  Shape { numerator: small_logarithm(digits), denominator: 0.0, cost: 0.0 }.shifted(shift)
 }
 
 fn small_logarithm(n: Int) -> Logarithm {

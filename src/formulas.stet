@@ -11,6 +11,7 @@ pub type Operator = add | multiply
 pub type Formula =
   | written(Box<Operand>)
   | small(numerator: Int, denominator: u32)
+  | small_decimal(digits: Int, shift: i32)
   | inner(Box<InnerCall>)
   | terms(Operator, Box<List<Formula>>)
   | negated(Formula)

@@ -169,10 +169,13 @@ fn read_inner_call(given: json.Node, levels: Size, edit operands_left: Size) -> 
 
 // Returns none if it's too long.
 fn as_small(operand: Operand) -> Formula? {
-  if operand.shift != 0 { return none }
-  numerator = try operand.numerator.to_int()
+  claim if result is some(small) { meaning.value(small) == meaning.ratio(operand) }
+
+  unsigned = try operand.numerator.to_int()
+  numerator = if operand.is_negative { -unsigned } else { unsigned }
   denominator = try u32.of(try operand.denominator.to_int())
-  :small(if operand.is_negative { -numerator } else { numerator }, denominator)
+  if operand.shift == 0 { return :small(numerator, denominator) }
+  if denominator == 1 { :small_decimal(numerator, try i32.of(operand.shift)) } else { none }
 }
 
 fn pair(operator: Operator, take a: Formula, take b: Formula) -> Formula {

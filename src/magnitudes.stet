@@ -18,8 +18,12 @@ fn magnitude(formula: Formula) -> Magnitude {
       given = written(operand.value)
       quotient(operand.is_negative, given.numerator, given.denominator)
     }
-    :small(0, _) => :zero
+    :small(0, _) | :small_decimal(0, _) => :zero
     :small(top, bottom) => quotient(top < 0, small_logarithm(top), small_logarithm(bottom))
+    :small_decimal(digits, shift) => {
+      given = small_decimal(digits, shift)
+      quotient(digits < 0, given.numerator, given.denominator)
+    }
     :inner(call) => magnitude(call.formula)
     :terms(operator, terms) => {
       var so_far: Magnitude = if operator is :add { :zero } else { near(0.0) }

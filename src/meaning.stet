@@ -35,6 +35,10 @@ pub spec fn value(formula: Formula) -> Ratio {
   match formula {
     :written(operand) => ratio(operand.value)
     :small(numerator, denominator) => Ratio { top: numerator, bottom: denominator }
+    :small_decimal(digits, shift) => Ratio {
+      top: digits * power(10, shift),
+      bottom: power(10, -shift),
+    }
     :inner(call) => value(call.formula)
     :terms(operator, terms) => ratios.total(operator, terms.map(term => value(term)))
     :negated(a) => ratios.negated(value(a))

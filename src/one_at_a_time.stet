@@ -16,7 +16,7 @@ spec fn stepwise(formula: Formula) -> Ratio {
     :negated(a) => ratios.negated(stepwise(a))
     :inverted(a) => ratios.inverted(stepwise(a))
     :power(raised) => ratios.raised(stepwise(raised.base), raised.exponent)
-    :written(_) | :small(_, _) | :factorial(_) => meaning.value(formula)
+    :written(_) | :small(_, _) | :small_decimal(_, _) | :factorial(_) => meaning.value(formula)
   }
 }
 
@@ -57,7 +57,7 @@ spec fn surplus(formula: Formula) -> Int {
         power(surplus(raised.base), raised.exponent)
       }
     }
-    :written(_) | :small(_, _) | :factorial(_) => 1
+    :written(_) | :small(_, _) | :small_decimal(_, _) | :factorial(_) => 1
   }
 }
 
@@ -95,7 +95,7 @@ proof fn is_a_multiple(formula: Formula) {
       roots.power_of_product(surplus(raised.base), stepwise(raised.base).top, raised.exponent)
       roots.power_of_product(surplus(raised.base), stepwise(raised.base).bottom, raised.exponent)
     }
-    :written(_) | :small(_, _) | :factorial(_) => {}
+    :written(_) | :small(_, _) | :small_decimal(_, _) | :factorial(_) => {}
   }
 }
 

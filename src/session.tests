@@ -491,6 +491,12 @@ test "a formula is charged for its terms, and for the inner results that it hold
   expect session.said() == ["1 error -32001"]
 }
 
+test "a decimal term takes room for its characters, and not for the zeros that it stands for" {
+  (term, most_each) = each(("1e30", 17), ("1.5", 19), ("7e999", 30), ("{"7".repeat(20)}e999", 160))
+  session = session_with([request(1, "sum", "[{list(List.filled(1000, term))}]")])
+  expect session.jobs[0].held_size <= 1000 * most_each
+}
+
 test "a formula that needs all of the room is let in alone" {
   set_time_limit(120s)
   line = request(1, "sum", "[{list(List.filled(33_000, f("factorial", ["1"])))}]")

@@ -137,8 +137,16 @@ fn whole(take numerator: Expression) -> Pending {
 
 fn written(operand: Operand) -> Pending {
   Pending {
-    numerator: with_zeros(:written(operand.is_negative, operand.numerator), operand.shift),
-    denominator: with_zeros(:written(false, operand.denominator), -operand.shift),
+    numerator: :written(operand.is_negative, operand.numerator),
+    denominator: :written(false, operand.denominator),
+  }.shifted(operand.shift)
+}
+
+// The same fraction, times 10 to the power `shift`.
+fn Pending.shifted(take self, shift: Shift) -> Pending {
+  Pending {
+    numerator: with_zeros(@numerator, shift),
+    denominator: with_zeros(@denominator, -shift),
   }
 }
 

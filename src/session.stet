@@ -44,7 +44,7 @@ type Job {
 fn Job.id(self) -> Str { @calculation.id }
 
 pub type Session {
-  max_digits: MaxDigits,
+  pub readonly max_digits: MaxDigits,
   jobs: List<Job> = [],  // The oldest is first.
   last_number: Int = 0,
   running: List<Int> = [],  // The numbers of the jobs whose slices have been handed out.
@@ -62,7 +62,7 @@ pub type Session {
   }
 
   // Apart from new calls, a job ends only by being answered, and nothing else is answered.
-  claim every pub method except [receive, reject_line] {
+  claim every pub method except [receive, reject_line, act_on] {
     every id: rpc.Id { @calls_with(id) == (old self).calls_with(id) }
   }
 
@@ -178,7 +178,19 @@ pub fn Session.reject_line(edit self, error: rpc.Error) {
   @act_on(actions.unreadable(error))
 }
 
-fn Session.act_on(edit self, take line: Line) {
+// The same as `receive`, for a line that's already been read.
+pub fn Session.act_on(edit self, take line: Line) {
+  spec asked = (old line).actions()
+  claim every id: rpc.Id {
+    @calls_with(id) == (old self).calls_with(id) + asked.count(action => action.id() == id)
+  }
+
+  claim if every action in asked { action is not :cancel(_, _) } {
+    @only_adds_to(old self) and every action in asked { @has_served(action, old self) }
+  }
+
+  claim @has_obeyed_cancels(asked, old self)
+
   match take line {
     :single(action) => @act(action, :own_line)
     :batch(all) => @act_on_batch(all)

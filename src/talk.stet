@@ -2,6 +2,7 @@
 import net
 import tasks
 import server/listener
+import ./actions
 import ./estimates { MaxDigits }
 import ./messages
 import ./rpc
@@ -16,6 +17,9 @@ const write_timeout = 60s
 
 // There's room for two fractions whose parts are all at the size limit.
 fn max_line_size(max_digits: MaxDigits) -> Size { 4 * max_digits + (1 << 20) }
+
+// All connections wait while a line of up to this size is read, which takes up to about 25 ms.
+const short_line_size = 256 << 10
 
 // Returns false if it couldn't listen. `run_turn` is a parameter so that a test can make it slow.
 pub fn serve(
@@ -124,8 +128,26 @@ fn Conversation.drop_overlong_input(edit self, edit connection: listener.Connect
 }
 
 fn Conversation.end_line(edit self, line: [u8]) {
-  if not @is_in_overlong_line { @session.receive(line) }
+  if not @is_in_overlong_line { @receive(line) }
   @is_in_overlong_line = false
+}
+
+fn Conversation.receive(edit self, line: [u8]) {
+  if line.size <= short_line_size { return @session.receive(line) }
+  @session.act_on(read_in_turns(line, @session.max_digits))
+}
+
+// Lets the other connections run meanwhile. It stays on this thread, because on a helper thread a
+// quick call in the line would wait for other connections' slices.
+fn read_in_turns(line: [u8], max_digits: MaxDigits) -> actions.Line {
+  tasks.isolated_yielding(
+    tasks.Limits {},
+    forever,
+    () => actions.read_line(line, max_digits),
+  ) catch tasks.StopReport(report) {
+    if not tasks.is_canceled() { Log.line("reading a line was stopped: {report}") }
+    actions.unreadable(rpc.Error { kind: :internal_error, detail: "the line couldn't be read" })
+  }
 }
 
 fn Conversation.next_line(self, edit connection: listener.Connection) -> List<u8>? {

@@ -96,6 +96,16 @@ test "a client can cancel its own call in the middle of a slice, and nobody else
   })
 }
 
+test "a line that's read in turns keeps its place among the lines around it" with scenarios {
+  with_slow_server(() => {
+    calls = batch([request(2, "cancel", "[1]"), long_call(3), "7", request(4, "add", "[0.1, 0.2]")])
+    padded = calls.pad_end(short_line_size + each(0, 1))
+    expect send("a", "{long_call(1)}\n{padded}\n{request(5, "cancel", "[3]")}")
+      == ["1 error 3", `[2 = true, 3 error 3, null error -32600, 4 = "3/10"]`, "5 = true"]
+    expect send("a", padded + "]") == ["null error -32700"]
+  })
+}
+
 test "a line that's too long is refused, and the calls around it are answered" with scenarios {
   with_slow_server(() => {
     expect send("a", long_call(1)) == []

@@ -6,10 +6,11 @@ import re
 import sys
 import time
 from collections import Counter
+from concurrent.futures import ThreadPoolExecutor
 from fractions import Fraction
 from math import comb, factorial, prod
 
-from harness import PORT, Client, request, server
+from harness import PORT, Client, packed, request, server
 
 UNDEFINED, TOO_LARGE, BUSY, INVALID_PARAMS = 1, 2, -32001, -32602
 
@@ -180,11 +181,35 @@ def longest_lines(client):
     ones = outer(1, f("sum", [1] * 100_000))
     too_wide = outer(1, f("add", f("factorial", 1), f("sum", [1] * 2_500_000)))
     for batch in [ones] * 25, [ones] * 25, [too_wide]:
-        client.socket.sendall(json.dumps(batch, separators=(",", ":")).encode() + b"\n")
+        client.socket.sendall(packed(batch))
     replies = [reply for _ in range(3) for reply in client.reply()]
     results = Counter(reply.get("result") or reply["error"]["code"] for reply in replies)
     assert results["100000"] >= 25 and results["100000"] + results[BUSY] == 50, results
     assert results[INVALID_PARAMS] == 1, results
+
+
+def quick_calls_during_a_long_line():
+    """The line takes about 0.5 s to read. The best of three allows for a busy machine."""
+    sender, other = Client(), Client()
+    line = packed([outer(1, f("sum", [1] * 100_000))] * 25)
+
+    def send_line():
+        started = time.monotonic()
+        sender.socket.sendall(line)
+        assert sender.call("add", 1, 2) == "3"
+        return time.monotonic() - started
+
+    shares = []
+    with ThreadPoolExecutor(1) as pool:
+        for _ in range(3):
+            reading, longest = pool.submit(send_line), 0
+            while not reading.done():
+                sent = time.monotonic()
+                assert other.call("add", 1, 2) == "3"
+                longest = max(longest, time.monotonic() - sent)
+            shares.append(longest / reading.result())
+            assert [reply["result"] for reply in sender.reply()] == ["100000"] * 25
+    assert min(shares) < 0.2, shares
 
 
 def main():
@@ -192,6 +217,7 @@ def main():
         client = Client()
         largest_formulas(client)
         faster_than_one_at_a_time(client)
+        quick_calls_during_a_long_line()
 
     with server(PORT + 1, "--max-digits", "40"):
         drawn_formulas(Client(PORT + 1), 40)
@@ -199,7 +225,7 @@ def main():
     with server(PORT + 2, "--max-digits", "200000", STET_MEMORY="100M"):
         heaviest_formulas(Client(PORT + 2), 200_000)
 
-    with server(PORT + 3, STET_MEMORY="260M"):
+    with server(PORT + 3, STET_MEMORY="344M"):
         longest_lines(Client(PORT + 3))
 
 

@@ -12,6 +12,11 @@ def request(id, method, *params):
     return {"jsonrpc": "2.0", "id": id, "method": method, "params": [str(p) for p in params]}
 
 
+def packed(message):
+    """Returns its line, with no spaces."""
+    return json.dumps(message, separators=(",", ":")).encode() + b"\n"
+
+
 class Client:
     def __init__(self, port=PORT):
         self.socket = socket.create_connection(("127.0.0.1", port), timeout=120)

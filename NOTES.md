@@ -34,8 +34,8 @@
 - A client may reuse an id. Each of those calls is answered, and a cancel stops them all. Ids are compared as JSON text, so `1`, `1.0` and `"1"` differ.
 - A batch has at most 1,000 requests, and its replies keep their order. It's answered with one array, so it waits for its slowest call. Calls on other lines still pass it.
 - A connection may have 1,000 long calls waiting, or about 64 whole numbers or 32 fractions at the size limit, counting the larger of each call's operands and its answer. Replies that wait in a batch use up that room too, but not for the calls of their own batch.
-- The server lets in only as many connections as could all fill their room and read the longest line at once. That may be none. Any more get error -32000.
-- A line of over 256 KiB is read in turns, so other connections are served meanwhile. Its own connection waits for it, and so may other long lines.
+- The server lets in only as many connections as could all fill their room and read the longest line at once, in three quarters of its memory. That's one for each 344 MB at the default limit, and for each 88 MB at 100,000 digits, so it may be none. Any more get error -32000.
+- A line of over 256 KiB is read in turns, so other connections are served meanwhile. Its own connection waits for it, and so may other long lines. If reading it panics or runs out of memory, it gets one error -32603 with a null id.
 - A line may have 1 MiB plus four bytes for each digit of the size limit. A longer one, or one that isn't JSON, gets one error with a null id, even if it's a batch and only one call was to blame, and the connection carries on. Other calls are worked on while the rest of a long line arrives. Blank lines are ignored. A connection that begins as HTTP or TLS does is closed with no reply.
 - A client that closes only its sending side still gets its answers, even for a last line with no newline. If it disconnects, its work is dropped.
 - A client that reads nothing for 60 s while answers are waiting is disconnected, and loses those answers and its unfinished calls. Until it reads, its long calls are paused, and the server takes in at most another line's worth of bytes.

@@ -9,6 +9,8 @@ A JSON-RPC 2.0 server, over TCP, for exact arithmetic on big numbers. It estimat
 
 `--max-digits N` sets the size limit, from 1 to 10,000,000. The default is 1,000,000. There's no sign-in, so listen only where you trust the callers.
 
+At the default limit, the server lets in one connection for each 344 MB of memory, and none if it has less. A lower limit lets in more.
+
 Each message is one line of JSON, in both directions. To try it, in bash:
 
     exec 3<>/dev/tcp/127.0.0.1/9000

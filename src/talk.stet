@@ -1,8 +1,10 @@
 // Carries lines between each connection and its Session, and slices between that and its worker.
 import net
+import runtime
 import tasks
 import server/listener
 import ./actions
+import ./capacity { max_line_size }
 import ./estimates { MaxDigits }
 import ./messages
 import ./rpc
@@ -15,9 +17,6 @@ const idle_timeout = 60s
 // limit, one that's stuck writing would keep its place and its memory for good.
 const write_timeout = 60s
 
-// There's room for two fractions whose parts are all at the size limit.
-fn max_line_size(max_digits: MaxDigits) -> Size { 4 * max_digits + (1 << 20) }
-
 // All connections wait while a line of up to this size is read, which takes up to about 25 ms.
 const short_line_size = 256 << 10
 
@@ -27,13 +26,20 @@ pub fn serve(
   max_digits: MaxDigits,
   run_turn: concurrent fn([Slice]) -> List<Outcome>,
 ) -> Bool {
+  max_connections =
+    runtime.read(:memory_limit).map(memory => capacity.max_connections(memory, max_digits))
+  if max_connections == 0 {
+    Log.line("there's no memory for a connection, so add some or lower --max-digits")
+  }
+
   options = listener.Options {
+    max_connections,  // Without it, the listener lets in one or two however little memory there is.
     idle_timeout,
     write_timeout,
     shutdown_timeout: 4s,
     files_per_connection: 0,
-    // The input buffer takes up to three lines' worth as it grows, and a line is copied out of it.
-    memory_per_connection: session.max_held_size(max_digits) + 4 * max_line_size(max_digits),
+    // The listener fits these into half of the memory, and not three quarters.
+    memory_per_connection: capacity.memory_per_connection(max_digits) * 2 / 3,
   }
 
   listener.serve(

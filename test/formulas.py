@@ -222,7 +222,7 @@ def main():
     with server(PORT + 1, "--max-digits", "40"):
         drawn_formulas(Client(PORT + 1), 40)
 
-    with server(PORT + 2, "--max-digits", "200000", STET_MEMORY="100M"):
+    with server(PORT + 2, "--max-digits", "200000", STET_MEMORY="116M"):
         heaviest_formulas(Client(PORT + 2), 200_000)
 
     with server(PORT + 3, STET_MEMORY="344M"):

@@ -18,8 +18,8 @@ def packed(message):
 
 
 class Client:
-    def __init__(self, port=PORT):
-        self.socket = socket.create_connection(("127.0.0.1", port), timeout=120)
+    def __init__(self, port=PORT, address="127.0.0.1"):
+        self.socket = socket.create_connection(("127.0.0.1", port), 120, (address, 0))
         self.lines = self.socket.makefile("rb")
 
     def send(self, *messages):

@@ -7,6 +7,7 @@ import sys
 import time
 from collections import Counter
 from concurrent.futures import ThreadPoolExecutor
+from decimal import Decimal
 from fractions import Fraction
 from math import comb, factorial, prod
 
@@ -48,6 +49,9 @@ def value(operand):
 
 def uncanceled(operand, inner_sizes):
     """Returns the numerator and denominator if nothing canceled, and lists each call's larger."""
+    if isinstance(operand, str) and "/" not in operand:
+        below = 10 ** max(-Decimal(operand).as_tuple().exponent, 0) if value(operand) else 1
+        return int(abs(value(operand)) * below), below
     if not isinstance(operand, dict):
         top, _, bottom = str(operand).lstrip("-").partition("/")
         return int(top), int(bottom or 1)
@@ -79,7 +83,9 @@ def drawn_call(rng, levels, least):
         if levels > 0 and rng.random() < 0.55:
             return drawn_call(rng, levels - 1, least)
         top = rng.choice([rng.randint(least, 3), 10 ** rng.randint(1, 20) + rng.randint(-1, 1)])
-        return rng.choice([top, -top, f"{top}/{rng.choice([2, 7, 999, 1000])}"])
+        decimal = f"{rng.choice([top, -top])}" + rng.choice(["", ".5", ".010", ".999"])
+        decimal += rng.choice(["", "", "e3", "E-2", "e+01", "e-11"])
+        return rng.choice([top, -top, f"{top}/{rng.choice([2, 7, 999, 1000])}", decimal])
 
     method = rng.choice("add subtract multiply divide power factorial sum product close".split())
     match method:
@@ -105,7 +111,7 @@ def check_path(call, data):
 def drawn_formulas(client, limit):
     """Each is right and within the limit, or undefined, or has no digit to spare."""
     rng, counts = random.Random(0), Counter()
-    for _ in range(4000):
+    for _ in range(6000):
         least = rng.randint(0, 1)
         call, places = drawn_call(rng, 4, least), rng.randrange(limit)
         reply, as_decimal = ask(client, call), ask(client, f("root", call, 1, places))
@@ -145,6 +151,17 @@ def largest_formulas(client):
     for _ in range(100):
         deep_and_wide = f("sum", [1] * 999 + [deep_and_wide])
     assert ask(client, deep_and_wide)["result"] == "99901"
+
+
+def largest_decimals(client):
+    zeros = "0" * 999_999
+    assert client.call("add", "1e999999", "-0.1e1") == "9" * 999_999
+    assert client.call("multiply", "1e-999999", 3) == f"3/1{zeros}"
+    assert client.call("power", "0." + "7" * 3_999_998, 0) == "1"
+    assert ask(client, f("sum", [19.99] * 100_000))["result"] == "1999000"
+
+    answer = client.call("root", 2, 2, 999_999)["root"]
+    assert client.call("root", answer, 1, 999_999) == {"root": answer, "exact": True}
 
 
 def faster_than_one_at_a_time(client):
@@ -216,6 +233,7 @@ def main():
     with server(PORT):
         client = Client()
         largest_formulas(client)
+        largest_decimals(client)
         faster_than_one_at_a_time(client)
         quick_calls_during_a_long_line()
 

@@ -245,3 +245,63 @@ spec fn after_e(text: [u8]) -> [u8] { cut_at_e(text).1 else "0" }
 spec fn cut_at_e(text: [u8]) -> ([u8], [u8]?) {
   without_minus(text).cut(if without_minus(text).has('E') { 'E' } else { 'e' })
 }
+
+// A decimal is never rounded. Built up from its parts, and not taken apart as it is above, it has
+// the value (whole + places / 10^places.size) * 10^exponent.
+pub proof fn decimal_is_exact(
+  is_negative: Bool,
+  whole: [u8],
+  places: [u8],
+  e: u8,
+  written_exponent: [u8],
+) {
+  require is_numeral(whole), places.is_empty() or is_numeral(places)
+  require e == 'e' or e == 'E'
+  require written_exponent.is_empty() or parsed_int(written_exponent) is not none
+
+  spec mantissa = if places.is_empty() { whole } else { whole + "." + places }
+  spec unsigned = if written_exponent.is_empty() {
+    mantissa
+  } else {
+    mantissa + [e] + written_exponent
+  }
+
+  spec text = if is_negative { "-".bytes + unsigned } else { unsigned }
+  spec scale = power(10, places.size)
+  spec scaled = value_of_digits(whole, 10) * scale + value_of_digits(places, 10)
+  spec n = count(written_exponent)
+  claim is_decimal(text)
+  claim decimal_value(text).bottom > 0
+  claim decimal_value(text).top * scale * power(10, -n)
+    == signed(is_negative, scaled) * power(10, n) * decimal_value(text).bottom
+
+  prove without_minus(text) == unsigned
+  prove cut_at_e(text).0 == mantissa
+    and count(after_e(text)) == n
+    and parsed_int(after_e(text)) is not none
+  prove before_point(text) == whole and (after_point(text) else "") == places
+  digits_join(whole, places)
+  shifts_add(n, places.size)
+}
+
+proof fn digits_join(high: [u8], low: [u8]) {
+  decreases low.size
+  claim value_of_digits(high + low, 10)
+    == value_of_digits(high, 10) * power(10, low.size) + value_of_digits(low, 10)
+
+  if low.size > 0 { digits_join(high, low[..low.size - 1]) }
+}
+
+proof fn shifts_add(up: Int, down: Int) {
+  require down >= 0
+  claim power(10, up - down) * power(10, down) * power(10, -up)
+    == power(10, up) * power(10, down - up)
+
+  if up >= down {
+    big.exponents_add(10, up - down, down)
+  } else if up >= 0 {
+    big.exponents_add(10, up, down - up)
+  } else {
+    big.exponents_add(10, down, -up)
+  }
+}

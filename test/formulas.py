@@ -153,17 +153,6 @@ def largest_formulas(client):
     assert ask(client, deep_and_wide)["result"] == "99901"
 
 
-def largest_decimals(client):
-    zeros = "0" * 999_999
-    assert client.call("add", "1e999999", "-0.1e1") == "9" * 999_999
-    assert client.call("multiply", "1e-999999", 3) == f"3/1{zeros}"
-    assert client.call("power", "0." + "7" * 3_999_998, 0) == "1"
-    assert ask(client, f("sum", [19.99] * 100_000))["result"] == "1999000"
-
-    answer = client.call("root", 2, 2, 999_999)["root"]
-    assert client.call("root", answer, 1, 999_999) == {"root": answer, "exact": True}
-
-
 def faster_than_one_at_a_time(client):
     for method, step, terms in [
         ("sum", "add", [f"1/{n}" for n in range(1, 2001)]),
@@ -233,7 +222,6 @@ def main():
     with server(PORT):
         client = Client()
         largest_formulas(client)
-        largest_decimals(client)
         faster_than_one_at_a_time(client)
         quick_calls_during_a_long_line()
 

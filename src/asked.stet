@@ -301,7 +301,5 @@ proof fn shifts_add(up: Int, down: Int) {
     big.exponents_add(10, up - down, down)
   } else if up >= 0 {
     big.exponents_add(10, up, down - up)
-  } else {
-    big.exponents_add(10, down, -up)
   }
 }

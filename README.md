@@ -108,7 +108,7 @@ Only tested:
 - The order of what's sent: that a batch's replies keep their order, and that no progress notice follows its answer.
 - Everything that touches a socket or a thread: overtaking on a real connection, keeping connections apart, carrying a slice to the helper thread and back, reading a long line in turns, overlong lines, the time limits and shutdown.
 
-Drawn batches with every kind of bad call are compared with the replies that their calls get alone. test/run.py compares the built server's answers with Python's, for every method, at up to a million digits. Drawn formulas are compared with their calls made one at a time. Drawn decimals are compared with the fractions that they spell out, and test/decimals.py sends the largest. test/formulas.py compares formulas with Python's fractions, times a long sum and product against single calls, times quick calls while a 5 MB line is read, and sends the widest and deepest formulas under a memory limit. test/load.py fills every connection under a memory limit, has them all read the longest lines at once, and checks that waiting calls don't slow the reading of a line.
+Drawn batches with every kind of bad call are compared with the replies that their calls get alone. test/run.py compares the built server's answers with Python's, for every method, at up to a million digits. Drawn formulas are compared with their calls made one at a time. Drawn decimals are compared with the fractions that they spell out, and test/decimals.py sends the largest. test/formulas.py compares formulas with Python's fractions, times a long sum and product against single calls, and sends the widest and deepest formulas under a memory limit. test/long_line.py times quick calls while a 5 MB line is read. test/load.py fills every connection under a memory limit, has them all read the longest lines at once, and checks that waiting calls don't slow the reading of a line.
 
 Checked at run time:
 - A slice that panics or runs out of memory fails only its own call, with error -32603. A quick call isn't run in a slice, so a panic there would end its connection.

@@ -6,7 +6,6 @@ import re
 import sys
 import time
 from collections import Counter
-from concurrent.futures import ThreadPoolExecutor
 from decimal import Decimal
 from fractions import Fraction
 from math import comb, factorial, prod
@@ -194,36 +193,11 @@ def longest_lines(client):
     assert results[INVALID_PARAMS] == 1, results
 
 
-def quick_calls_during_a_long_line():
-    """The line takes about 0.5 s to read. The best of three allows for a busy machine."""
-    sender, other = Client(), Client()
-    line = packed([outer(1, f("sum", [1] * 100_000))] * 25)
-
-    def send_line():
-        started = time.monotonic()
-        sender.socket.sendall(line)
-        assert sender.call("add", 1, 2) == "3"
-        return time.monotonic() - started
-
-    shares = []
-    with ThreadPoolExecutor(1) as pool:
-        for _ in range(3):
-            reading, longest = pool.submit(send_line), 0
-            while not reading.done():
-                sent = time.monotonic()
-                assert other.call("add", 1, 2) == "3"
-                longest = max(longest, time.monotonic() - sent)
-            shares.append(longest / reading.result())
-            assert [reply["result"] for reply in sender.reply()] == ["100000"] * 25
-    assert min(shares) < 0.2, shares
-
-
 def main():
     with server(PORT):
         client = Client()
         largest_formulas(client)
         faster_than_one_at_a_time(client)
-        quick_calls_during_a_long_line()
 
     with server(PORT + 1, "--max-digits", "40"):
         drawn_formulas(Client(PORT + 1), 40)

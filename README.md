@@ -87,24 +87,27 @@ When an inner call is at fault, the error's `data` begins with the path to it, a
 
 ## What's proved, and what's tested
 
-The proofs start after a line has been parsed as JSON, and stop before a reply is written as JSON. They say nothing of a batch that's empty or too long, or of work that panics or never ends, and they rely on the claims of Stet's big-number library.
+The proofs start after a line has been parsed as JSON, and stop before a reply is written as JSON. They say nothing of a batch that's empty or too long, of work that panics or never ends, or of memory. A connection that runs out of memory is ended, and loses its answers. The proofs rely on the claims of Stet's big-number library.
 
 Proved:
-- **Exact digits.** An answer has exactly the characters that src/asked.stet and src/meaning.stet define for the params that the client wrote, however the work was cut into slices. That covers reading signs and digits, each arithmetic method, a negative exponent, reducing a fraction, a root and its `exact` flag, and printing. The answer has the id of the call that asked for it.
-- **A decimal is never rounded.** Every text of the form above is read as a decimal, with exactly the value of its digits, point and exponent, unless it stands for over 10^15 zeros. That one is refused as too large.
-- **A formula gives what its calls would.** The same holds for a whole formula, wherever it's paused, and its answer is the one that putting each inner result in lowest terms would give. If any part is undefined it gives no number, and once started it's called undefined only if a part is. One that's accepted has no inner `root`, and is within the limits on depth and operands.
-- **Valid calls are accepted.** A call with well-formed params and a defined result, within the limits on a formula and on a decimal's zeros, is refused only for a param or an inner call's member that's left over, by the size check, or as busy, and one that's estimated at up to 0.1 ms is never refused as busy. Finding what's left over is only tested, and so is that a longer call is refused as busy only when the room has run out.
-- **The size check comes first.** It refuses a plain call exactly when its estimate is over the limit, or that of an intermediate number is over four times the limit. It refuses a formula then too. No work is done on a call that hasn't passed it. The estimates themselves are only tested, and so is holding each inner result to four times the limit.
-- **A bad call spoils no others.** What to do about each message of a batch is decided from that message alone. In a line with no valid `cancel`, each bad call gets its error, each good one is answered, started or told that there's no room, and earlier calls are left as they were.
-- **One answer for each call.** Under each id, the answers given and the calls still being worked on add up to the calls received. Once no work is left, no batch is still waiting, and each answer is handed over for sending exactly once.
-- **Canceling** an id stops the calls with that id, answers each of them as canceled, and leaves the other waiting calls as they were. That holds for the calls from earlier lines, wherever in a line the cancel is. Canceling a call in the cancel's own batch, and the `true` or `false` that's sent back, are only tested.
-- **Short calls go first.** A call that's estimated at up to 0.1 ms is worked out as it's received. Three turns of four go to the calls with the least cost left, and the oldest call gets one of any four turns in a row. Calls share a turn only if they have 5 ms of estimated work or less between them. The threshold of 1 ms for a call on its own line, working out the cost that's left, and that a turn takes as many short calls as fit, are only tested.
+- **Exact digits.** Every digit of an answer is right for the params that the client wrote, however often the work was paused. That covers reading the operands, each method, lowest terms, a root's `exact` flag, and printing. The answer has the id of the call that asked for it. src/asked.stet and src/meaning.stet define what's right.
+- **A decimal is never rounded.** It's read with exactly the value of its digits, point and exponent, or refused if it stands for over 10^15 zeros. Its call still has to pass the size check.
+- **A formula gives what its calls would,** made one at a time with no size limit. If any part is undefined it gives no number, and once started it's called undefined only if a part is. One that's accepted has no inner `root`, and is within the limits on depth and operands.
+- **Valid calls are accepted.** A well-formed call with a defined result, within the limits on a formula, can be refused only for its size, as busy (error -32001), or for an extra param or member. One that's estimated at up to 0.1 ms is never refused as busy.
+- **The size check comes first.** No work is done on a call whose result is estimated over the limit, or whose last intermediate number is estimated over four times the limit. The check refuses no other plain call. The estimates aren't proved, and they assume that nothing cancels. So a call with a short answer can be refused, as a `sum` of 62,500 copies of `0.3333333333333333` is.
+- **A bad call spoils no others.** Each message of a batch is judged alone. In a line with no valid `cancel`, each bad call gets an error, each good one is answered, started or refused as busy, and earlier calls are left as they were. The line has to be JSON, though: one bare `NaN` fails all of it.
+- **One answer for each call.** Each call with an id is either still being worked on or has exactly one answer. Once a connection has no work left, each of its answers has been handed over for sending, once.
+- **Canceling** an id stops the calls from earlier lines that have that id, answers each of them as canceled, and leaves the other waiting calls as they were.
+- **Short calls go first,** within a connection. A call that's estimated at up to 0.1 ms is worked out as it's received. Among the calls that wait, three turns of every four go to those with the least work left, and the fourth goes to the oldest. Calls share a turn only if they have 5 ms of estimated work or less between them.
 
 Only tested:
-- That a JSON number's characters are kept as they're written. Finding a request's id, method and params, reading a cancel's target, and writing replies as JSON.
+- Reading and writing JSON: that a number's characters are kept as they're written, that the deepest formula is read in full, and finding a request's id, method and params, any extra ones, and a cancel's target.
+- Which error code a bad call gets, and the path in its error.
+- The estimates: that no answer is larger than its estimate, which is tried up to the highest size limit, that each of a formula's inner results is held to four times the limit, and that the estimated work, and how much of it is left, are about right.
+- That a call on its own line is answered at once if it's estimated at up to 1 ms, and that a turn takes as many short calls as fit.
+- The memory that a formula or a connection takes, and that a call is refused as busy only when its connection's room has run out.
+- Canceling a call in the cancel's own batch, and the `true` or `false` that a cancel sends back.
 - That the work finishes without a panic.
-- The path in an error, that the deepest formula's JSON is read in full, and the memory that a formula or a connection takes.
-- That no answer is larger than its estimate, which is tried up to the highest size limit, and that the estimated costs are about right.
 - The order of what's sent: that a batch's replies keep their order, and that no progress notice follows its answer.
 - Everything that touches a socket or a thread: overtaking on a real connection, keeping connections apart, carrying a slice to the helper thread and back, reading a long line in turns, overlong lines, the time limits and shutdown.
 

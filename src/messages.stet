@@ -23,6 +23,8 @@ pub fn Reply.id(self) -> Str {
 
 // About how many bytes it takes up.
 pub fn Reply.size(self) -> Size {
+  claim result >= 100
+
   contents = match self {
     :solved(solved) => match solved.finding {
       :answer(answer) => answer.digits.size

@@ -11,6 +11,10 @@ type Slot = waiting | skipped | filled(Reply)
 type Batch { slots: List<Slot>, unsettled: Size, held_size: Size = 0 }
   claim @unsettled == @slots.count(slot => slot is :waiting)
 
+  // A slot takes about 100 bytes, whatever is in it. One that no job is going to fill is charged
+  // here, so a waiting batch can't hold memory that its connection's room doesn't count.
+  claim @held_size >= 100 * (@slots.size - @unsettled)
+
 pub type Outbox {
   ready: List<Message> = [],
   batches: Map<Int, Batch> = Map(),

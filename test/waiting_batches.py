@@ -1,5 +1,6 @@
 #!/usr/bin/env python3
 """Checks that the built server has the memory for the batches that it keeps waiting."""
+import random
 import sys
 from concurrent.futures import ThreadPoolExecutor
 from math import isqrt
@@ -25,15 +26,18 @@ def is_busy(reply):
     return reply.get("error", {}).get("code") == BUSY
 
 
+def fraction(*powers):
+    return {**request(1, "divide"), "params": [{"method": "power", "params": p} for p in powers]}
+
+
 def notifications_beside_a_fraction():
-    powers = [{"method": "power", "params": params} for params in ([3, 15_000], [2, 24_000])]
-    line = packed([{**request(1, "divide"), "params": powers}] + [NOTIFICATION] * 999)
-    fraction = f"{3**15_000}/{2**24_000}"
+    line = packed([fraction([3, 15_000], [2, 24_000])] + [NOTIFICATION] * 999)
+    right = f"{3**15_000}/{2**24_000}"
 
     with server(PORT, "--max-digits", "100000", STET_MEMORY="88M"):
         client = Client()
         for [reply] in exchange(client, [line] * 1000):
-            assert reply["id"] == 1 and (is_busy(reply) or reply["result"] == fraction)
+            assert reply["id"] == 1 and (is_busy(reply) or reply["result"] == right)
         assert client.call("add", 1, 2) == "3"
 
 
@@ -55,5 +59,27 @@ def notifications_and_then_the_longest_lines():
             assert is_busy(reply) or reply["result"] == {"short": short, "wide": "100000"}[reply["id"]]
 
 
+# The kinds of message that a batch can hold beside its long call.
+NOTIFICATIONS = [NOTIFICATION, {"jsonrpc": "2.0", "method": "cancel", "params": ["nothing"]}]
+QUICK_CALLS = [request(2, "add", 1, 2), request(2, "power", 10, 50), request(2, "cancel", "nothing")]
+BAD_CALLS = [request(2, "factorial", 10**15), {**request(2, "add"), "params": [1, {"method": "f"}]}]
+
+
+def any_mix_and_then_the_longest_lines(mix):
+    """With the least memory that lets it in, a connection fills its room, and then reads on."""
+    lines = [packed([fraction([3, 15_000], [2, 24_000])] + mix)] * 600 + [packed(WIDE_BATCH[:7])] * 2
+    lines += [packed([{**request("stop", "cancel"), "params": [1]}])]
+
+    with server(PORT, "--max-digits", "100000", STET_MEMORY="88M"):
+        answers = exchange(Client(), lines)
+
+    assert [answer for answer in answers if not isinstance(answer, list)] == []
+    ids = [1] + [message["id"] for message in mix if "id" in message]
+    assert sum([reply["id"] for reply in answer] == ids for answer in answers) == 600
+    assert sum(len(answer) == 7 and answer[0]["id"] == "wide" for answer in answers) == 2
+
+
 notifications_beside_a_fraction()
 notifications_and_then_the_longest_lines()
+for kinds in NOTIFICATIONS, BAD_CALLS, NOTIFICATIONS + QUICK_CALLS + BAD_CALLS:
+    any_mix_and_then_the_longest_lines(random.Random(0).choices(kinds, k=999))

@@ -14,7 +14,7 @@
 8. A formula that's estimated over the size limit is refused before any part of it is worked on. One that has started is never refused for its size.
 9. No formula, however deep, wide or bad, spoils another call or ends its connection.
 10. A decimal stands for exactly the number that's written. It's never rounded, even when it's sent as a JSON number.
-11. The server has the memory for each connection that it lets in.
+11. The server has the memory for each connection that it lets in, whatever mix of calls and notifications is waiting.
 
 ## Other rules
 - The size limit is 1,000,000 digits unless the operator sets another. It applies to a numerator and a denominator separately, and to a root's digits on both sides of its point.
@@ -33,7 +33,7 @@
 - Arithmetic that's sent as a notification isn't done. A `cancel` that's sent as one is.
 - A client may reuse an id. Each of those calls is answered, and a cancel stops them all. Ids are compared as JSON text, so `1`, `1.0` and `"1"` differ.
 - A batch has at most 1,000 requests, and its replies keep their order. It's answered with one array, so it waits for its slowest call. Calls on other lines still pass it.
-- A connection may have 1,000 long calls waiting, or about 64 whole numbers or 32 fractions at the size limit, counting the larger of each call's operands and its answer. Replies that wait in a batch use up that room too, but not for the calls of their own batch.
+- A connection may have 1,000 long calls waiting, or about 64 whole numbers or 32 fractions at the size limit, counting the larger of each call's operands and its answer. Replies that wait in a batch use up that room too, but not for the calls of their own batch. A notification takes none.
 - The server lets in only as many connections as could all fill their room and read the longest line at once, in three quarters of its memory. That's one for each 344 MB at the default limit, and for each 88 MB at 100,000 digits, so it may be none. Any more get error -32000.
 - A line of over 256 KiB is read in turns, so other connections are served meanwhile. Its own connection waits for it, and so may other long lines. If reading it panics or runs out of memory, it gets one error -32603 with a null id.
 - A line may have 1 MiB plus four bytes for each digit of the size limit. A longer one, or one that isn't JSON, gets one error with a null id, even if it's a batch and only one call was to blame, and the connection carries on. Other calls are worked on while the rest of a long line arrives. Blank lines are ignored. A connection that begins as HTTP or TLS does is closed with no reply.

@@ -30,6 +30,12 @@ pub spec fn Action.id(self) -> rpc.Id? {
   }
 }
 
+pub fn Action.is_answered(self) -> Bool {
+  claim result == (@id() is not none)
+
+  self is not :ignore | :cancel(none, _)
+}
+
 pub type Line = single(Action) | batch(List<Action>)
 
 pub spec fn Line.actions(self) -> [Action] {

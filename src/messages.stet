@@ -28,10 +28,10 @@ pub fn Reply.size(self) -> Size {
   contents = match self {
     :solved(solved) => match solved.finding {
       :answer(answer) => answer.digits.size
-      :undefined(error) => error.path.size
+      :undefined(error) => error.detail.size + error.path.size
     }
     :has_stopped_any(_, _) => 0
-    :error(_, error) => error.path.size
+    :error(_, error) => error.detail.size + error.path.size
   }
 
   100 + @id().size + contents

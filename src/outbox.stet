@@ -5,7 +5,8 @@ import ./rpc
 // Where the reply to a request goes.
 pub type Place = own_line | in_batch(batch: Int, position: Size)
 
-type Slot = waiting | skipped | filled(Reply)
+// A notification has no slot, so it takes no memory while its batch waits.
+type Slot = waiting | filled(Reply)
 
 // A batch is ready when none of its slots is `unsettled`.
 type Batch { slots: List<Slot>, unsettled: Size, held_size: Size = 0 }
@@ -53,9 +54,9 @@ pub fn Outbox.new() -> Outbox {
   Outbox {}
 }
 
-// Returns the batch's number.
+// Returns the batch's number. `size` is how many replies it will have, and one with none isn't
+// sent.
 pub fn Outbox.open_batch(edit self, size: Size) -> Int {
-  require size > 0
   claim @posted == old @posted
   claim every place: Place {
     if place is :in_batch(number, position) and number == result {
@@ -66,33 +67,36 @@ pub fn Outbox.open_batch(edit self, size: Size) -> Int {
   }
 
   @last_number += 1
-  @batches[@last_number] = Batch { slots: List.filled(size, :waiting), unsettled: size }
+  if size > 0 {
+    @batches[@last_number] = Batch { slots: List.filled(size, :waiting), unsettled: size }
+  }
+
   @last_number
 }
 
-// Every request ends here exactly once. `reply` is none for a notification.
-pub fn Outbox.settle(edit self, place: Place, take reply: Reply?) {
+// Every request that has an id ends here exactly once.
+pub fn Outbox.settle(edit self, place: Place, take reply: Reply) {
   proved require place is :own_line or @awaits(place)
-  claim @posted == if old reply is some(given) { old @posted + [given] } else { old @posted }
+  claim @posted == old @posted + [old reply]
   claim every other: Place {
     @awaits(other) == ((old self).awaits(other) and other != place)
   }
 
-  @posted = proof_only(if reply is some(given) { @posted + [given] } else { @posted })
-  :in_batch(number, position) = place else return @ready.push(:single(reply else return))
+  @posted = proof_only(@posted + [reply])
+  :in_batch(number, position) = place else return @ready.push(:single(reply))
   edit batch = @batches.get(number) else panic("a batch is kept until it's settled")
   batch.fill(position, reply)
   if batch.unsettled > 0 { return }
 
   replies = (@batches.swap_remove(number) else panic("it was just found")).into_replies()
-  if not replies.is_empty() { @ready.push(:batch(replies)) }
+  @ready.push(:batch(replies))
 }
 
-fn Batch.fill(edit self, position: Size, take reply: Reply?) {
+fn Batch.fill(edit self, position: Size, take reply: Reply) {
   proved require @slots.get(position) is some(:waiting)
 
-  @held_size += reply?.size() else 0
-  @slots[position] = if take reply is some(given) { :filled(given) } else { :skipped }
+  @held_size += reply.size()
+  @slots[position] = :filled(reply)
   @unsettled -= 1
 }
 

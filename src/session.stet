@@ -210,28 +210,34 @@ fn Session.act_on_batch(edit self, take batch: List<Action>) {
 
   claim @has_obeyed_cancels(old batch, old self)
 
-  number = @outbox.open_batch(batch.size)
-  for position, action in take batch {
-    invariant @has_obeyed_cancels((old batch)[..position], old self)
+  size = batch.count(action => action.is_answered())
+  number = @outbox.open_batch(size)
+  var position: Size = 0
+  for done, action in take batch {
+    invariant position == (old batch)[..done].count(earlier => earlier.is_answered())
+    invariant @has_obeyed_cancels((old batch)[..done], old self)
     invariant every place: Place {
       @is_vacant(place)
         == ((old self).is_vacant(place)
-          or (place is :in_batch(own, at) and own == number and position <= at < (old batch).size))
+          or (place is :in_batch(own, at) and own == number and position <= at < size))
     }
 
-    @act(action, :in_batch(number, position))
+    place = Place.in_batch(number, position)
+    if action.is_answered() { position += 1 }
+    @act(action, place)
   }
 }
 
-// Either settles the message or makes it a job.
+// Either settles the message or makes it a job. A notification leaves `place` for the next message.
 fn Session.act(edit self, take action: Action, place: Place) {
-  proved require place is :own_line or @is_vacant(place)
+  proved require place is :own_line or @is_vacant(place) or action.id() is none
   claim every id: rpc.Id {
     @calls_with(id) == (old self).calls_with(id) + Int((old action).id() == id)
   }
 
   claim every other: Place {
-    @is_vacant(other) == ((old self).is_vacant(other) and other != place)
+    @is_vacant(other)
+      == ((old self).is_vacant(other) and (other != place or (old action).id() is none))
   }
 
   claim if old action is not :cancel(_, _) {
@@ -245,14 +251,11 @@ fn Session.act(edit self, take action: Action, place: Place) {
   claim @has_obeyed_cancels([old action], old self)
 
   match take action {
-    :ignore => @outbox.settle(place, none)
+    :ignore => {}
     :refuse(id, error) => @outbox.settle(place, :error(id, error))
     :cancel(id, target) => {
       has_stopped_any = @cancel(target)
-      @outbox.settle(
-        place,
-        if id is some(given) { :has_stopped_any(given, has_stopped_any) } else { none },
-      )
+      @outbox.settle(place, :has_stopped_any(id else return, has_stopped_any))
     }
     :calculate(calculation) => @start(calculation, place)
   }

@@ -120,6 +120,15 @@ test "a batch gets one array, with nothing for its notifications" {
   expect replies("[1, []]") == ["[null error -32600, null error -32600]"]
 }
 
+test "a cancel with no id acts in its place in a batch, and is left out of the array" {
+  cancel = `{"jsonrpc":"2.0","method":"cancel","params":[1]}`
+  expect replies(batch([cancel, long_call(1), cancel, short_call(1)]))
+    == ["[1 error 3, 1 = 15000 digits]"]
+
+  var session = session_with([long_call(1), batch([cancel])])
+  expect session.said() == ["1 error 3"] and session.outbox.is_empty()
+}
+
 test "a batch has 1 to 1000 requests" {
   expect replies("[]") == ["null error -32600"]
   expect replies(batch(List.filled(1000, request(1, "add", "[1, 2]"))))[0].count(`"3"`) == 1000
@@ -556,6 +565,16 @@ test "a job's id uses up room too, and so does an answer that waits in a batch" 
   session.receive(line)
   session.receive(line)
   expect session.said().last()?.contains("1 error -32001") == true
+}
+
+test "a waiting batch is charged for the text of its errors, and not for its notifications" {
+  notification = `{"jsonrpc":"2.0","method":"add","params":[1,2]}`
+  bad = request(2, "add", "[1, {f("unknown", [])}]")
+  silent = session_with([batch([short_call(1)] + List.filled(999, notification))])
+  expect silent.outbox.size_held_outside(:own_line) == 0
+
+  with_error = session_with([batch([short_call(1), bad])])
+  expect with_error.outbox.size_held_outside(:own_line) >= full_replies(bad)[0].size
 }
 
 test "a bad call's reply doesn't take the room that a good call in its batch needs" {

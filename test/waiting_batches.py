@@ -2,6 +2,7 @@
 """Checks that the built server has the memory for the batches that it keeps waiting."""
 import random
 import sys
+from collections import Counter
 from concurrent.futures import ThreadPoolExecutor
 from math import isqrt
 
@@ -51,24 +52,24 @@ def notifications_and_then_the_longest_lines():
         answers = exchange(Client(), lines)
 
     replies = [reply for one in answers for reply in (one if isinstance(one, list) else [one])]
-    assert sorted(reply["id"] for reply in replies) == ["long"] * 2 + ["short"] * 950 + ["wide"] * 125
-    for reply in replies:
+    assert Counter(reply["id"] for reply in replies) == {"long": 2, "short": 950, "wide": 125}
+    for reply in [reply for reply in replies if not is_busy(reply)]:
         if reply["id"] == "long":
-            assert is_busy(reply) or len(reply["result"]["root"]) == 1_000_001
+            assert len(reply["result"]["root"]) == 1_000_001
         else:
-            assert is_busy(reply) or reply["result"] == {"short": short, "wide": "100000"}[reply["id"]]
+            assert reply["result"] == (short if reply["id"] == "short" else "100000")
 
 
 # The kinds of message that a batch can hold beside its long call.
 NOTIFICATIONS = [NOTIFICATION, {"jsonrpc": "2.0", "method": "cancel", "params": ["nothing"]}]
-QUICK_CALLS = [request(2, "add", 1, 2), request(2, "power", 10, 50), request(2, "cancel", "nothing")]
+QUICK_CALLS = [request(2, "add", 1, 2), request(2, "power", 10, 50), request(2, "cancel", "none")]
 BAD_CALLS = [request(2, "factorial", 10**15), {**request(2, "add"), "params": [1, {"method": "f"}]}]
 
 
 def any_mix_and_then_the_longest_lines(mix):
     """With the least memory that lets it in, a connection fills its room, and then reads on."""
-    lines = [packed([fraction([3, 15_000], [2, 24_000])] + mix)] * 600 + [packed(WIDE_BATCH[:7])] * 2
-    lines += [packed([{**request("stop", "cancel"), "params": [1]}])]
+    lines = [packed([fraction([3, 15_000], [2, 24_000])] + mix)] * 600
+    lines += [packed(WIDE_BATCH[:7])] * 2 + [packed([{**request("stop", "cancel"), "params": [1]}])]
 
     with server(PORT, "--max-digits", "100000", STET_MEMORY="88M"):
         answers = exchange(Client(), lines)

@@ -1,4 +1,5 @@
 """Starts the built server and talks to it, for the scripts beside this file."""
+import fcntl
 import json
 import os
 import socket
@@ -43,7 +44,14 @@ class Client:
 
 
 @contextmanager
-def server(port, *options, **env):
+def server(port, *options, is_timed=False, **env):
+    """The scripts run side by side, so a server that's timed waits until it's the only one."""
+    with open(__file__) as lock:
+        fcntl.flock(lock, fcntl.LOCK_EX if is_timed else fcntl.LOCK_SH)
+        yield from running(port, options, env)
+
+
+def running(port, options, env):
     command = [os.environ["PROGRAM"], "--listen", f"127.0.0.1:{port}", *options]
     process = subprocess.Popen(command, stdout=subprocess.PIPE, env={**os.environ, **env})
     try:

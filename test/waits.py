@@ -1,6 +1,7 @@
 #!/usr/bin/env python3
 """Times quick calls while the built server takes in other connections' lines."""
 import multiprocessing
+import threading
 import time
 from concurrent.futures import ThreadPoolExecutor
 from contextlib import contextmanager
@@ -49,9 +50,11 @@ def timing(message=ADD, result="3"):
 
 def send_from_all(clients, message, copies=1):
     """Sends from each of them at once, and returns all of the replies."""
-    lines = packed(message) * copies
+    lines, all_ready = packed(message) * copies, threading.Barrier(len(clients))
 
     def exchange(client):
+        assert client.call("add", 1, 2) == "3"
+        all_ready.wait()
         client.socket.sendall(lines)
         return [client.reply() for _ in range(copies)]
 
@@ -68,4 +71,31 @@ def forty_formulas_and_forty_batches():
             assert [result["root"][:12] for result in results(reply)] == ["1.0040741237"] * 1000
 
 
+# Each way that a line can take time, with how many copies of it a connection sends in a row.
+LOADS = {
+    "short formulas": (ones(5000), 3),
+    "wide formulas": (ones(60_000), 1),
+    "lines that are read in turns": ([ones(1000)] * 140, 1),
+    "the slowest quick calls": (request(1, "power", "7/3", 3000), 20),
+    "batches of quick calls": ([request(1, "root", 2, 3, 200)] * 1000, 1),
+    "long batches of quick calls": ([request("i" * 300, "root", 2, 3, 200)] * 1000, 1),
+    "batches of bad calls": ([7] * 1000, 5),
+    "batches of cancels": ([request("a", "factorial", 2000), request(2, "cancel", "a")] * 500, 1),
+}
+
+
+def quick_calls_of_any_size_under(name):
+    message, copies = LOADS[name]
+    print(name, flush=True)
+    with (
+        server(PORT, "--max-digits", "20000", is_timed=True, STET_MEMORY="16G"),
+        timing(),
+        timing([ADD] * 100),
+        timing(request(1, "subtract", "9" * 3000, "9" * 3000), "0"),
+    ):
+        send_from_all([Client() for _ in range(60)], message, copies)
+
+
 forty_formulas_and_forty_batches()
+for name in LOADS:
+    quick_calls_of_any_size_under(name)

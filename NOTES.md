@@ -15,6 +15,7 @@
 9. No formula, however deep, wide or bad, spoils another call or ends its connection.
 10. A decimal stands for exactly the number that's written. It's never rounded, even when it's sent as a JSON number.
 11. The server has the memory for each connection that it lets in, whatever mix of calls and notifications is waiting.
+12. A quick call waits about 0.1 s at most for other connections' lines.
 
 ## Other rules
 - The size limit is 1,000,000 digits unless the operator sets another. It applies to a numerator and a denominator separately, and to a root's digits on both sides of its point.
@@ -35,6 +36,7 @@
 - A batch has at most 1,000 requests, and its replies keep their order. It's answered with one array, so it waits for its slowest call. Calls on other lines still pass it.
 - A connection may have 1,000 long calls waiting, or about 64 whole numbers or 32 fractions at the size limit, counting the larger of each call's operands and its answer. Replies that wait in a batch use up that room too, but not for the calls of their own batch. A notification takes none.
 - The server lets in only as many connections as could all fill their room and read the longest line at once, in three quarters of its memory. That's one for each 344 MB at the default limit, and for each 88 MB at 100,000 digits, so it may be none. Any more get error -32000.
+- Connections take turns at having their lines read and their quick calls worked out. Three turns of every four go to the least work, and the fourth to the longest wait. A turn is about 5 ms, or the reading of one line of up to 256 KiB.
 - A line of over 256 KiB is read in turns, so other connections are served meanwhile. Its own connection waits for it, and so may other long lines. If reading it panics or runs out of memory, it gets one error -32603 with a null id.
 - A line may have 1 MiB plus four bytes for each digit of the size limit. A longer one, or one that isn't JSON, gets one error with a null id, even if it's a batch and only one call was to blame, and the connection carries on. Other calls are worked on while the rest of a long line arrives. Blank lines are ignored. A connection that begins as HTTP or TLS does is closed with no reply.
 - A client that closes only its sending side still gets its answers, even for a last line with no newline. If it disconnects, its work is dropped.
@@ -49,7 +51,7 @@
 - A root is sized by its radicand's value, however long that fraction is. Where a difference cancels in about its first 12 digits, the estimate can be far too high.
 - A percent is of the whole estimate, so a formula in which much cancels is answered well before its notices near 100.
 - A formula takes room for its digits, for the inner results that it holds at once, and for each operand: 16 bytes for a short one, and 128 for a long one or an inner call. One that needs more than all of the room is let in when the connection has no other long call.
-- A formula is read and estimated as its line arrives. That takes about 25 ms for 100,000 operands, and about 0.5 s for a batch that fills the longest line at the default limit. A quick call on another connection waits for at most about 0.1 s of that.
+- A formula is read and estimated as its line arrives. That takes about 25 ms for 100,000 operands, and about 0.5 s for a batch that fills the longest line at the default limit.
 - An undefined part is error 1 even where the rest makes it needless. It may only be found after some work, and some progress notices.
 - An error's path leads to the innermost call that's at fault: for a zero divisor that's the `divide`, and for too many operands it's the call whose operand was one too many. A fault of the outer call has no path.
 - A name that's repeated anywhere in a request is error -32600, with no path, even inside an inner call.

@@ -1,5 +1,5 @@
 // Formulas as a client sees them.
-import ./outcomes { outcome, output, output_for }
+import ./outcomes { outcome, output, output_for, receive }
 import ./session
 import ./wire { all_summaries, batch, f, list, outer, request, summaries }
 
@@ -185,8 +185,8 @@ fn choose_half() -> Text {
 test "a quick call passes a long formula, which has its own progress and one answer" {
   set_time_limit(120s)
   var client = session.new(1_000_000)
-  client.receive(outer(1, choose_half()))
-  client.receive(request(2, "add", "[1, 2]"))
+  receive(edit client, outer(1, choose_half()))
+  receive(edit client, request(2, "add", "[1, 2]"))
 
   lines = output(client)
   expect all_summaries(lines)[0] == `2 = "3"`
@@ -204,27 +204,27 @@ test "progress covers the whole of a formula, and doesn't start again for each p
 
 test "a cancel stops the whole of a formula, whenever it comes" {
   var client = session.new(1_000_000)
-  client.receive(outer(1, choose_half()))
+  receive(edit client, outer(1, choose_half()))
   for _ in 0..each(0, 1, 3) {
     for slice in client.next_slices() { client.finish_slice(slice.run()) }
   }
 
-  client.receive(request(2, "cancel", "[1]"))
+  receive(edit client, request(2, "cancel", "[1]"))
   expect not client.has_jobs()
   expect summaries(output(client)) == ["1 error 3", "2 = true"]
 }
 
 test "a formula of many tiny terms is a long call, which a shorter one passes" {
   var client = session.new(1_000_000)
-  client.receive(outer(1, ones(20_000)))
-  client.receive(outer(2, ones(2000)))
-  client.receive(outer(3, ones(20)))
+  receive(edit client, outer(1, ones(20_000)))
+  receive(edit client, outer(2, ones(2000)))
+  receive(edit client, outer(3, ones(20)))
   expect summaries(output(client)) == [`3 = "20"`, `2 = "2000"`, `1 = "20000"`]
 }
 
 test "a formula that's over the limit is refused before any part of it is worked on" {
   var client = session.new(1_000_000)
-  client.receive(outer(1, sum([factorial(200_000), power(factorial(200_000), 2)])))
+  receive(edit client, outer(1, sum([factorial(200_000), power(factorial(200_000), 2)])))
   expect not client.has_jobs()
   expect summaries(output(client)) == ["1 error 2"]
 }

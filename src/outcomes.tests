@@ -1,9 +1,14 @@
 // Helpers that take a line through a session, for the other tests.
 import json
+import ./actions
 import ./estimates { MaxDigits }
 import ./messages
 import ./session { Session }
 import ./wire { outer }
+
+pub fn receive(edit client: Session, line: [u8]) {
+  client.act_on(actions.read_line(line, client.max_digits))
+}
 
 // Does all of the session's work, and returns what it says.
 pub fn output(take client: Session) -> Text {
@@ -18,7 +23,7 @@ pub fn output(take client: Session) -> Text {
 
 pub fn output_for(line: Str, max_digits: MaxDigits = 1_000_000) -> Text {
   var client = session.new(max_digits)
-  client.receive(line)
+  receive(edit client, line)
   output(client)
 }
 

@@ -24,10 +24,8 @@ const progress_step = 5
 // Bounds a connection's memory. It's enough for about 32 fractions at the size limit.
 pub fn max_held_size(max_digits: MaxDigits) -> Int { 64 * max_digits + (4 << 20) }
 
-// The most that a call may cost and still be answered as it's received. That holds up every
-// connection, so it's less in a batch, which is received all at once.
 fn max_quick_cost(place: Place) -> Cost {
-  if place is :own_line { 1e6 } else { 100e3 }
+  if place is :own_line { actions.max_quick_cost_alone } else { actions.max_quick_cost_in_batch }
 }
 
 // `number` is the server's own name for a job, since a client may use an id twice.
@@ -62,7 +60,7 @@ pub type Session {
   }
 
   // Apart from new calls, a job ends only by being answered, and nothing else is answered.
-  claim every pub method except [receive, reject_line, act_on] {
+  claim every pub method except [reject_line, act_on] {
     every id: rpc.Id { @calls_with(id) == (old self).calls_with(id) }
   }
 
@@ -152,23 +150,6 @@ pub fn Session.has_jobs(self) -> Bool { not @jobs.is_empty() }
 
 // Requests
 
-pub fn Session.receive(edit self, line: [u8]) {
-  spec asked = actions.read_line(line, old @max_digits).actions()
-  claim every id: rpc.Id {
-    @calls_with(id) == (old self).calls_with(id) + asked.count(action => action.id() == id)
-  }
-
-  // Only a cancel touches other calls. However many of the messages are bad, each good one is
-  // served.
-  claim if every action in asked { action is not :cancel(_, _) } {
-    @only_adds_to(old self) and every action in asked { @has_served(action, old self) }
-  }
-
-  claim @has_obeyed_cancels(asked, old self)
-
-  @act_on(actions.read_line(line, @max_digits))
-}
-
 // Answers a line that was too long to read.
 pub fn Session.reject_line(edit self, error: rpc.Error) {
   claim every id: rpc.Id {
@@ -178,13 +159,14 @@ pub fn Session.reject_line(edit self, error: rpc.Error) {
   @act_on(actions.unreadable(error))
 }
 
-// The same as `receive`, for a line that's already been read.
 pub fn Session.act_on(edit self, take line: Line) {
   spec asked = (old line).actions()
   claim every id: rpc.Id {
     @calls_with(id) == (old self).calls_with(id) + asked.count(action => action.id() == id)
   }
 
+  // Only a cancel touches other calls. However many of the messages are bad, each good one is
+  // served.
   claim if every action in asked { action is not :cancel(_, _) } {
     @only_adds_to(old self) and every action in asked { @has_served(action, old self) }
   }

@@ -2,6 +2,8 @@ import json
 import ./examples { random_digits }
 import ./wire { all_summaries, batch, f, list, request, summaries }
 
+fn Session.receive(edit self, line: [u8]) { @act_on(actions.read_line(line, @max_digits)) }
+
 fn session_with(lines: [Text]) -> Session {
   var session = new(1_000_000)
   for line in lines { session.receive(line) }
@@ -242,6 +244,23 @@ test "every kind of bad call leaves the good calls around it alone, though they 
   bad = each(Sample.all.filter(sample => sample.code is not none))
   good = Sample.all.filter(sample => sample.code is none).map(sample => sample.written(1))
   check_batch(good + [bad.written(1)] + good)
+}
+
+test "a batch's quick calls can be worked out a few at a time, and its replies are the same" {
+  line = batch(Sample.all.map(sample => sample.written(1)))
+  var asked = actions.read_line(line, 1_000_000), turns = 0
+  while asked.quick_cost_left() > 0 {
+    asked.work_on_quick_calls(1)
+    turns += 1
+  }
+
+  var session = new(1_000_000)
+  session.act_on(asked)
+  session.run_slices()
+  expect session.said() == replies(line)
+
+  // Those are the first two samples, `formula`, `decimals` and `zero_worked_out`.
+  expect turns == 5
 }
 
 test "a count has to be a whole number in its range" {

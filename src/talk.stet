@@ -3,9 +3,10 @@ import net
 import runtime
 import tasks
 import server/listener
-import ./actions
 import ./capacity { max_line_size }
 import ./estimates { MaxDigits }
+import ./intake
+import ./intake_queue { Intake }
 import ./messages
 import ./rpc
 import ./session { Outcome, Session, Slice }
@@ -16,9 +17,6 @@ const idle_timeout = 60s
 // A client that reads nothing for this long while answers are waiting is disconnected. Without the
 // limit, one that's stuck writing would keep its place and its memory for good.
 const write_timeout = 60s
-
-// All connections wait while a line of up to this size is read, which takes up to about 25 ms.
-const short_line_size = 256 << 10
 
 // Returns false if it couldn't listen. `run_turn` is a parameter so that a test can make it slow.
 pub fn serve(
@@ -42,24 +40,27 @@ pub fn serve(
     memory_per_connection: capacity.memory_per_connection(max_digits) * 2 / 3,
   }
 
-  listener.serve(
-    address.host,
-    address.port,
-    options,
-    port => Console.line("listening on {address.line_with_port(port)}"),
-    connection => {
-      changed = tasks.Notify.new()
-      with Desk = worker.Trays(changed) {
-        tasks.cancel_when(
-          () => converse(edit connection, changed, max_digits),
-          () => {
-            _ = tasks.all(() => worker.run_turns(changed, run_turn), watch_for_shutdown)
-          },
-        )
-      }
-    },
-    send_goodbye,
-  )
+  with Intake = intake_queue.Queue() {
+    listener.serve(
+      address.host,
+      address.port,
+      options,
+      port => Console.line("listening on {address.line_with_port(port)}"),
+      connection => {
+        changed = tasks.Notify.new()
+        with Desk = worker.Trays(changed) {
+          tasks.cancel_when(
+            () => converse(edit connection, changed, max_digits),
+            () => {
+              _ = tasks.all(() => worker.run_turns(changed, run_turn), watch_for_shutdown)
+            },
+          )
+        }
+      },
+      send_goodbye,
+      background: intake_queue.give_turns,
+    )
+  }
 }
 
 // A slice can outlast the time for shutting down, so a connection mustn't wait for it to end.
@@ -139,21 +140,9 @@ fn Conversation.end_line(edit self, line: [u8]) {
 }
 
 fn Conversation.receive(edit self, line: [u8]) {
-  if line.size <= short_line_size { return @session.receive(line) }
-  @session.act_on(read_in_turns(line, @session.max_digits))
-}
-
-// Lets the other connections run meanwhile. It stays on this thread, because on a helper thread a
-// quick call in the line would wait for other connections' slices.
-fn read_in_turns(line: [u8], max_digits: MaxDigits) -> actions.Line {
-  tasks.isolated_yielding(
-    tasks.Limits {},
-    forever,
-    () => actions.read_line(line, max_digits),
-  ) catch tasks.StopReport(report) {
-    if not tasks.is_canceled() { Log.line("reading a line was stopped: {report}") }
-    actions.unreadable(rpc.Error { kind: :internal_error, detail: "the line couldn't be read" })
-  }
+  if line.trim().is_empty() { return }
+  asked = intake.take_in(line, @session.max_digits) catch _ { fail listener.EndReason.aborted }
+  @session.act_on(asked)
 }
 
 fn Conversation.next_line(self, edit connection: listener.Connection) -> List<u8>? {

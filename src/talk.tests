@@ -99,10 +99,23 @@ test "a client can cancel its own call in the middle of a slice, and nobody else
 test "a line that's read in turns keeps its place among the lines around it" with scenarios {
   with_slow_server(() => {
     calls = batch([request(2, "cancel", "[1]"), long_call(3), "7", request(4, "add", "[0.1, 0.2]")])
-    padded = calls.pad_end(short_line_size + each(0, 1))
+    padded = calls.pad_end(intake.short_line_size + each(0, 1))
     expect send("a", "{long_call(1)}\n{padded}\n{request(5, "cancel", "[3]")}")
       == ["1 error 3", `[2 = true, 3 error 3, null error -32600, 4 = "3/10"]`, "5 = true"]
     expect send("a", padded + "]") == ["null error -32700"]
+  })
+}
+
+test "batches that take several turns are answered in full, from several clients at once"
+    with scenarios {
+  with_slow_server(() => {
+    replies = simulate(only: [], () => tasks.map_index(3, i => {
+      send("client-{i}", batch(List.filled(200, request(i, "power", "[10, {1400 + i}]"))))
+    }))
+
+    for i, lines in replies {
+      expect lines == ["[{List<Text>.filled(200, "{i} = {1401 + i} digits").join(", ")}]"]
+    }
   })
 }
 

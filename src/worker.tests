@@ -1,9 +1,10 @@
 import sim
+import ./outcomes { receive }
 import ./wire { request }
 
 test "a slice that panics doesn't stop those that share its turn" {
   var client = session.new(1_000_000)
-  client.receive(request(1, "power", "[10, 14999]"))
+  receive(edit client, request(1, "power", "[10, 14999]"))
   [slice] = client.next_slices() else panic("it's one job")
   is_good = each([true, true, true], [false, true, true], [true, false, false])
 

@@ -1,0 +1,55 @@
+// Gets a line ready for its session, in turns that it shares with the other connections' lines.
+import tasks
+import ./actions { Line }
+import ./estimates { MaxDigits }
+import ./intake_queue { Interrupted, wait_for_turn }
+import ./rpc
+import ./schedule { turn_cost }
+
+// A line of up to this size is read in one turn, which takes up to about 25 ms.
+pub const short_line_size = 256 << 10
+
+// About the most that these take, in the units of cost.stet. Acting includes writing the replies.
+const reading_per_byte = 100
+const acting_per_byte = 3
+const acting_per_message = 3000
+
+// Returns once it's the caller's turn to act on the line.
+pub fn take_in(line: [u8], max_digits: MaxDigits) -> Line fails Interrupted {
+  claim if succeeds and line.size <= short_line_size {
+    result.asks_the_same_as(actions.read_line(line, max_digits))
+  }
+
+  var asked = read(line, max_digits)
+  while asked.quick_cost_left() > turn_cost {
+    wait_for_turn(turn_cost)
+    asked.work_on_quick_calls(turn_cost)
+  }
+
+  acting = acting_per_byte * line.size + acting_per_message * asked.size()
+  wait_for_turn(acting + asked.quick_cost_left())
+  asked
+}
+
+fn read(line: [u8], max_digits: MaxDigits) -> Line fails Interrupted {
+  if line.size <= short_line_size {
+    wait_for_turn(reading_per_byte * line.size)
+    return actions.read_line(line, max_digits)
+  }
+
+  wait_for_turn(turn_cost)  // The runtime gives out the later turns.
+  read_in_turns(line, max_digits)
+}
+
+// Lets the other connections run meanwhile. It stays on this thread, because on a helper thread a
+// quick call in the line would wait for other connections' slices.
+fn read_in_turns(line: [u8], max_digits: MaxDigits) -> Line {
+  tasks.isolated_yielding(
+    tasks.Limits {},
+    forever,
+    () => actions.read_line(line, max_digits),
+  ) catch tasks.StopReport(report) {
+    if not tasks.is_canceled() { Log.line("reading a line was stopped: {report}") }
+    actions.unreadable(rpc.Error { kind: :internal_error, detail: "the line couldn't be read" })
+  }
+}

@@ -22,10 +22,13 @@ def results(reply):
     return [each["result"] for each in (reply if isinstance(reply, list) else [reply])]
 
 
-def keep_asking(message, result, is_ready, is_over):
+def keep_asking(message, result, reconnects, is_ready, is_over):
     client, longest = Client(), 0
     while not is_over.wait(0.002):
         sent = time.monotonic()
+        if reconnects:
+            client.close()
+            client = Client()
         client.send(message)
         assert set(results(client.reply())) == {result}
         longest = max(longest, time.monotonic() - sent)
@@ -34,10 +37,11 @@ def keep_asking(message, result, is_ready, is_over):
 
 
 @contextmanager
-def timing(message=ADD, result="3"):
+def timing(message=ADD, result="3", reconnects=False):
     """Sends it again and again, from a process that the senders' threads can't hold up."""
     is_ready, is_over = processes.Event(), processes.Event()
-    asker = processes.Process(target=keep_asking, args=(message, result, is_ready, is_over))
+    args = (message, result, reconnects, is_ready, is_over)
+    asker = processes.Process(target=keep_asking, args=args)
     asker.start()
     try:
         assert is_ready.wait(10)
@@ -71,6 +75,16 @@ def forty_formulas_and_forty_batches():
             assert [result["root"][:12] for result in results(reply)] == ["1.0040741237"] * 1000
 
 
+def wide_batches_and_new_connections():
+    line = packed([ones(100_000)] * 25)
+    with server(PORT, is_timed=True), timing(reconnects=True):
+        for _ in range(6):
+            client = Client()
+            client.socket.sendall(line)
+            assert results(client.reply()) == ["100000"] * 25
+            client.close()
+
+
 # Each way that a line can take time, with how many copies of it a connection sends in a row.
 LOADS = {
     "short formulas": (ones(5000), 3),
@@ -97,5 +111,6 @@ def quick_calls_of_any_size_under(name):
 
 
 forty_formulas_and_forty_batches()
+wide_batches_and_new_connections()
 for name in LOADS:
     quick_calls_of_any_size_under(name)

@@ -89,7 +89,7 @@ def wide_batches_and_new_connections():
 LOADS = {
     "short formulas": (ones(5000), 3),
     "wide formulas": (ones(60_000), 1),
-    "lines that are read in turns": ([ones(1000)] * 140, 1),
+    "lines that are read in turns": ([ones(70_000)] * 2, 1),
     "the slowest quick calls": (request(1, "power", "7/3", 3000), 20),
     "batches of quick calls": ([request(1, "root", 2, 3, 200)] * 1000, 1),
     "long batches of quick calls": ([request("i" * 300, "root", 2, 3, 200)] * 1000, 1),
@@ -104,7 +104,8 @@ def quick_calls_of_any_size_under(name):
     with (
         server(PORT, "--max-digits", "20000", is_timed=True, STET_MEMORY="16G"),
         timing(),
-        timing([ADD] * 100),
+        timing(reconnects=True),
+        timing([ADD] * 50),
         timing(request(1, "subtract", "9" * 3000, "9" * 3000), "0"),
     ):
         send_from_all([Client() for _ in range(60)], message, copies)

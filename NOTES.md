@@ -15,7 +15,7 @@
 9. No formula, however deep, wide or bad, spoils another call or ends its connection.
 10. A decimal stands for exactly the number that's written. It's never rounded, even when it's sent as a JSON number.
 11. The server has the memory for each connection that it lets in, whatever mix of calls and notifications is waiting.
-12. A quick call waits about 0.1 s at most for other connections' lines.
+12. A quick call waits about 0.1 s at most for other connections' lines, however new its own connection is.
 
 ## Other rules
 - The size limit is 1,000,000 digits unless the operator sets another. It applies to a numerator and a denominator separately, and to a root's digits on both sides of its point.

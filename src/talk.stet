@@ -32,6 +32,7 @@ pub fn serve(
 
   options = listener.Options {
     max_connections,  // Without it, the listener lets in one or two however little memory there is.
+    queues_new_callers: false,  // A new client's call may be quick, so it waits only for its turn.
     idle_timeout,
     write_timeout,
     shutdown_timeout: 4s,

@@ -30,7 +30,7 @@
 - A call is quick if it's estimated at up to 1 ms, or 0.1 ms in a batch. It's answered as it's read, and is never refused for lack of room.
 - Each connection runs one turn at a time, of about 5 ms. That's a slice of one call, or as many short calls as fit. One operation on the longest numbers can't be split, and takes up to about 0.3 s at the default limit.
 - Only quick calls pass long ones on other connections. The rest share the helper threads by connection, so with 40 busy ones on four cores a 2 ms call can wait about a second.
-- A progress notice is sent when a call has gained at least 5 percent, and never says 100.
+- A progress notice is sent when a call has gained at least 5 percent, and never says 100. A client that has closed its sending side is also sent its oldest call's last percent again, or 0, after each second in which it's sent nothing.
 - Arithmetic that's sent as a notification isn't done. A `cancel` that's sent as one is.
 - A client may reuse an id. Each of those calls is answered, and a cancel stops them all. Ids are compared as JSON text, so `1`, `1.0` and `"1"` differ.
 - A batch has at most 1,000 requests, and its replies keep their order. It's answered with one array, so it waits for its slowest call. Calls on other lines still pass it.
@@ -39,7 +39,7 @@
 - Connections take turns at having their lines read and their quick calls worked out. Three turns of every four go to the least work, and the fourth to the longest wait. A turn is about 5 ms, or the reading of one line of up to 256 KiB.
 - A line of over 256 KiB is read in turns, so other connections are served meanwhile. Its own connection waits for it, and so may other long lines. If reading it panics or runs out of memory, it gets one error -32603 with a null id.
 - A line may have 1 MiB plus four bytes for each digit of the size limit. A longer one, or one that isn't JSON, gets one error with a null id, even if it's a batch and only one call was to blame, and the connection carries on. Other calls are worked on while the rest of a long line arrives. Blank lines are ignored. A connection that begins as HTTP or TLS does is closed with no reply.
-- A client that closes only its sending side still gets its answers, even for a last line with no newline. If it disconnects, its work is dropped.
+- A client that closes only its sending side still gets its answers, even for a last line with no newline. If it disconnects, its work is dropped and its place freed within about 5 s.
 - A client that reads nothing for 60 s while answers are waiting is disconnected, and loses those answers and its unfinished calls. Until it reads, its long calls are paused, and the server takes in at most another line's worth of bytes.
 - A connection with no calls waiting is closed after 60 s of silence.
 - At a shutdown, unfinished calls get error -32002 at once. A client has about 3 s to read what's waiting for it, and then loses the rest.

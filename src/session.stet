@@ -456,6 +456,11 @@ fn Job.new_percent(edit self) -> Int? {
   percent
 }
 
+// Says again how far the oldest job has got.
+pub fn Session.repeat_progress(edit self) {
+  if @jobs.first() is some(job) { @outbox.report_progress(job.id(), job.reported_percent) }
+}
+
 pub fn Session.fail_all_jobs(edit self, error: rpc.Error) {
   claim @jobs.is_empty()
 

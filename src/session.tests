@@ -447,6 +447,21 @@ test "a notice has the id of the job that's being worked on" {
   expect all_summaries(session.written()).map(line => line[..4]) == ["2 at"]
 }
 
+test "a repeated notice is the oldest job's last one, and there's none after its answer" {
+  var session = session_with([long_call(1), long_call(2)])
+  session.repeat_progress()
+  expect all_summaries(session.written()) == ["1 at 0%"]
+
+  session.run_slices(2)
+  session.repeat_progress()
+  notices = all_summaries(session.written())
+  expect notices.size >= 2 and notices.last() == notices.get(notices.size - 2)
+
+  session.run_slices()
+  session.repeat_progress()
+  expect all_summaries(session.written()).last() == "2 = 166714 digits"
+}
+
 test "a cancel answers the call at once, and its running slice is dropped" {
   var session = session_with([short_call(1), medium_call(2)])
   [slice] = session.next_slices() else panic("one job gets the turn")

@@ -18,6 +18,9 @@ const idle_timeout = 60s
 // limit, one that's stuck writing would keep its place and its memory for good.
 const write_timeout = 60s
 
+// It takes two writes to find that a client has gone, and so twice this long.
+const max_silence_after_close = 1s
+
 // Returns false if it couldn't listen. `run_turn` is a parameter so that a test can make it slow.
 pub fn serve(
   address: net.Address,
@@ -85,22 +88,32 @@ fn converse(edit connection: listener.Connection, changed: tasks.Notify, max_dig
   }
 
   loop {
-    conversation.pass_on(edit connection)
+    _ = conversation.pass_on(edit connection)
     conversation.listen(edit connection) catch :closed { break }
   }
 
-  // The client may have closed only its sending side, so it still gets its answers. If it's gone,
-  // sending a progress notice fails, and that ends the work.
   conversation.end_line(connection.buffered())
+  conversation.finish(edit connection)
+}
+
+// The client may have closed only its sending side, so it still gets its answers. Only a write can
+// show that it's gone, by failing, so it's never left in silence for long.
+fn Conversation.finish(edit self, edit connection: listener.Connection) {
+  var notice_due = Clock.monotonic() + max_silence_after_close
   loop {
-    conversation.pass_on(edit connection)
-    if not conversation.session.has_jobs() { return }
-    if not changed.wait_until(forever, () => Desk.has_news()) { fail listener.EndReason.aborted }
+    has_sent = @pass_on(edit connection)
+    if not @session.has_jobs() { return }
+    if has_sent { notice_due = Clock.monotonic() + max_silence_after_close }
+
+    has_news = @changed.wait_until(notice_due - Clock.monotonic(), () => Desk.has_news())
+    if not has_news and tasks.is_canceled() { fail listener.EndReason.aborted }
+    if Clock.monotonic() >= notice_due { @session.repeat_progress() }
   }
 }
 
-// Trades slices with the worker, and sends the client all that's ready.
-fn Conversation.pass_on(edit self, edit connection: listener.Connection) {
+// Trades slices with the worker, and sends the client all that's ready. Returns whether there
+// was anything.
+fn Conversation.pass_on(edit self, edit connection: listener.Connection) -> Bool {
   for outcome in Desk.take_outcomes() { @session.finish_slice(outcome) }
   if Desk.is_shutting_down() {
     @session.fail_all_jobs(rpc.Error { kind: :shutting_down, detail: "the call wasn't finished" })
@@ -110,10 +123,9 @@ fn Conversation.pass_on(edit self, edit connection: listener.Connection) {
   if not slices.is_empty() { Desk.put_slices(slices) }
 
   // A client may write many calls before it reads any answer.
-  messages.write(
-    @session.take_output(),
-    piece => connection.send_while_reading(piece, @max_line_size),
-  )
+  output = @session.take_output()
+  messages.write(output, piece => connection.send_while_reading(piece, @max_line_size))
+  not output.is_empty()
 }
 
 // Waits until a line arrives, a turn ends or a shutdown begins.

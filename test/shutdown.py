@@ -58,3 +58,10 @@ def stop_during(batch, result, connections, copies=1, delay=0.3):
 
 
 stop_during([ones(100_000)] * 25, "100000", 12)
+
+# Lines may also be waiting behind a long line, for a turn, or for their quick calls.
+two = {"root": "2." + "0" * 200, "exact": True}
+for delay in 0, 0.2:
+    stop_during([ones(100_000)] * 3, "100000", 12, 3, delay)
+    stop_during([ones(100_000)], "100000", 40, 4, delay)
+    stop_during([request(2, "root", 8, 3, 200)] * 1000, two, 40, 4, delay)

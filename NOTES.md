@@ -42,7 +42,8 @@
 - A client that closes only its sending side still gets its answers, even for a last line with no newline. If it disconnects, its work is dropped and its place freed within about 5 s.
 - A client that reads nothing for 60 s while answers are waiting is disconnected, and loses those answers and its unfinished calls. Until it reads, its long calls are paused, and the server takes in at most another line's worth of bytes.
 - A connection with no calls waiting is closed after 60 s of silence.
-- At a shutdown, unfinished calls get error -32002 at once. A client has about 3 s to read what's waiting for it, and then loses the rest.
+- At a shutdown, each unfinished call that's been taken in gets error -32002 under its own id, within about 0.5 s. A line that has arrived but hasn't been taken in, of any length, gets one error -32002 with a null id instead, and none of its calls is answered. That includes a line that's being read, or whose quick calls are being worked out, and one that holds only notifications.
+- After a shutdown begins, a client has about 3 s to read what's waiting for it, and then loses the rest.
 
 ## Rules for formulas
 - A formula is one call, with one id, one estimated cost and one answer. Every rule above applies to it as a whole.

@@ -2,7 +2,7 @@
 import tasks
 import ./actions { Line }
 import ./estimates { MaxDigits }
-import ./intake_queue { Interrupted, wait_for_turn }
+import ./intake_queue { Interrupted, until_shutdown, wait_for_turn }
 import ./rpc
 import ./schedule { turn_cost }
 
@@ -16,6 +16,7 @@ const acting_per_message = 3000
 
 // Returns once it's the caller's turn to act on the line.
 pub fn take_in(line: [u8], max_digits: MaxDigits) -> Line fails Interrupted {
+  require not line.is_empty()
   claim if succeeds and line.size <= short_line_size {
     result.asks_the_same_as(actions.read_line(line, max_digits))
   }
@@ -38,18 +39,19 @@ fn read(line: [u8], max_digits: MaxDigits) -> Line fails Interrupted {
   }
 
   wait_for_turn(turn_cost)  // The runtime gives out the later turns.
-  read_in_turns(line, max_digits)
+  until_shutdown(() => read_in_turns(line, max_digits))
 }
 
 // Lets the other connections run meanwhile. It stays on this thread, because on a helper thread a
 // quick call in the line would wait for other connections' slices.
-fn read_in_turns(line: [u8], max_digits: MaxDigits) -> Line {
+fn read_in_turns(line: [u8], max_digits: MaxDigits) -> Line fails Interrupted {
   tasks.isolated_yielding(
     tasks.Limits {},
     forever,
     () => actions.read_line(line, max_digits),
   ) catch tasks.StopReport(report) {
-    if not tasks.is_canceled() { Log.line("reading a line was stopped: {report}") }
+    if tasks.is_canceled() or report.reason is :shutdown { fail Interrupted {} }
+    Log.line("reading a line was stopped: {report}")
     actions.unreadable(rpc.Error { kind: :internal_error, detail: "the line couldn't be read" })
   }
 }

@@ -68,13 +68,20 @@ pub fn give_turns() {
   }
 }
 
-pub type Interrupted {}
+// The server is shutting down.
+pub data Interrupted {}
 
 // Waits until the caller may do this much work. Its turn lasts until it next waits for anything.
 pub fn wait_for_turn(cost: CostLeft) fails Interrupted {
   if Intake.spend_spare(cost) { return }
   ticket = Intake.join(cost)
-  if not called.derive(ticket.number).wait_until(forever, () => Intake.is_called(ticket.number)) {
-    fail Interrupted {}
-  }
+  until_shutdown(() => {
+    key = called.derive(ticket.number)
+    if not key.wait_until(forever, () => Intake.is_called(ticket.number)) { fail Interrupted {} }
+  })
+}
+
+// Cancels the waits in `f` when a shutdown begins.
+pub fn until_shutdown<R>(f: fn() -> R fails Interrupted) -> R fails Interrupted {
+  tasks.cancel_when(f, () => { _ = Signal.wait_for_term() })
 }

@@ -150,7 +150,7 @@ pub fn Session.has_jobs(self) -> Bool { not @jobs.is_empty() }
 
 // Requests
 
-// Answers a line that was too long to read.
+// Answers a line that won't be read.
 pub fn Session.reject_line(edit self, error: rpc.Error) {
   claim every id: rpc.Id {
     @calls_with(id) == (old self).calls_with(id) + Int(id == "null")

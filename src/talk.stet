@@ -153,9 +153,15 @@ fn Conversation.end_line(edit self, line: [u8]) {
 }
 
 fn Conversation.receive(edit self, line: [u8]) {
+  if line.is_empty() { return }
+  if Desk.is_shutting_down() { return @turn_away(line) }
+  @session.act_on(intake.take_in(line, @session.max_digits) catch _ { return @turn_away(line) })
+}
+
+// There may be far more lines than could be read in the time that a shutdown has.
+fn Conversation.turn_away(edit self, line: [u8]) {
   if line.trim().is_empty() { return }
-  asked = intake.take_in(line, @session.max_digits) catch _ { fail listener.EndReason.aborted }
-  @session.act_on(asked)
+  @session.reject_line(rpc.Error { kind: :shutting_down, detail: "the line wasn't read" })
 }
 
 fn Conversation.next_line(self, edit connection: listener.Connection) -> List<u8>? {

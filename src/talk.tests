@@ -181,3 +181,16 @@ test "a shutdown answers every call once, whenever it comes and whatever is arri
     }
   })
 }
+
+test "a line that a shutdown finds unread gets one error, unless it's blank" with scenarios {
+  line = each(request(2, "add", "[2, 3]"), batch([long_call(2)]).pad_end(300_000))
+  with_slow_server(() => {
+    expect write("a", "{long_call(1)}\n{line}") == []
+    (_, rest) = tasks.all(send_sigterm, () => {
+      expect receive("a") == ["1 error -32002"]
+      send("a", "\n \n{line}")
+    })
+
+    expect rest == ["null error -32002", "null error -32002"]
+  })
+}

@@ -1,7 +1,7 @@
 # Notes
 
 ## Open questions
-- Which "equal fraction" should a decimal be sized as? It's taken as the one that it spells out, since nothing cancels before an estimate. So `"0.5"` is sized as `"5/10"`, and its 2,000,000th power is refused although that of `"1/2"` isn't. An answer that's given is the same either way.
+- Does rule 12 have to hold for the largest quick calls on the busiest server? The least work goes first, so `add(1, 2)` waits under 0.1 s even with 250 connections sending. But when all of those keep sending lines that are less work than it is, a 1 ms call or a batch of 100 sums waits about 0.3 s. A quick call inside a line of over 256 KiB waits as that line does.
 
 ## Rules that must always hold
 1. Every digit of an answer is exact, however often the work was paused.
@@ -22,7 +22,7 @@
 - The estimate is made before anything cancels, so `"1000/1000"` to a huge power is refused. It can also be a digit over, as for a long run of nines.
 - A call is also refused if an intermediate number would be over four times the size limit. For a root, that number has `degree` times `places` more digits than the radicand.
 - An exponent, `n`, `degree` or `places` beyond 10^15 is an invalid param. So is one that's written as a decimal, even `5.0`, and a param that the method doesn't have.
-- A decimal is sized as its digits, with the zeros that its point and exponent add above or below the line: `"1.50"` as `"150/100"`, and `"1.5e3"` as `"1500"`. A zero is sized as `"0"`, whatever its exponent is.
+- A decimal is sized as its digits, with the zeros that its point and exponent add above or below the line: `"1.50"` as `"150/100"`, and `"1.5e3"` as `"1500"`. A zero is sized as `"0"`, whatever its exponent is. So the 2,000,000th power of `"0.5"` is refused, although that of `"1/2"` isn't.
 - A decimal's exponent may have any number of digits. One that makes the number too long is error 2, and not an invalid param.
 - An exponent, `n`, `degree` or `places` that's given as a string may begin with `+`. An operand may not.
 - A root is the true root cut off, never rounded, after as many decimal places as the caller asks for, with a flag that says whether anything was cut off.
@@ -36,10 +36,10 @@
 - A batch has at most 1,000 requests, and its replies keep their order. It's answered with one array, so it waits for its slowest call. Calls on other lines still pass it.
 - A connection may have 1,000 long calls waiting, or about 64 whole numbers or 32 fractions at the size limit, counting the larger of each call's operands and its answer. Replies that wait in a batch use up that room too, but not for the calls of their own batch. A notification takes none.
 - The server lets in only as many connections as could all fill their room and read the longest line at once, in three quarters of its memory. That's one for each 344 MB at the default limit, and for each 88 MB at 100,000 digits, so it may be none. Any more get error -32000.
-- Connections take turns at having their lines read and their quick calls worked out. Three turns of every four go to the least work, and the fourth to the longest wait. A turn is about 5 ms, or the reading of one line of up to 256 KiB.
-- A line of over 256 KiB is read in turns, so other connections are served meanwhile. Its own connection waits for it, and so may other long lines. If reading it panics or runs out of memory, it gets one error -32603 with a null id.
+- Connections take turns at having their lines read and their quick calls worked out. Three turns of every four go to the least work, and the fourth to the longest wait. A turn is about 5 ms, or the reading of one line of up to 256 KiB. A connection's long calls pause while it waits for one.
+- A line of over 256 KiB is read in turns, so other connections are served meanwhile. At the highest size limit, the longest can still hold them up for about 0.5 s. Its own connection waits for it, and so may other long lines. If reading it panics or runs out of memory, it gets one error -32603 with a null id.
 - A line may have 1 MiB plus four bytes for each digit of the size limit. A longer one, or one that isn't JSON, gets one error with a null id, even if it's a batch and only one call was to blame, and the connection carries on. Other calls are worked on while the rest of a long line arrives. Blank lines are ignored. A connection that begins as HTTP or TLS does is closed with no reply.
-- A client that closes only its sending side still gets its answers, even for a last line with no newline. If it disconnects, its work is dropped and its place freed within about 5 s.
+- A client that closes only its sending side still gets its answers, even for a last line with no newline. If it disconnects, its work is dropped and its place freed within about 5 s of when its last line is taken in.
 - A client that reads nothing for 60 s while answers are waiting is disconnected, and loses those answers and its unfinished calls. Until it reads, its long calls are paused, and the server takes in at most another line's worth of bytes.
 - A connection with no calls waiting is closed after 60 s of silence.
 - At a shutdown, each unfinished call that's been taken in gets error -32002 under its own id, within about 0.5 s. A line that has arrived but hasn't been taken in, of any length, gets one error -32002 with a null id instead, and none of its calls is answered. That includes a line that's being read, or whose quick calls are being worked out, and one that holds only notifications.

@@ -41,7 +41,7 @@ A decimal has an optional `-`, then digits, then optionally a point with digits,
 
 A root is cut off toward zero and never rounded, so each of its digits is a digit of the true root. `exact` says that nothing was cut off.
 
-Answers come in any order, so match them by `id`. While a long call runs, the server sends `progress` notifications with its `id` and an estimated `percent`. A batch is answered with one array, when its slowest call is done.
+Answers come in any order, so match them by `id`. While a long call runs, the server sends `progress` notifications with its `id` and an estimated `percent`. A client that has closed its sending side may also get one each second whose percent hasn't risen, which is how the server tells it from one that has gone. A batch is answered with one array, when its slowest call is done.
 
 Keep reading while you write. A client that reads nothing for 60 s while answers are waiting is disconnected, and loses them. That happens to one that writes many megabytes of calls before it reads any answer.
 
@@ -54,7 +54,7 @@ An error's `data` says what was wrong. Besides the standard's codes, there are:
 | 3 | The call was canceled. |
 | -32000 | The server has no room for another connection. |
 | -32001 | This connection has too much work waiting. Try again after some answers. |
-| -32002 | The server is shutting down. |
+| -32002 | The server is shutting down. With a null id, it stands for a whole line that wasn't taken in. |
 
 NOTES.md has the limits and the smaller rules.
 
@@ -83,11 +83,13 @@ To get decimal places in place of a fraction, take a `root` with degree 1. This 
 
 A formula is one call, with one id, one estimate and one answer. Progress covers the whole of it, and a cancel stops the whole of it. Its result is held to the size limit, and each inner result to four times that, before any of it is worked on. An undefined part is error 1, even if it's multiplied by zero.
 
+A sum is estimated as if its terms' denominators were multiplied together, so a long series can be refused (error 2) although its total is short. The way around that is to sum the terms in several calls, and then sum those answers, which are in lowest terms. For example, one `sum` of the first 3,000 powers of `"1/2"` is refused, but ten sums of 300 each are answered, and so is the `sum` of those ten answers.
+
 When an inner call is at fault, the error's `data` begins with the path to it, as in `b.terms[2]: division by zero`. The path uses the params' names, and counts terms from 0.
 
 ## What's proved, and what's tested
 
-The proofs start after a line has been parsed as JSON, and stop before a reply is written as JSON. They say nothing of a batch that's empty or too long, of work that panics or never ends, or of memory. A connection that runs out of memory is ended, and loses its answers. The proofs rely on the claims of Stet's big-number library.
+The proofs start after a line has been parsed as JSON, and stop before a reply is written as JSON. They say nothing of a batch that's empty or too long, of a line that a shutdown turns away, of work that panics or never ends, or of memory. A connection that runs out of memory is ended, and loses its answers. The proofs rely on the claims of Stet's big-number library.
 
 Proved:
 - **Exact digits.** Every digit of an answer is right for the params that the client wrote, however often the work was paused. That covers reading the operands, each method, lowest terms, a root's `exact` flag, and printing. The answer has the id of the call that asked for it. src/asked.stet and src/meaning.stet define what's right.
@@ -109,9 +111,9 @@ Only tested:
 - Canceling a call in the cancel's own batch, and the `true` or `false` that a cancel sends back.
 - That the work finishes without a panic.
 - The order of what's sent: that a batch's replies keep their order, and that no progress notice follows its answer.
-- Everything that touches a socket or a thread: overtaking on a real connection, keeping connections apart, carrying a slice to the helper thread and back, reading a long line in turns, overlong lines, the time limits and shutdown.
+- Everything that touches a socket or a thread: overtaking on a real connection, keeping connections apart, carrying a slice to the helper thread and back, the turns that connections take at having their lines read, how long a quick call waits, reading a long line in turns, overlong lines, finding that a client has gone, the time limits and shutdown.
 
-Drawn batches with every kind of bad call are compared with the replies that their calls get alone. test/run.py compares the built server's answers with Python's, for every method, at up to a million digits. Drawn formulas are compared with their calls made one at a time. Drawn decimals are compared with the fractions that they spell out, and test/decimals.py sends the largest. test/formulas.py compares formulas with Python's fractions, times a long sum and product against single calls, and sends the widest and deepest formulas under a memory limit. test/long_line.py times quick calls while a 5 MB line is read. test/load.py fills every connection under a memory limit, has them all read the longest lines at once, and checks that waiting calls don't slow the reading of a line.
+Drawn batches with every kind of bad call are compared with the replies that their calls get alone. test/run.py compares the built server's answers with Python's, for every method, at up to a million digits. Drawn formulas are compared with their calls made one at a time. Drawn decimals are compared with the fractions that they spell out, and test/decimals.py sends the largest. test/formulas.py compares formulas with Python's fractions, times a long sum and product against single calls, and sends the widest and deepest formulas under a memory limit. test/long_line.py times quick calls while a 5 MB line is read. test/load.py fills every connection under a memory limit, has them all read the longest lines at once, and checks that waiting calls don't slow the reading of a line. test/waiting_batches.py fills a connection with mixes of calls and notifications under a memory limit. test/waits.py times quick calls, on old and new connections, while up to 60 others send each kind of slow line. test/closing.py has clients leave, or close only their sending side. test/shutdown.py stops the server while lines are being taken in.
 
 Checked at run time:
 - A slice that panics or runs out of memory fails only its own call, with error -32603. A quick call isn't run in a slice, so a panic there would end its connection.

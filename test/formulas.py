@@ -152,6 +152,13 @@ def largest_formulas(client):
     assert ask(client, deep_and_wide)["result"] == "99901"
 
 
+def a_long_series_in_several_calls(client):
+    terms = [f("power", "1/2", k) for k in range(1, 3001)]
+    assert ask(client, f("sum", terms))["error"]["code"] == TOO_LARGE
+    parts = [ask(client, f("sum", terms[at:at + 300]))["result"] for at in range(0, 3000, 300)]
+    assert ask(client, f("sum", parts))["result"] == str(1 - Fraction(1, 2**3000))
+
+
 def faster_than_one_at_a_time(client):
     for method, step, terms in [
         ("sum", "add", [f"1/{n}" for n in range(1, 2001)]),
@@ -197,6 +204,7 @@ def main():
     with server(PORT):
         client = Client()
         largest_formulas(client)
+        a_long_series_in_several_calls(client)
         faster_than_one_at_a_time(client)
 
     with server(PORT + 1, "--max-digits", "40"):

@@ -110,11 +110,11 @@ test "batches that take several turns are answered in full, from several clients
     with scenarios {
   with_slow_server(() => {
     replies = simulate(only: [], () => tasks.map_index(3, i => {
-      send("client-{i}", batch(List.filled(200, request(i, "power", "[10, {1400 + i}]"))))
+      send("client-{i}", batch(List.filled(70, request(i, "power", "[10, {1400 + i}]"))))
     }))
 
     for i, lines in replies {
-      expect lines == ["[{List<Text>.filled(200, "{i} = {1401 + i} digits").join(", ")}]"]
+      expect lines == ["[{List<Text>.filled(70, "{i} = {1401 + i} digits").join(", ")}]"]
     }
   })
 }

@@ -1,7 +1,7 @@
 // These tests run the real main on a simulated network and clock.
 import tasks
 import server/scenarios { checkpoint, send_sigterm, write_bytes }
-import ./wire { request, summaries }
+import ./wire { batch, request, summaries }
 
 fn with_server(scenario: fn()) {
   scenarios.run(main, settings: ["--listen", "127.0.0.1:8090"], scenario)
@@ -23,6 +23,23 @@ test "a reply is one line of JSON" with scenarios {
 test "a connection carries on after a line that isn't JSON" with scenarios {
   with_server(() => {
     expect send("a", ["[oops", request(1, "add", "[2, 3]")]) == ["null error -32700", `1 = "5"`]
+  })
+}
+
+test "a bare NaN fails its whole line, and one in quotes only its own call" with scenarios {
+  with_server(() => {
+    good = request(2, "add", "[1, 2]")
+    expect send("a", [batch([request(1, "add", "[1, NaN]"), good])]) == ["null error -32700"]
+    expect send("a", [batch([request(1, "add", `[1, "NaN"]`), good])])
+      == [`[1 error -32602, 2 = "3"]`]
+  })
+}
+
+test "a connection that begins as HTTP does is closed with no reply" with scenarios {
+  with_server(() => {
+    reply = write_bytes("browser", "GET / HTTP/1.1\r\nHost: localhost\r\n\r\n", 1s)
+    expect reply.is_closed() and reply.bytes().is_empty()
+    expect send("a", [request(1, "add", "[1, 2]")]) == [`1 = "3"`]
   })
 }
 

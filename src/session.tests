@@ -269,6 +269,13 @@ test "a count has to be a whole number in its range" {
   expect replies(request(1, "factorial", "[{count}]")) == ["1 error -32602"]
 }
 
+test "a count in a string may begin with a plus sign, and an operand may not" {
+  expect replies(request(1, "factorial", `["+5"]`)) == [`1 = "120"`]
+  expect replies(request(1, "power", `[2, "+10"]`)) == [`1 = "1024"`]
+  expect replies(request(1, "root", `[2, "+2", "+3"]`)) == [`1 = {"root":"1.414","exact":false}`]
+  expect replies(request(1, "power", `["+2", 10]`)) == ["1 error -32602"]
+}
+
 test "a malformed fraction is refused" {
   operand = each("1/", "/2", "1/-2", "1/2/3", "1.5/2", "0é", "é")
   expect replies(request(1, "add", "[1, \"{operand}\"]")) == ["1 error -32602"]
@@ -501,6 +508,13 @@ test "a cancel can be a notification, and stops every call with that id" {
 test "canceling a call in a batch leaves the rest of it alone" {
   line = batch([long_call(1), request(2, "cancel", "[1]"), short_call(3)])
   expect replies(line) == ["[1 error 3, 2 = true, 3 = 15000 digits]"]
+}
+
+test "a cancel of id 1 leaves a call with id 1.0 alone" {
+  other = request(1, "power", "[10, 14999]").replace(`"id":1`, `"id":1.0`)
+  line = batch([request(1, "factorial", "[200000]"), other, request(2, "cancel", "[1]")])
+  expect replies(line) == ["[1 error 3, 1.0 = 15000 digits, 2 = true]"]
+  expect full_replies(line)[0].contains("\"id\":1.0,\"result\":\"1{"0".repeat(14_999)}\"")
 }
 
 test "a connection with too many jobs refuses another, but not a quick call or a cancel" {

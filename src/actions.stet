@@ -2,19 +2,16 @@
 //
 // The decision depends on that message alone and can't fail, which is why one bad call in a batch
 // doesn't spoil the others.
+part quick_calls
+
 import json
-import ./calculation { Calculation }
+import ./calculation { Calculation, Solved }
 import ./calls
 import ./cost { Cost }
 import ./estimates { MaxDigits }
 import ./rpc
 
 const max_batch_size = 1000
-
-// The most that a call may cost and still be answered as it's received. Its connection waits for
-// that, so it's less in a batch, which is received all at once.
-pub const max_quick_cost_alone: Cost = 1e6
-pub const max_quick_cost_in_batch: Cost = 100e3
 
 // A call takes up to three levels: itself, its params and its terms. A batch takes one more, and so
 // does a call that's too deep, which has to be read to be refused as one.
@@ -25,6 +22,7 @@ pub type Action =
   | refuse(rpc.Id, rpc.Error)
   | cancel(id: rpc.Id?, target: rpc.Id)
   | calculate(Calculation)
+  | answer(Solved)  // A quick call becomes this once it's been worked out.
 
 // The id that it has to be answered under, if any.
 pub spec fn Action.id(self) -> rpc.Id? {
@@ -33,6 +31,7 @@ pub spec fn Action.id(self) -> rpc.Id? {
     :refuse(id, _) => id
     :cancel(id, _) => id
     :calculate(calculation) => calculation.id
+    :answer(solved) => solved.id
   }
 }
 
@@ -53,49 +52,6 @@ pub spec fn Line.actions(self) -> [Action] {
 
 pub fn Line.size(self) -> Size {
   if self is :batch(actions) { actions.size } else { 1 }
-}
-
-// The estimated cost of its quick calls that haven't been worked out yet.
-pub fn Line.quick_cost_left(self) -> Int {
-  match self {
-    :single(action) => action.quick_cost_left(max_quick_cost_alone)
-    :batch(actions) => actions.sum(action => action.quick_cost_left(max_quick_cost_in_batch))
-  }
-}
-
-fn Action.quick_cost_left(self, max_quick_cost: Cost) -> Int {
-  :calculate(calculation) = self else return 0
-  if calculation.estimate.cost > max_quick_cost or calculation.is_finished() { return 0 }
-  calculation.estimate.cost.to_int() else panic("it's no more than a quick call's")
-}
-
-// Works out a batch's quick calls until they've cost `budget`, so that acting on it takes less.
-pub fn Line.work_on_quick_calls(edit self, budget: Int) {
-  claim @asks_the_same_as(old self)
-
-  :batch(actions) = edit self else return
-  var spent = 0
-  for edit action in actions {
-    if spent >= budget { return }
-    left = action.quick_cost_left(max_quick_cost_in_batch)
-    if left > 0 and edit action is :calculate(calculation) { calculation.advance(F64.infinity()) }
-    spent += left
-  }
-}
-
-// They differ only in how far their calls have been worked out.
-pub spec fn Line.asks_the_same_as(self, other: Line) -> Bool {
-  (self is :batch(_)) == (other is :batch(_))
-    and @actions().size == other.actions().size
-    and every i, action in @actions() { action.asks_the_same_as(other.actions()[i]) }
-}
-
-spec fn Action.asks_the_same_as(self, other: Action) -> Bool {
-  if self is :calculate(a) and other is :calculate(b) {
-    a.id == b.id and a.goal() == b.goal() and identical(a.estimate, b.estimate)
-  } else {
-    identical(self, other)
-  }
 }
 
 pub fn read_line(line: [u8], max_digits: MaxDigits) -> Line {

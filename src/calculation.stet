@@ -45,8 +45,6 @@ pub fn Calculation.new(id: Str, request: rpc.Request, max_digits: MaxDigits) -> 
 
 pub fn Calculation.spent(self) -> Cost { @work.spent }
 
-pub fn Calculation.is_finished(self) -> Bool { @work.is_finished() }
-
 pub fn Calculation.advance(edit self, budget: Cost) { @work.advance(budget) }
 
 // Returns none until the work is finished.

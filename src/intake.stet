@@ -14,21 +14,24 @@ const reading_per_byte = 100
 const acting_per_byte = 3
 const acting_per_message = 3000
 
-// Returns once it's the caller's turn to act on the line.
+// Reads the line and works out its quick calls. Returns once the caller may act on it.
 pub fn take_in(line: [u8], max_digits: MaxDigits) -> Line fails Interrupted {
   require not line.is_empty()
   claim if succeeds and line.size <= short_line_size {
-    result.asks_the_same_as(actions.read_line(line, max_digits))
+    result.comes_from(actions.read_line(line, max_digits))
   }
+
+  claim if succeeds { result.has_only_long_calls_left() }
 
   var asked = read(line, max_digits)
   while asked.quick_cost_left() > turn_cost {
     wait_for_turn(turn_cost)
-    asked.work_on_quick_calls(turn_cost)
+    asked.work_out_quick_calls(turn_cost)
   }
 
   acting = acting_per_byte * line.size + acting_per_message * asked.size()
   wait_for_turn(acting + asked.quick_cost_left())
+  asked.work_out_quick_calls()
   asked
 }
 

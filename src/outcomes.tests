@@ -7,7 +7,9 @@ import ./session { Session }
 import ./wire { outer }
 
 pub fn receive(edit client: Session, line: [u8]) {
-  client.act_on(actions.read_line(line, client.max_digits))
+  var asked = actions.read_line(line, client.max_digits)
+  asked.work_out_quick_calls()
+  client.act_on(asked)
 }
 
 // Does all of the session's work, and returns what it says.

@@ -1,8 +1,8 @@
 // The rules of one connection. Lines come in and messages go out, and nothing here waits or touches
 // a socket, so a test can put the events in any order.
 //
-// A quick call is answered as it's received. Any other becomes a job, which is handed out a slice
-// at a time.
+// A quick call has been worked out by the time that its line gets here. Any other becomes a job,
+// which is handed out a slice at a time.
 import sha256 { sha256 }
 import ./actions { Action, Line }
 import ./calculation { Calculation }
@@ -23,10 +23,6 @@ const progress_step = 5
 
 // Bounds a connection's memory. It's enough for about 32 fractions at the size limit.
 pub fn max_held_size(max_digits: MaxDigits) -> Int { 64 * max_digits + (4 << 20) }
-
-fn max_quick_cost(place: Place) -> Cost {
-  if place is :own_line { actions.max_quick_cost_alone } else { actions.max_quick_cost_in_batch }
-}
 
 // `number` is the server's own name for a job, since a client may use an id twice.
 type Job {
@@ -93,26 +89,23 @@ spec fn Session.only_adds_to(self, before: Session) -> Bool {
     and every i, job in before.jobs { identical(@jobs[i], job) }
 }
 
-// Since `before`, a bad call has got its error. A good one has become a job, got its right answer,
-// or been told that the connection is busy. If it's quick even in a batch, it's got its answer.
+// Since `before`, a bad call has got its error, and one that's been worked out has got its answer.
+// Any other has become a job, or been told that the connection is busy.
 spec fn Session.has_served(self, action: Action, before: Session) -> Bool {
   match action {
     :ignore | :cancel(_, _) => true
     :refuse(id, error) => any i, reply in @outbox.posted {
       i >= before.outbox.posted.size and reply == :error(id, error)
     }
-    :calculate(calculation)
-      if calculation.estimate.cost <= 100e3 => any i, reply in @outbox.posted {
-        i >= before.outbox.posted.size
-          and reply is :solved(solved)
-          and calculation.is_solved_by(solved)
-      }
+    :answer(solved) => any i, reply in @outbox.posted {
+      i >= before.outbox.posted.size and reply == :solved(solved)
+    }
     :calculate(calculation) => {
       (any i, job in @jobs {
         i >= before.jobs.size and identical(job.calculation.value, calculation)
       })
         or any i, reply in @outbox.posted {
-          i >= before.outbox.posted.size and is_answer_or_busy(reply, calculation)
+          i >= before.outbox.posted.size and reply == :error(calculation.id, busy_error())
         }
     }
   }
@@ -129,14 +122,6 @@ spec fn Session.has_obeyed_cancels(self, asked: [Action], before: Session) -> Bo
     } else {
       any kept in @jobs { identical(kept, job) }
     }
-  }
-}
-
-spec fn is_answer_or_busy(reply: Reply, calculation: Calculation) -> Bool {
-  match reply {
-    :solved(solved) => calculation.is_solved_by(solved)
-    :error(id, error) => id == calculation.id and error.kind is :busy
-    :has_stopped_any(_, _) => false
   }
 }
 
@@ -239,6 +224,7 @@ fn Session.act(edit self, take action: Action, place: Place) {
       has_stopped_any = @cancel(target)
       @outbox.settle(place, :has_stopped_any(id else return, has_stopped_any))
     }
+    :answer(solved) => @outbox.settle(place, :solved(solved))
     :calculate(calculation) => @start(calculation, place)
   }
 }
@@ -255,26 +241,13 @@ fn Session.start(edit self, take calculation: Calculation, place: Place) {
 
   claim @only_adds_to(old self) and @has_served(:calculate(old calculation), old self)
 
-  // A call is only turned away for lack of room, and a quick one is answered at once.
-  claim if @outbox.posted.size > old @outbox.posted.size
-      and @outbox.posted.last() is some(:error(_, _)) {
-    Session.has_room_for returned false
-  }
+  // A call is only turned away for lack of room.
+  claim if @outbox.posted.size > old @outbox.posted.size { Session.has_room_for returned false }
 
-  claim if (old calculation).estimate.cost <= max_quick_cost(place) {
-    @jobs.size == old @jobs.size and @outbox.posted.last() is some(:solved(_))
-  }
-
-  estimate = calculation.estimate
-  if estimate.cost <= max_quick_cost(place) {
-    return @outbox.settle(place, :solved(calculation.finish()))
-  }
-
-  digits = estimate.held_digits.to_int() else panic("it was checked")
+  digits = calculation.estimate.held_digits.to_int() else panic("it was checked")
   held_size = calculation.id.size + digits
   if not @has_room_for(held_size, place) {
-    error = rpc.Error { kind: :busy, detail: "wait for some answers, and then try again" }
-    return @outbox.settle(place, :error(calculation.id, error))
+    return @outbox.settle(place, :error(calculation.id, busy_error()))
   }
 
   @last_number += 1
@@ -296,6 +269,10 @@ fn Session.has_room_for(self, size: Int, place: Place) -> Bool {
   if @jobs.is_empty() { return true }
   held = @jobs.sum(job => job.held_size) + @outbox.size_held_outside(place)
   @jobs.size < max_jobs and held + size <= max_held_size(@max_digits)
+}
+
+fn busy_error() -> rpc.Error {
+  rpc.Error { kind: :busy, detail: "wait for some answers, and then try again" }
 }
 
 // Returns whether it stopped anything.

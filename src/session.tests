@@ -1,8 +1,9 @@
 import json
 import ./examples { random_digits }
+import ./outcomes
 import ./wire { all_summaries, batch, f, list, request, summaries }
 
-fn Session.receive(edit self, line: [u8]) { @act_on(actions.read_line(line, @max_digits)) }
+fn Session.receive(edit self, line: [u8]) { outcomes.receive(edit self, line) }
 
 fn session_with(lines: [Text]) -> Session {
   var session = new(1_000_000)
@@ -250,7 +251,7 @@ test "a batch's quick calls can be worked out a few at a time, and its replies a
   line = batch(Sample.all.map(sample => sample.written(1)))
   var asked = actions.read_line(line, 1_000_000), turns = 0
   while asked.quick_cost_left() > 0 {
-    asked.work_on_quick_calls(1)
+    asked.work_out_quick_calls(1)
     turns += 1
   }
 

@@ -175,8 +175,6 @@ fn product(take a: Pending, take b: Pending) -> Pending {
   }
 }
 
-pub fn Work.is_finished(self) -> Bool { @stage is :done(_) }
-
 // Returns none until the work is finished.
 pub fn Work.finding(self) -> Finding? {
   claim if result is some(finding) { finding.is_same_as(@goal()) }

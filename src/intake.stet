@@ -2,9 +2,10 @@
 import tasks
 import ./actions { Line }
 import ./estimates { MaxDigits }
-import ./intake_queue { Interrupted, until_shutdown, wait_for_turn }
+import ./intake_queue { wait_for_turn }
 import ./rpc
 import ./schedule { turn_cost }
+import ./shutdown { Interrupted }
 
 // A line of up to this size is read in one turn, which takes up to about 25 ms.
 pub const short_line_size = 256 << 10
@@ -42,7 +43,7 @@ fn read(line: [u8], max_digits: MaxDigits) -> Line fails Interrupted {
   }
 
   wait_for_turn(turn_cost)  // The runtime gives out the later turns.
-  until_shutdown(() => read_in_turns(line, max_digits))
+  shutdown.interruptible(() => read_in_turns(line, max_digits))
 }
 
 // Lets the other connections run meanwhile. It stays on this thread, because on a helper thread a

@@ -4,6 +4,7 @@
 // The turns go as a connection's own do: most to the least work, and some to the longest wait.
 import tasks
 import ./schedule { CostLeft, turn_cost }
+import ./shutdown { Interrupted }
 
 pub shared port Intake = Queue { spend_spare, join, leave, is_called, is_between_turns, start_turn }
 
@@ -68,20 +69,12 @@ pub fn give_turns() {
   }
 }
 
-// The server is shutting down.
-pub data Interrupted {}
-
 // Waits until the caller may do this much work. Its turn lasts until it next waits for anything.
 pub fn wait_for_turn(cost: CostLeft) fails Interrupted {
   if Intake.spend_spare(cost) { return }
   ticket = Intake.join(cost)
-  until_shutdown(() => {
+  shutdown.interruptible(() => {
     key = called.derive(ticket.number)
     if not key.wait_until(forever, () => Intake.is_called(ticket.number)) { fail Interrupted {} }
   })
-}
-
-// Cancels the waits in `f` when a shutdown begins.
-pub fn until_shutdown<R>(f: fn() -> R fails Interrupted) -> R fails Interrupted {
-  tasks.cancel_when(f, () => { _ = Signal.wait_for_term() })
 }

@@ -10,6 +10,7 @@ import ./intake_queue { Intake }
 import ./messages
 import ./rpc
 import ./session { Outcome, Session, Slice }
+import ./shutdown
 import ./worker { Desk }
 
 const idle_timeout = 60s
@@ -56,7 +57,7 @@ pub fn serve(
           tasks.cancel_when(
             () => converse(edit connection, changed, max_digits),
             () => {
-              _ = tasks.all(() => worker.run_turns(changed, run_turn), watch_for_shutdown)
+              _ = tasks.all(() => worker.run_turns(changed, run_turn), shutdown.announce_to_desk)
             },
           )
         }
@@ -65,11 +66,6 @@ pub fn serve(
       background: intake_queue.give_turns,
     )
   }
-}
-
-// A slice can outlast the time for shutting down, so a connection mustn't wait for it to end.
-fn watch_for_shutdown() {
-  if Signal.wait_for_term() is :stop { Desk.announce_shutdown() }
 }
 
 type Conversation {

@@ -1,13 +1,14 @@
-// Gets a line ready for its session, in turns that it shares with the other connections' lines.
+// Gets a line ready for its session: reads it, and works out its quick calls. Each piece of that
+// work waits for a permit from the queue that all of the connections share.
 import tasks
 import ./actions { Line }
 import ./estimates { MaxDigits }
-import ./intake_queue { wait_for_turn }
+import ./intake_queue { wait_for_permit }
 import ./rpc
 import ./schedule { turn_cost }
 import ./shutdown { Interrupted }
 
-// A line of up to this size is read in one turn, which takes up to about 25 ms.
+// A line of up to this size is read without a pause, which takes up to about 25 ms.
 pub const short_line_size = 256 << 10
 
 // About the most that these take, in the units of cost.stet. Acting includes writing the replies.
@@ -15,7 +16,7 @@ const reading_per_byte = 100
 const acting_per_byte = 3
 const acting_per_message = 3000
 
-// Reads the line and works out its quick calls. Returns once the caller may act on it.
+// Returns once the caller may act on the line.
 pub fn take_in(line: [u8], max_digits: MaxDigits) -> Line fails Interrupted {
   require not line.is_empty()
   claim if succeeds and line.size <= short_line_size {
@@ -26,29 +27,29 @@ pub fn take_in(line: [u8], max_digits: MaxDigits) -> Line fails Interrupted {
 
   var asked = read(line, max_digits)
   while asked.quick_cost_left() > turn_cost {
-    wait_for_turn(turn_cost)
+    wait_for_permit(turn_cost)
     asked.work_out_quick_calls(turn_cost)
   }
 
   acting = acting_per_byte * line.size + acting_per_message * asked.size()
-  wait_for_turn(acting + asked.quick_cost_left())
+  wait_for_permit(acting + asked.quick_cost_left())
   asked.work_out_quick_calls()
   asked
 }
 
 fn read(line: [u8], max_digits: MaxDigits) -> Line fails Interrupted {
   if line.size <= short_line_size {
-    wait_for_turn(reading_per_byte * line.size)
+    wait_for_permit(reading_per_byte * line.size)
     return actions.read_line(line, max_digits)
   }
 
-  wait_for_turn(turn_cost)  // The runtime gives out the later turns.
-  shutdown.interruptible(() => read_in_turns(line, max_digits))
+  wait_for_permit(turn_cost)  // Once the reading has begun, the runtime decides when it runs.
+  shutdown.interruptible(() => read_yielding(line, max_digits))
 }
 
 // Lets the other connections run meanwhile. It stays on this thread, because on a helper thread a
 // quick call in the line would wait for other connections' slices.
-fn read_in_turns(line: [u8], max_digits: MaxDigits) -> Line fails Interrupted {
+fn read_yielding(line: [u8], max_digits: MaxDigits) -> Line fails Interrupted {
   tasks.isolated_yielding(
     tasks.Limits {},
     forever,

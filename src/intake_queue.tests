@@ -8,7 +8,7 @@ shared port Done = Record { add, all }
 with Intake = Queue(), Done = Record {}
 
 fn work(cost: CostLeft) {
-  wait_for_turn(cost) catch _ { return }
+  wait_for_permit(cost) catch _ { return }
   Done.add(cost)
 }
 
@@ -21,7 +21,7 @@ test "short work that arrives behind any amount of long work waits for one piece
       work(long)
       if Done.all().size == arrives_after { work(short) }
     }),
-    give_turns,
+    grant_permits,
   )
 
   expect Done.all().size == 41
@@ -38,7 +38,7 @@ test "long work isn't held back by an endless stream of short work" {
         for _ in 0..100 { work(turn_cost / 2) }
       }
     }),
-    give_turns,
+    grant_permits,
   )
 
   expect Done.all().find(long) is some(position) and position < 30
@@ -46,7 +46,7 @@ test "long work isn't held back by an endless stream of short work" {
 
 type Share = Int where 1 <= it <= 8
 
-test "everyone who keeps waiting gets a turn, whoever gives up" (waiters: [(Share, Bool); 6]) {
+test "everyone who keeps waiting gets a permit, whoever gives up" (waiters: [(Share, Bool); 6]) {
   simulate(
     only: [],
     () => tasks.cancel_when(
@@ -54,7 +54,7 @@ test "everyone who keeps waiting gets a turn, whoever gives up" (waiters: [(Shar
         (share, gives_up) = waiters[i]
         if gives_up {
           tasks.cancel_when(
-            () => wait_for_turn(share * turn_cost) catch _ {},
+            () => wait_for_permit(share * turn_cost) catch _ {},
             () => {
               for _ in 0..share { _ = tasks.sleep(0s) }
             },
@@ -63,7 +63,7 @@ test "everyone who keeps waiting gets a turn, whoever gives up" (waiters: [(Shar
           work(share * turn_cost / 4)
         }
       }),
-      give_turns,
+      grant_permits,
     ),
   )
 

@@ -1,6 +1,9 @@
-// Decides which of a connection's long calls get a slice in the next turn.
+// Picks which of the waiting work is done in the next turn. A turn is always one such pick.
+//
+// It has two users. A session picks among its long calls, and the intake queue picks among the
+// connections that have a line to take in.
 
-// One turn in this many goes to the oldest call, so that shorter ones can't hold it back forever.
+// One turn in this many goes to the oldest work, so that shorter work can't hold it back forever.
 pub const turns_per_round = 4
 
 // About how much work one turn is, in the units of cost.stet.
@@ -10,10 +13,10 @@ pub type Turn = Int where 0 <= it < turns_per_round
 
 pub type CostLeft = Int where it > 0
 
-// `costs_left` has an item for each call, oldest first. Returns positions in it.
+// `costs_left` has an item for each piece of work, oldest first. Returns positions in it.
 //
-// Short calls share a turn. With one each, every few of them would wait for a slice of the oldest
-// call, and each would wait for a helper thread.
+// Short pieces share a turn. With one each, every few of them would wait for the oldest's turn, and
+// each short call would wait for a helper thread.
 pub fn pick(costs_left: [CostLeft], turn: Turn) -> List<Size> {
   claim result.is_empty() == costs_left.is_empty()
   claim every chosen in result { chosen < costs_left.size }
@@ -25,7 +28,7 @@ pub fn pick(costs_left: [CostLeft], turn: Turn) -> List<Size> {
     }
   }
 
-  // No call is held up by sharing a turn with a long one.
+  // Nothing is held up by sharing a turn with long work.
   claim result.size <= 1 or result.sum(chosen => costs_left[chosen]) <= 5_000_000
 
   if costs_left.is_empty() { return [] }
@@ -48,7 +51,7 @@ pub fn pick(costs_left: [CostLeft], turn: Turn) -> List<Size> {
 
 pub fn next_turn(turn: Turn) -> Turn { (turn + 1) % turns_per_round }
 
-// Whatever other calls come and go, the oldest gets one of any four turns in a row.
+// Whatever other work comes and goes, the oldest gets one of any four turns in a row.
 pub proof fn oldest_is_never_starved(
   turn: Turn,
   a: [CostLeft],

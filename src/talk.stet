@@ -36,7 +36,7 @@ pub fn serve(
 
   options = listener.Options {
     max_connections,  // Without it, the listener lets in one or two however little memory there is.
-    queues_new_callers: false,  // A new client's call may be quick, so it waits only for its turn.
+    queues_new_callers: false,  // A new client's call may be quick, so it waits only for a permit.
     idle_timeout,
     write_timeout,
     shutdown_timeout: 4s,
@@ -63,7 +63,7 @@ pub fn serve(
         }
       },
       send_goodbye,
-      background: intake_queue.give_turns,
+      background: intake_queue.grant_permits,
     )
   }
 }

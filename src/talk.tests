@@ -96,7 +96,7 @@ test "a client can cancel its own call in the middle of a slice, and nobody else
   })
 }
 
-test "a line that's read in turns keeps its place among the lines around it" with scenarios {
+test "a line that's read with pauses keeps its place among the lines around it" with scenarios {
   with_slow_server(() => {
     calls = batch([request(2, "cancel", "[1]"), long_call(3), "7", request(4, "add", "[0.1, 0.2]")])
     padded = calls.pad_end(intake.short_line_size + each(0, 1))

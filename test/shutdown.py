@@ -59,7 +59,7 @@ def stop_during(batch, result, connections, copies=1, delay=0.3):
 
 stop_during([ones(100_000)] * 25, "100000", 12)
 
-# Lines may also be waiting behind a long line, for a turn, or for their quick calls.
+# Lines may also be waiting behind a long line, for a permit, or for their quick calls.
 two = {"root": "2." + "0" * 200, "exact": True}
 for delay in 0, 0.2:
     stop_during([ones(100_000)] * 3, "100000", 12, 3, delay)

@@ -89,7 +89,7 @@ def wide_batches_and_new_connections():
 LOADS = {
     "short formulas": (ones(5000), 3),
     "wide formulas": (ones(60_000), 1),
-    "lines that are read in turns": ([ones(70_000)] * 2, 1),
+    "lines that are read with pauses": ([ones(70_000)] * 2, 1),
     "the slowest quick calls": (request(1, "power", "7/3", 3000), 20),
     "batches of quick calls": ([request(1, "root", 2, 3, 200)] * 1000, 1),
     "long batches of quick calls": ([request("i" * 300, "root", 2, 3, 200)] * 1000, 1),

@@ -13,17 +13,9 @@ type Magnitude =
 // The formula has passed the size check, so the only infinite bound is that of an unknown inverse.
 fn magnitude(formula: Formula) -> Magnitude {
   match formula {
-    :written(operand) if operand.is_zero() => :zero
-    :written(operand) => {
-      given = written(operand.value)
-      quotient(operand.is_negative, given.numerator, given.denominator)
-    }
-    :small(0, _) | :small_decimal(0, _) => :zero
-    :small(top, bottom) => quotient(top < 0, small_logarithm(top), small_logarithm(bottom))
-    :small_decimal(digits, shift) => {
-      given = small_decimal(digits, shift)
-      quotient(digits < 0, given.numerator, given.denominator)
-    }
+    :written(operand) => signed(operand.is_negative, written(operand.value))
+    :small(numerator, denominator) => signed(numerator < 0, small(numerator, denominator))
+    :small_decimal(digits, shift) => signed(digits < 0, small(digits).shifted(shift))
     :inner(call) => magnitude(call.formula)
     :terms(operator, terms) => {
       var so_far: Magnitude = if operator is :add { :zero } else { near(0.0) }
@@ -49,8 +41,10 @@ fn above(bound: Logarithm) -> Logarithm { bound + rounding * bound.abs() }
 
 fn near(size: Logarithm) -> Magnitude { :between(false, below(size), above(size)) }
 
-fn quotient(is_negative: Bool, top: Logarithm, bottom: Logarithm) -> Magnitude {
-  positive = near(top).times(near(bottom).inverted())
+// The magnitude of a number that's written out.
+fn signed(is_negative: Bool, number: Shape) -> Magnitude {
+  if number.is_zero { return :zero }
+  positive = near(number.numerator).times(near(number.denominator).inverted())
   if is_negative { positive.negated() } else { positive }
 }
 

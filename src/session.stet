@@ -244,8 +244,8 @@ fn Session.start(edit self, take calculation: Calculation, place: Place) {
   // A call is only turned away for lack of room.
   claim if @outbox.posted.size > old @outbox.posted.size { Session.has_room_for returned false }
 
-  digits = calculation.estimate.held_digits.to_int() else panic("it was checked")
-  held_size = calculation.id.size + digits
+  held_bytes = calculation.estimate.held_bytes.to_int() else panic("it was checked")
+  held_size = calculation.id.size + held_bytes
   if not @has_room_for(held_size, place) {
     return @outbox.settle(place, :error(calculation.id, busy_error()))
   }

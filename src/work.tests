@@ -132,7 +132,7 @@ test "a deep formula holds few results at once, whichever side it nests on" {
   var formula = "1"
   for _ in 0..30 { formula = pattern.replace("#", formula) }
   example = call("power", "[{formula}, 0]")
-  charged = estimates.estimate(example, 1_000_000).held_digits
+  charged = estimates.estimate(example, 1_000_000).held_bytes
   expect charged < 130_000.0
 
   var work = plan(example)

@@ -138,8 +138,7 @@ fn read_operand(
   operands_left -= 1
   if given.value() is not :object(_) {
     operand = read_written(given, position)
-    may_be_in_plain_call = levels == max_depth - 1 and position is not :term(_)
-    if not may_be_in_plain_call and as_small(operand) is some(small) { return small }
+    if may_be_packed(position, levels) and as_small(operand) is some(small) { return small }
     return :written(Box.of(operand))
   }
 
@@ -149,6 +148,14 @@ fn read_operand(
   }
 
   :inner(Box.of(InnerCall { position, operand_count: left_before - operands_left, formula }))
+}
+
+// A formula may have very many operands, so a short one is packed into its 16 bytes. The outer
+// call's `a`, `b`, `base` or `radicand` stays `:written`, since read_call only makes a plain call
+// out of those. A plain call is quicker, and is estimated differently.
+fn may_be_packed(position: Position, levels: Size) -> Bool {
+  is_in_inner_call = levels != max_depth - 1
+  is_in_inner_call or position is :term(_)
 }
 
 fn read_inner_call(given: json.Node, levels: Size, edit operands_left: Size) -> Formula

@@ -17,28 +17,37 @@ const max_batch_size = 1000
 // does a call that's too deep, which has to be read to be refused as one.
 const max_json_depth = 3 * calls.max_depth + 2
 
-pub type Action =
-  | ignore
+pub type Action = respond(Response) | heed(Notification)
+
+// What's done about a message that gets exactly one reply.
+pub type Response =
   | refuse(rpc.Id, rpc.Error)
-  | cancel(id: rpc.Id?, target: rpc.Id)
+  | cancel(id: rpc.Id, target: rpc.Id)
   | calculate(Calculation)
   | answer(Solved)  // A quick call becomes this once it's been worked out.
 
-// The id that it has to be answered under, if any.
-pub spec fn Action.id(self) -> rpc.Id? {
+// What's done about a message that gets none.
+pub type Notification = ignore | cancel(target: rpc.Id)
+
+pub spec fn Response.id(self) -> rpc.Id {
   match self {
-    :ignore => none
-    :refuse(id, _) => id
-    :cancel(id, _) => id
+    :refuse(id, _) | :cancel(id, _) => id
     :calculate(calculation) => calculation.id
     :answer(solved) => solved.id
   }
 }
 
-pub fn Action.is_answered(self) -> Bool {
-  claim result == (@id() is not none)
+// The id that it has to be answered under, if any.
+pub spec fn Action.id(self) -> rpc.Id? {
+  if self is :respond(response) { response.id() } else { none }
+}
 
-  self is not :ignore | :cancel(none, _)
+// The id whose calls it cancels, if any.
+pub spec fn Action.target(self) -> rpc.Id? {
+  match self {
+    :respond(:cancel(_, target)) | :heed(:cancel(target)) => target
+    else => none
+  }
 }
 
 pub type Line = single(Action) | batch(List<Action>)
@@ -66,7 +75,7 @@ pub fn read_line(line: [u8], max_digits: MaxDigits) -> Line {
     }
   }
 
-  if line.trim().is_empty() { return :single(:ignore) }
+  if line.trim().is_empty() { return :single(:heed(:ignore)) }
   document = rpc.parse(line, max_json_depth) catch e { return unreadable(e) }
   items = document.root().as_list() else return :single(decide(document.root(), max_digits))
   if not (1 <= items.count() <= max_batch_size) {
@@ -77,11 +86,13 @@ pub fn read_line(line: [u8], max_digits: MaxDigits) -> Line {
 }
 
 // A line that holds no request that could be read.
-pub fn unreadable(take error: rpc.Error) -> Line { :single(:refuse(rpc.unknown_id, error)) }
+pub fn unreadable(take error: rpc.Error) -> Line {
+  :single(:respond(:refuse(rpc.unknown_id, error)))
+}
 
 fn decide(message: json.Node, max_digits: MaxDigits) -> Action {
   claim if rpc.read_request(message) fails error {
-    result is :refuse(id, given)
+    result is :respond(:refuse(id, given))
       and id == (rpc.read_id(message.at("id")) else "null")
       and given == error
   }
@@ -89,17 +100,17 @@ fn decide(message: json.Node, max_digits: MaxDigits) -> Action {
   claim if rpc.read_request(message) returns request {
     result.id() == request.id
       and if request.method == "cancel" and calls.read_cancel(request) returns target {
-        result is :cancel(_, given) and given == target
+        result.target() == target
       } else if request.method != "cancel"
           and request.id is some(id)
           and Calculation(id, request, max_digits) returns planned {
-            result is :calculate(given) and identical(given, planned)
+            result is :respond(:calculate(given)) and identical(given, planned)
           } else {
-            result is :refuse(_, _) | :ignore
+            result is :respond(:refuse(_, _)) | :heed(:ignore)
           }
   }
 
-  claim if rpc.read_request(message) returns request and result is :refuse(id, given) {
+  claim if rpc.read_request(message) returns request and result is :respond(:refuse(id, given)) {
     if request.method == "cancel" {
       calls.read_cancel(request) fails error and given == error
     } else {
@@ -108,16 +119,20 @@ fn decide(message: json.Node, max_digits: MaxDigits) -> Action {
   }
 
   request = rpc.read_request(message) catch e {
-    return :refuse(rpc.read_id(message.at("id")) else rpc.unknown_id, e)
+    return :respond(:refuse(rpc.read_id(message.at("id")) else rpc.unknown_id, e))
   }
 
-  action_for(request, max_digits) catch e { :refuse(request.id else return :ignore, e) }
+  id = request.id else return :heed(notification(request))
+  :respond(response(id, request, max_digits) catch e { :refuse(id, e) })
 }
 
-fn action_for(request: rpc.Request, max_digits: MaxDigits) -> Action fails rpc.Error {
-  if request.method == "cancel" { return :cancel(request.id, calls.read_cancel(request)) }
-
-  // Arithmetic changes nothing, so there's no point in doing it for a notification.
-  id = request.id else return :ignore
+fn response(id: Str, request: rpc.Request, max_digits: MaxDigits) -> Response fails rpc.Error {
+  if request.method == "cancel" { return :cancel(id, calls.read_cancel(request)) }
   :calculate(Calculation(id, request, max_digits))
+}
+
+fn notification(request: rpc.Request) -> Notification {
+  // Arithmetic changes nothing, so there's no point in doing it for a notification.
+  if request.method != "cancel" { return :ignore }
+  :cancel(calls.read_cancel(request) catch _ { return :ignore })
 }

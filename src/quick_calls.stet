@@ -9,7 +9,7 @@ fn Line.max_quick_cost(self) -> Cost {
 
 // Returns none unless it's a quick call that hasn't been worked out yet.
 fn Action.quick_cost(self, max_quick_cost: Cost) -> Int? {
-  :calculate(calculation) = self else return none
+  :respond(:calculate(calculation)) = self else return none
   if calculation.estimate.cost > max_quick_cost { return none }
   calculation.estimate.cost.to_int() else panic("it's no more than a quick call's")
 }
@@ -46,8 +46,9 @@ fn Action.work_out_if_quick(edit self, max_quick_cost: Cost) -> Int {
   claim @comes_from(old self) and not @is_waiting_within(max_quick_cost)
 
   spent = @quick_cost(max_quick_cost) else return 0
-  :calculate(calculation) = replace(edit self, :ignore) else panic("only a calculation has a cost")
-  self = :answer(calculation.finish())
+  :respond(:calculate(calculation)) =
+    replace(edit self, :heed(:ignore)) else panic("only a calculation has a cost")
+  self = :respond(:answer(calculation.finish()))
   spent
 }
 
@@ -59,7 +60,7 @@ pub spec fn Line.comes_from(self, asked: Line) -> Bool {
 }
 
 spec fn Action.comes_from(self, asked: Action) -> Bool {
-  if self is :answer(solved) and asked is :calculate(calculation) {
+  if self is :respond(:answer(solved)) and asked is :respond(:calculate(calculation)) {
     calculation.is_solved_by(solved)
   } else {
     identical(self, asked)
@@ -74,5 +75,5 @@ pub spec fn Line.has_only_long_calls_left(self) -> Bool {
 }
 
 spec fn Action.is_waiting_within(self, most: Cost) -> Bool {
-  self is :calculate(calculation) and calculation.estimate.cost <= most
+  self is :respond(:calculate(calculation)) and calculation.estimate.cost <= most
 }

@@ -4,7 +4,7 @@
 // A quick call has been worked out by the time that its line gets here. Any other becomes a job,
 // which is handed out a slice at a time.
 import sha256 { sha256 }
-import ./actions { Action, Line }
+import ./actions { Action, Line, Notification, Response }
 import ./calculation { Calculation }
 import ./cost { Cost }
 import ./estimates { MaxDigits }
@@ -92,8 +92,9 @@ spec fn Session.only_adds_to(self, before: Session) -> Bool {
 // Since `before`, a bad call has got its error, and one that's been worked out has got its answer.
 // Any other has become a job, or been told that the connection is busy.
 spec fn Session.has_served(self, action: Action, before: Session) -> Bool {
-  match action {
-    :ignore | :cancel(_, _) => true
+  :respond(response) = action else return true
+  match response {
+    :cancel(_, _) => true
     :refuse(id, error) => any i, reply in @outbox.posted {
       i >= before.outbox.posted.size and reply == :error(id, error)
     }
@@ -115,7 +116,7 @@ spec fn Session.has_served(self, action: Action, before: Session) -> Bool {
 // and the rest are as they were.
 spec fn Session.has_obeyed_cancels(self, asked: [Action], before: Session) -> Bool {
   before.outbox.posted.is_prefix_of(@outbox.posted) and every job in before.jobs {
-    if any action in asked { action is :cancel(_, target) and target == job.id() } {
+    if any action in asked { action.target() == job.id() } {
       any i, reply in @outbox.posted {
         i >= before.outbox.posted.size and reply == :error(job.calculation.id, canceled_error())
       }
@@ -152,14 +153,15 @@ pub fn Session.act_on(edit self, take line: Line) {
 
   // Only a cancel touches other calls. However many of the messages are bad, each good one is
   // served.
-  claim if every action in asked { action is not :cancel(_, _) } {
+  claim if every action in asked { action.target() is none } {
     @only_adds_to(old self) and every action in asked { @has_served(action, old self) }
   }
 
   claim @has_obeyed_cancels(asked, old self)
 
   match take line {
-    :single(action) => @act(action, :own_line)
+    :single(:respond(response)) => @respond(response, :own_line)
+    :single(:heed(notification)) => @heed(notification)
     :batch(all) => @act_on_batch(all)
   }
 }
@@ -171,17 +173,17 @@ fn Session.act_on_batch(edit self, take batch: List<Action>) {
 
   claim every place: Place { @is_vacant(place) == (old self).is_vacant(place) }
 
-  claim if every action in old batch { action is not :cancel(_, _) } {
+  claim if every action in old batch { action.target() is none } {
     @only_adds_to(old self) and every action in old batch { @has_served(action, old self) }
   }
 
   claim @has_obeyed_cancels(old batch, old self)
 
-  size = batch.count(action => action.is_answered())
+  size = batch.count(action => action is :respond(_))
   number = @outbox.open_batch(size)
   var position: Size = 0
   for done, action in take batch {
-    invariant position == (old batch)[..done].count(earlier => earlier.is_answered())
+    invariant position == (old batch)[..done].count(earlier => earlier is :respond(_))
     invariant @has_obeyed_cancels((old batch)[..done], old self)
     invariant every place: Place {
       @is_vacant(place)
@@ -189,40 +191,54 @@ fn Session.act_on_batch(edit self, take batch: List<Action>) {
           or (place is :in_batch(own, at) and own == number and position <= at < size))
     }
 
-    place = Place.in_batch(number, position)
-    if action.is_answered() { position += 1 }
-    @act(action, place)
+    match take action {
+      :respond(response) => {
+        @respond(response, :in_batch(number, position))
+        position += 1
+      }
+      :heed(notification) => @heed(notification)
+    }
   }
 }
 
-// Either settles the message or makes it a job. A notification leaves `place` for the next message.
-fn Session.act(edit self, take action: Action, place: Place) {
-  proved require place is :own_line or @is_vacant(place) or action.id() is none
+fn Session.heed(edit self, notification: Notification) {
+  claim every id: rpc.Id { @calls_with(id) == (old self).calls_with(id) }
+  claim every place: Place { @is_vacant(place) == (old self).is_vacant(place) }
+  claim if notification is :cancel(target) {
+    identical(@jobs, (old @jobs).filter(job => job.id() != target))
+  } else {
+    @only_adds_to(old self)
+  }
+
+  claim @has_obeyed_cancels([:heed(notification)], old self)
+
+  if notification is :cancel(target) { _ = @cancel(target) }
+}
+
+// Either puts the message's reply in `place`, or starts a job that will.
+fn Session.respond(edit self, take response: Response, place: Place) {
+  proved require place is :own_line or @is_vacant(place)
   claim every id: rpc.Id {
-    @calls_with(id) == (old self).calls_with(id) + Int((old action).id() == id)
+    @calls_with(id) == (old self).calls_with(id) + Int((old response).id() == id)
   }
 
   claim every other: Place {
-    @is_vacant(other)
-      == ((old self).is_vacant(other) and (other != place or (old action).id() is none))
+    @is_vacant(other) == ((old self).is_vacant(other) and other != place)
   }
 
-  claim if old action is not :cancel(_, _) {
-    @only_adds_to(old self) and @has_served(old action, old self)
-  }
-
-  claim if old action is :cancel(_, target) {
+  claim if old response is :cancel(_, target) {
     identical(@jobs, (old @jobs).filter(job => job.id() != target))
+  } else {
+    @only_adds_to(old self) and @has_served(:respond(old response), old self)
   }
 
-  claim @has_obeyed_cancels([old action], old self)
+  claim @has_obeyed_cancels([:respond(old response)], old self)
 
-  match take action {
-    :ignore => {}
+  match take response {
     :refuse(id, error) => @outbox.settle(place, :error(id, error))
     :cancel(id, target) => {
       has_stopped_any = @cancel(target)
-      @outbox.settle(place, :has_stopped_any(id else return, has_stopped_any))
+      @outbox.settle(place, :has_stopped_any(id, has_stopped_any))
     }
     :answer(solved) => @outbox.settle(place, :solved(solved))
     :calculate(calculation) => @start(calculation, place)
@@ -239,7 +255,7 @@ fn Session.start(edit self, take calculation: Calculation, place: Place) {
     @is_vacant(other) == ((old self).is_vacant(other) and other != place)
   }
 
-  claim @only_adds_to(old self) and @has_served(:calculate(old calculation), old self)
+  claim @only_adds_to(old self) and @has_served(:respond(:calculate(old calculation)), old self)
 
   // A call is only turned away for lack of room.
   claim if @outbox.posted.size > old @outbox.posted.size { Session.has_room_for returned false }

@@ -9,8 +9,9 @@ import ./intake
 import ./intake_queue { Intake }
 import ./messages
 import ./rpc
-import ./session { Outcome, Session, Slice }
+import ./session { Session }
 import ./shutdown
+import ./slices { Outcome, Slice }
 import ./worker { Desk }
 
 const idle_timeout = 60s

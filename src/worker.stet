@@ -3,7 +3,7 @@
 // gains nothing over the others by sending more calls.
 import cores
 import tasks
-import ./session { Outcome, Slice }
+import ./slices { Outcome, Slice }
 
 pub shared port Desk = Trays {
   put_slices,

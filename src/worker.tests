@@ -1,5 +1,6 @@
 import sim
 import ./outcomes { receive }
+import ./session
 import ./wire { request }
 
 test "a slice that panics doesn't stop those that share its turn" {

@@ -1,5 +1,5 @@
 // Decimals as a client sees them.
-import ./outcomes { outcome, output_for }
+import ./session_helpers { outcome, output_for }
 import ./wire { f, list, request }
 
 test "a decimal is exact, as a string or a JSON number" {

@@ -1,6 +1,5 @@
 // Formulas as a client sees them.
-import ./outcomes { outcome, output, output_for, receive }
-import ./session
+import ./session_helpers { outcome, output, output_for, receive, run_turns, said, session_with }
 import ./wire { all_summaries, batch, f, list, outer, request, summaries }
 
 fn factorial(n: Int) -> Text { f("factorial", ["{n}"]) }
@@ -184,11 +183,10 @@ fn choose_half() -> Text {
 
 test "a quick call passes a long formula, which has its own progress and one answer" {
   set_time_limit(120s)
-  var client = session.new(1_000_000)
-  receive(edit client, outer(1, choose_half()))
-  receive(edit client, request(2, "add", "[1, 2]"))
+  var client = session_with([outer(1, choose_half()), request(2, "add", "[1, 2]")])
+  run_turns(edit client)
 
-  lines = output(client)
+  lines = output(edit client)
   expect all_summaries(lines)[0] == `2 = "3"`
   expect summaries(lines) == [`2 = "3"`, "1 = 60204 digits"]
   expect lines.contains(`"result":"178056288727`) and lines.ends_with("718784350784\"}\n")
@@ -203,28 +201,22 @@ test "progress covers the whole of a formula, and doesn't start again for each p
 }
 
 test "a cancel stops the whole of a formula, whenever it comes" {
-  var client = session.new(1_000_000)
-  receive(edit client, outer(1, choose_half()))
-  for _ in 0..each(0, 1, 3) {
-    for slice in client.next_slices() { client.finish_slice(slice.run()) }
-  }
+  var client = session_with([outer(1, choose_half())])
+  run_turns(edit client, each(0, 1, 3))
 
   receive(edit client, request(2, "cancel", "[1]"))
   expect not client.has_jobs()
-  expect summaries(output(client)) == ["1 error 3", "2 = true"]
+  expect said(edit client) == ["1 error 3", "2 = true"]
 }
 
 test "a formula of many tiny terms is a long call, which a shorter one passes" {
-  var client = session.new(1_000_000)
-  receive(edit client, outer(1, ones(20_000)))
-  receive(edit client, outer(2, ones(2000)))
-  receive(edit client, outer(3, ones(20)))
-  expect summaries(output(client)) == [`3 = "20"`, `2 = "2000"`, `1 = "20000"`]
+  var client = session_with([outer(1, ones(20_000)), outer(2, ones(2000)), outer(3, ones(20))])
+  run_turns(edit client)
+  expect said(edit client) == [`3 = "20"`, `2 = "2000"`, `1 = "20000"`]
 }
 
 test "a formula that's over the limit is refused before any part of it is worked on" {
-  var client = session.new(1_000_000)
-  receive(edit client, outer(1, sum([factorial(200_000), power(factorial(200_000), 2)])))
+  var client = session_with([outer(1, sum([factorial(200_000), power(factorial(200_000), 2)]))])
   expect not client.has_jobs()
-  expect summaries(output(client)) == ["1 error 2"]
+  expect said(edit client) == ["1 error 2"]
 }

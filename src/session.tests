@@ -1,38 +1,7 @@
 import json
 import ./examples { random_digits }
-import ./outcomes
-import ./wire { all_summaries, batch, f, list, request, summaries }
-
-fn Session.receive(edit self, line: [u8]) { outcomes.receive(edit self, line) }
-
-fn session_with(lines: [Text]) -> Session {
-  var session = new(1_000_000)
-  for line in lines { session.receive(line) }
-  session
-}
-
-fn Session.run_slices(edit self, turns: Int = Int.max_value()) {
-  for _ in 0..turns {
-    slices = @next_slices()
-    if slices.is_empty() { return }
-    for slice in slices { @finish_slice(slice.run()) }
-  }
-}
-
-fn Session.written(edit self) -> Text {
-  var text = ""
-  messages.write(@take_output(), piece => text.add(piece))
-  text
-}
-
-fn Session.said(edit self) -> List<Text> { summaries(@written()) }
-
-// Returns all that a new session says to one line.
-fn replies(line: Str) -> List<Text> {
-  var session = session_with([line])
-  session.run_slices()
-  session.said()
-}
+import ./session_helpers { full_replies, output, receive, replies, run_turns, said, session_with }
+import ./wire { all_summaries, batch, f, list, request }
 
 // These take several slices, a few, and one.
 fn long_call(id: Int) -> Text { request(id, "factorial", "[40000]") }
@@ -129,7 +98,7 @@ test "a cancel with no id acts in its place in a batch, and is left out of the a
     == ["[1 error 3, 1 = 15000 digits]"]
 
   var session = session_with([long_call(1), batch([cancel])])
-  expect session.said() == ["1 error 3"] and session.outbox.is_empty()
+  expect said(edit session) == ["1 error 3"] and session.outbox.is_empty()
 }
 
 test "a batch has 1 to 1000 requests" {
@@ -219,15 +188,6 @@ fn Item.written(self) -> Text {
   }
 }
 
-// Returns the whole text of all but the progress notices.
-fn full_replies(line: Str) -> List<Text> {
-  var session = session_with([line])
-  session.run_slices()
-  session.written()
-    .lines()
-    .filter_map(reply => if reply.contains(`"percent"`) { none } else { Text(reply) })
-}
-
 fn check_batch(messages: [Text]) {
   // On its own line, an array would be a batch.
   alone =
@@ -257,8 +217,8 @@ test "a batch's quick calls can be worked out a few at a time, and its replies a
 
   var session = new(1_000_000)
   session.act_on(asked)
-  session.run_slices()
-  expect session.said() == replies(line)
+  run_turns(edit session)
+  expect said(edit session) == replies(line)
 
   // Those are the first two samples, `formula`, `decimals` and `zero_worked_out`.
   expect turns == 5
@@ -297,39 +257,40 @@ test "a root's result says whether it's exact" {
 test "a quick call is answered at once, even while a slice is running" {
   var session = session_with([long_call(1)])
   [slice] = session.next_slices() else panic("one job gets the turn")
-  session.receive(request(2, "add", "[1, 2]"))
-  expect session.said() == [`2 = "3"`]
+  receive(edit session, request(2, "add", "[1, 2]"))
+  expect said(edit session) == [`2 = "3"`]
 
   session.finish_slice(slice.run())
-  session.run_slices()
-  expect session.said() == ["1 = 166714 digits"]
+  run_turns(edit session)
+  expect said(edit session) == ["1 = 166714 digits"]
 }
 
 test "shorter jobs pass longer ones" {
   var session = session_with([long_call(1), medium_call(2), short_call(3)])
-  session.run_slices()
-  expect session.said() == ["3 = 15000 digits", "2 = 80000 digits", "1 = 166714 digits"]
+  run_turns(edit session)
+  expect said(edit session) == ["3 = 15000 digits", "2 = 80000 digits", "1 = 166714 digits"]
 }
 
 test "a job that's nearly done goes before a shorter one that has more left" {
   var session = session_with([long_call(1)])
-  session.run_slices(4)
-  expect session.said() == []
+  run_turns(edit session, 4)
+  expect said(edit session) == []
 
-  session.receive(request(2, "power", "[10, 99999]"))  // This is about half as much work in all.
-  session.run_slices()
-  expect session.said() == ["1 = 166714 digits", "2 = 100000 digits"]
+  // This is about half as much work in all.
+  receive(edit session, request(2, "power", "[10, 99999]"))
+  run_turns(edit session)
+  expect said(edit session) == ["1 = 166714 digits", "2 = 100000 digits"]
 }
 
 test "a short call passes a huge one that has outrun its estimate" {
   var session = session_with([request(1, "factorial", "[100000]")])
   while session.jobs[0].calculation.spent() < session.jobs[0].calculation.estimate.cost {
-    session.run_slices(1)
+    run_turns(edit session, 1)
   }
 
-  session.receive(short_call(2))
-  session.run_slices()
-  expect session.said() == ["2 = 15000 digits", "1 = 456574 digits"]
+  receive(edit session, short_call(2))
+  run_turns(edit session)
+  expect said(edit session) == ["2 = 15000 digits", "1 = 456574 digits"]
 }
 
 test "a short call gets one of the next two turns, at every point in a huge call's work" {
@@ -344,18 +305,18 @@ test "a short call gets one of the next two turns, at every point in a huge call
   var session = session_with([request(1, method, params)])
   while session.has_jobs() {
     var with_short_call = copy session
-    with_short_call.receive(short_call(2))
-    with_short_call.run_slices(2)
-    expect with_short_call.said().has("2 = 15000 digits")
-    session.run_slices(1)
+    receive(edit with_short_call, short_call(2))
+    run_turns(edit with_short_call, 2)
+    expect said(edit with_short_call).has("2 = 15000 digits")
+    run_turns(edit session, 1)
   }
 }
 
 test "a product passes a fraction of the same numbers, which takes longer to reduce" {
   params = "[{random_digits(20_000, 1)}, {random_digits(20_000, 2)}]"
   var session = session_with([request(1, "divide", params), request(2, "multiply", params)])
-  session.run_slices()
-  expect session.said().map(line => line[..3]) == ["2 =", "1 ="]
+  run_turns(edit session)
+  expect said(edit session).map(line => line[..3]) == ["2 =", "1 ="]
 }
 
 // These powers of ten are estimated at 0.09, 0.13, 0.95 and 1.06 ms.
@@ -371,14 +332,14 @@ test "a call is quick up to 1 ms on its own line, and up to 0.1 ms in a batch" {
 test "a quick call passes a full batch of calls that would each be quick alone" {
   full = batch(List.filled(1000, request(1, "power", "[10, 5000]")))
   var session = session_with([full, request(2, "add", "[1, 2]")])
-  expect session.said() == [`2 = "3"`]
+  expect said(edit session) == [`2 = "3"`]
 }
 
 test "a batch of short sums overtakes a huge factorial" {
   sum = request(2, "add", "[{"9".repeat(1500)}, {"9".repeat(1500)}]")
   var session = session_with([long_call(1), batch(List.filled(60, sum))])
-  session.run_slices()
-  expect session.said().map(line => line[..4]) == ["[2 =", "1 = "]
+  run_turns(edit session)
+  expect said(edit session).map(line => line[..4]) == ["[2 =", "1 = "]
 }
 
 type ShortExponent = Int where 2000 <= it <= 16_000
@@ -391,14 +352,14 @@ test "short calls wait for less than a slice of a long one for each slice's wort
   var session = session_with([request(1, "factorial", "[205022]")])
   for (exponent, copies, is_batch) in groups {
     lines = List.filled(copies, request(2, "power", "[10, {exponent}]"))
-    for line in if is_batch { [batch(lines)] } else { lines } { session.receive(line) }
+    for line in if is_batch { [batch(lines)] } else { lines } { receive(edit session, line) }
   }
 
   own_cost = session.jobs[1..].sum(job => job.cost_left())
   var slices_waited = 0
   while session.jobs.size > 1 {
     before = session.jobs[0].cost_left()
-    session.run_slices(1)
+    run_turns(edit session, 1)
     if session.jobs[0].cost_left() != before { slices_waited += 1 }
   }
 
@@ -408,18 +369,18 @@ test "short calls wait for less than a slice of a long one for each slice's wort
 test "an endless stream of shorter jobs doesn't hold a long one back" {
   var session = session_with([long_call(1)])
   for _ in 0..40 {
-    session.receive(short_call(2))
-    session.run_slices(1)
+    receive(edit session, short_call(2))
+    run_turns(edit session, 1)
   }
 
-  expect session.said().has("1 = 166714 digits")
+  expect said(edit session).has("1 = 166714 digits")
 }
 
 test "a batch waits for its slowest call and keeps its order, and other lines pass it" {
   var session = session_with([batch([medium_call(1), "7", short_call(3)]), short_call(4)])
-  expect session.said() == []
-  session.run_slices()
-  expect session.said()
+  expect said(edit session) == []
+  run_turns(edit session)
+  expect said(edit session)
     == ["4 = 15000 digits", "[1 = 80000 digits, null error -32600, 3 = 15000 digits]"]
 }
 
@@ -428,14 +389,14 @@ test "a slice that's stopped fails only its own call" {
   expect session.next_slices().size == 1
   expect session.next_slices().is_empty()
   session.finish_slice(:stopped)
-  session.run_slices()
-  expect session.said() == ["[1 = 80000 digits, 2 error -32603]"]
+  run_turns(edit session)
+  expect said(edit session) == ["[1 = 80000 digits, 2 error -32603]"]
 }
 
 test "progress rises toward 100, and then the answer comes" {
   var session = session_with([each(long_call(1), batch([long_call(1)]))])
-  session.run_slices()
-  var lines = all_summaries(session.written())
+  run_turns(edit session)
+  var lines = all_summaries(output(edit session))
   expect lines.pop()?.contains("1 = 166714 digits") == true
   expect lines.size >= 4
 
@@ -451,35 +412,35 @@ test "progress rises toward 100, and then the answer comes" {
 
 test "a notice has the id of the job that's being worked on" {
   var session = session_with([long_call(1), request(2, "factorial", "[30000]")])
-  session.run_slices(1)
-  expect all_summaries(session.written()).map(line => line[..4]) == ["2 at"]
+  run_turns(edit session, 1)
+  expect all_summaries(output(edit session)).map(line => line[..4]) == ["2 at"]
 }
 
 test "a repeated notice is the oldest job's last one, and there's none after its answer" {
   var session = session_with([long_call(1), long_call(2)])
   session.repeat_progress()
-  expect all_summaries(session.written()) == ["1 at 0%"]
+  expect all_summaries(output(edit session)) == ["1 at 0%"]
 
-  session.run_slices(2)
+  run_turns(edit session, 2)
   session.repeat_progress()
-  notices = all_summaries(session.written())
+  notices = all_summaries(output(edit session))
   expect notices.size >= 2 and notices.last() == notices.get(notices.size - 2)
 
-  session.run_slices()
+  run_turns(edit session)
   session.repeat_progress()
-  expect all_summaries(session.written()).last() == "2 = 166714 digits"
+  expect all_summaries(output(edit session)).last() == "2 = 166714 digits"
 }
 
 test "a cancel answers the call at once, and its running slice is dropped" {
   var session = session_with([short_call(1), medium_call(2)])
   [slice] = session.next_slices() else panic("one job gets the turn")
-  session.receive(request(3, "cancel", `{"id": 1}`))
-  expect session.said() == ["1 error 3", "3 = true"]
+  receive(edit session, request(3, "cancel", `{"id": 1}`))
+  expect said(edit session) == ["1 error 3", "3 = true"]
 
-  session.receive(long_call(1))  // The old slice mustn't be taken for this call's.
+  receive(edit session, long_call(1))  // The old slice mustn't be taken for this call's.
   session.finish_slice(slice.run())
-  session.run_slices()
-  expect session.said() == ["2 = 80000 digits", "1 = 166714 digits"]
+  run_turns(edit session)
+  expect said(edit session) == ["2 = 80000 digits", "1 = 166714 digits"]
 }
 
 test "canceling a call leaves those that share its turn alone" {
@@ -487,23 +448,23 @@ test "canceling a call leaves those that share its turn alone" {
   slices = session.next_slices()
   expect slices.size == 3
 
-  session.receive(request(4, "cancel", "[2]"))
+  receive(edit session, request(4, "cancel", "[2]"))
   for slice in slices { session.finish_slice(slice.run()) }
-  expect session.said() == ["2 error 3", "4 = true", "1 = 15000 digits", "3 = 15000 digits"]
+  expect said(edit session) == ["2 error 3", "4 = true", "1 = 15000 digits", "3 = 15000 digits"]
 }
 
 test "a cancel of another id, or of a call that's been answered, changes nothing" {
   var session = session_with([short_call(1), request(2, "add", "[1, 2]")])
-  session.receive(request(3, "cancel", each(`["1"]`, "[2]", "[3]", "[null]")))
-  session.receive(request(4, "cancel", each("[]", "[[1]]")))
-  session.run_slices()
-  expect session.said() == [`2 = "3"`, "3 = false", "4 error -32602", "1 = 15000 digits"]
+  receive(edit session, request(3, "cancel", each(`["1"]`, "[2]", "[3]", "[null]")))
+  receive(edit session, request(4, "cancel", each("[]", "[[1]]")))
+  run_turns(edit session)
+  expect said(edit session) == [`2 = "3"`, "3 = false", "4 error -32602", "1 = 15000 digits"]
 }
 
 test "a cancel can be a notification, and stops every call with that id" {
   cancel = `{"jsonrpc":"2.0","method":"cancel","params":[1]}`
   var session = session_with([long_call(1), long_call(1), cancel])
-  expect session.said() == ["1 error 3", "1 error 3"]
+  expect said(edit session) == ["1 error 3", "1 error 3"]
 }
 
 test "canceling a call in a batch leaves the rest of it alone" {
@@ -525,14 +486,14 @@ test "a connection with too many jobs refuses another, but not a quick call or a
     (request(1, "power", `["10/9", 999999]`), 34),
   )
   var session = session_with(List.filled(room, job))
-  expect session.said() == []
+  expect said(edit session) == []
 
-  session.receive(batch([job, request(2, "add", "[1, 2]")]))
-  expect session.said() == [`[1 error -32001, 2 = "3"]`]
+  receive(edit session, batch([job, request(2, "add", "[1, 2]")]))
+  expect said(edit session) == [`[1 error -32001, 2 = "3"]`]
 
-  session.receive(request(3, "cancel", "[1]"))
-  session.receive(job)
-  expect session.said() == List<Text>.filled(room, "1 error 3") + ["3 = true"]
+  receive(edit session, request(3, "cancel", "[1]"))
+  receive(edit session, job)
+  expect said(edit session) == List<Text>.filled(room, "1 error 3") + ["3 = true"]
 }
 
 test "a formula is charged for its terms, and for the inner results that it holds" {
@@ -544,9 +505,9 @@ test "a formula is charged for its terms, and for the inner results that it hold
   )
 
   var session = session_with(List.filled(room, job))
-  expect session.said() == []
-  session.receive(job)
-  expect session.said() == ["1 error -32001"]
+  expect said(edit session) == []
+  receive(edit session, job)
+  expect said(edit session) == ["1 error -32001"]
 }
 
 test "a decimal term takes room for its characters, and not for the zeros that it stands for" {
@@ -559,10 +520,10 @@ test "a formula that needs all of the room is let in alone" {
   set_time_limit(120s)
   line = request(1, "sum", "[{list(List.filled(33_000, f("factorial", ["1"])))}]")
   var session = new(10)
-  for _ in 0..2 { session.receive(line) }
-  session.receive(request(2, "add", "[1, 2]"))
-  session.run_slices()
-  expect session.said() == ["1 error -32001", `2 = "3"`, `1 = "33000"`]
+  for _ in 0..2 { receive(edit session, line) }
+  receive(edit session, request(2, "add", "[1, 2]"))
+  run_turns(edit session)
+  expect said(edit session) == ["1 error -32001", `2 = "3"`, `1 = "33000"`]
 }
 
 type PartSize = Int where 1 <= it <= 2000
@@ -585,7 +546,7 @@ test "a job is charged for the room that its operands take, and that its answer 
   for line in lines {
     var session = session_with([batch([line])])
     charged = session.jobs.first()?.held_size else {
-      expect session.said()[0].starts_with("[1 = ")  // It was quick, so it takes no room.
+      expect said(edit session)[0].starts_with("[1 = ")  // It was quick, so it takes no room.
       continue
     }
 
@@ -597,10 +558,10 @@ test "a job is charged for the room that its operands take, and that its answer 
 test "replies that wait in a batch use up the connection's room" {
   long_id = `{"jsonrpc":"2.0","method":"unknown","id":` + "1".repeat(3 << 20) + "}"
   var session = new(15_000)
-  session.receive(batch([short_call(1), long_id]))
-  session.receive(batch([short_call(2), long_id]))
-  session.receive(short_call(3))
-  expect session.said() == ["3 error -32001"]
+  receive(edit session, batch([short_call(1), long_id]))
+  receive(edit session, batch([short_call(2), long_id]))
+  receive(edit session, short_call(3))
+  expect said(edit session) == ["3 error -32001"]
 }
 
 test "a job's id uses up room too, and so does an answer that waits in a batch" {
@@ -608,12 +569,12 @@ test "a job's id uses up room too, and so does an answer that waits in a batch" 
   with_answers = batch([short_call(1)] + List.filled(999, request(2, "power", "[10, 1000]")))
   var session = new(15_000)
   line = each(with_long_id, with_answers)
-  for _ in 0..4 { session.receive(line) }
-  expect session.said() == []
+  for _ in 0..4 { receive(edit session, line) }
+  expect said(edit session) == []
 
-  session.receive(line)
-  session.receive(line)
-  expect session.said().last()?.contains("1 error -32001") == true
+  receive(edit session, line)
+  receive(edit session, line)
+  expect said(edit session).last()?.contains("1 error -32001") == true
 }
 
 test "a waiting batch is charged for the text of its errors, and not for its notifications" {
@@ -629,11 +590,11 @@ test "a waiting batch is charged for the text of its errors, and not for its not
 test "a bad call's reply doesn't take the room that a good call in its batch needs" {
   long_id = `{"jsonrpc":"2.0","method":"unknown","id":` + "1".repeat(1 << 20) + "}"
   var session = new(15_000)
-  for _ in 0..4 { session.receive(batch([short_call(1), long_id])) }
+  for _ in 0..4 { receive(edit session, batch([short_call(1), long_id])) }
 
-  session.receive(batch([long_id, short_call(2)]))
-  session.run_slices()
-  expect session.said().last()?.ends_with(" error -32601, 2 = 15000 digits]") == true
+  receive(edit session, batch([long_id, short_call(2)]))
+  run_turns(edit session)
+  expect said(edit session).last()?.ends_with(" error -32601, 2 = 15000 digits]") == true
 }
 
 // What can happen to a session. There are few ids, so that they often collide.
@@ -688,12 +649,12 @@ test "every call gets one answer and no notice after it, whatever the order of e
       :single(message) => {
         (id, text) = message.written()
         waiting[id] += 1
-        session.receive(text)
+        receive(edit session, text)
       }
       :several(first, rest) => {
         messages = ([first] + rest.first_items(3)).map(message => message.written())
         for (id, _) in messages { waiting[id] += 1 }
-        session.receive(batch(messages.map(((_, text)) => text)))
+        receive(edit session, batch(messages.map(((_, text)) => text)))
       }
       :start => running.append(session.next_slices())
       :finish => if not running.is_empty() { session.finish_slice(running.remove(0).run()) }
@@ -703,23 +664,23 @@ test "every call gets one answer and no notice after it, whatever the order of e
       }
     }
 
-    check_output(session.written(), edit waiting)
+    check_output(output(edit session), edit waiting)
   }
 
   for slice in running { session.finish_slice(slice.run()) }
-  session.run_slices()
-  check_output(session.written(), edit waiting)
+  run_turns(edit session)
+  check_output(output(edit session), edit waiting)
   expect waiting == [0, 0, 0]
   expect session.outbox.is_empty()
 }
 
 test "a sum of 5000-digit numbers is still quick" {
   var session = session_with([request(1, "add", "[{"9".repeat(5000)}, {"9".repeat(5000)}]")])
-  expect session.said() == ["1 = 5001 digits"]
+  expect said(edit session) == ["1 = 5001 digits"]
 }
 
 test "a call over the size limit is refused before any slice is handed out" {
   var session = session_with([request(1, "factorial", "[205023]")])
-  expect session.said() == ["1 error 2"]
+  expect said(edit session) == ["1 error 2"]
   expect session.next_slices().is_empty()
 }

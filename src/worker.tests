@@ -1,11 +1,9 @@
 import sim
-import ./outcomes { receive }
-import ./session
+import ./session_helpers { session_with }
 import ./wire { request }
 
 test "a slice that panics doesn't stop those that share its turn" {
-  var client = session.new(1_000_000)
-  receive(edit client, request(1, "power", "[10, 14999]"))
+  var client = session_with([request(1, "power", "[10, 14999]")])
   [slice] = client.next_slices() else panic("it's one job")
   is_good = each([true, true, true], [false, true, true], [true, false, false])
 

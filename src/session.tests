@@ -1,12 +1,7 @@
 import json
 import ./examples { random_digits }
 import ./session_helpers { full_replies, output, receive, replies, run_turns, said, session_with }
-import ./wire { all_summaries, batch, f, list, request }
-
-// These take several slices, a few, and one.
-fn long_call(id: Int) -> Text { request(id, "factorial", "[40000]") }
-fn medium_call(id: Int) -> Text { request(id, "power", "[10, 79999]") }
-fn short_call(id: Int) -> Text { request(id, "power", "[10, 14999]") }
+import ./wire { all_summaries, batch, f, list, long_call, medium_call, request, short_call }
 
 test "operands are numbers or strings, by position or by name" {
   expect replies(request(1, "add", `[2, "-5"]`)) == [`1 = "-3"`]

@@ -18,6 +18,14 @@ pub fn list(items: [Text]) -> Text { "[{items.join(",")}]" }
 
 pub fn batch(requests: [Text]) -> Text { list(requests) }
 
+// None of these is quick. A long call takes several turns, and a medium one a few.
+pub fn long_call(id: Int) -> Text { request(id, "factorial", "[40000]") }
+pub fn medium_call(id: Int) -> Text { request(id, "power", "[10, 79999]") }
+
+// This has one turn to itself, and several short calls share one.
+pub fn one_turn_call(id: Int) -> Text { request(id, "power", "[10, 49999]") }
+pub fn short_call(id: Int) -> Text { request(id, "power", "[10, 14999]") }
+
 // Returns a few words for each line of the server's, such as `1 = "5"`, `2 error -32601` or
 // `3 at 40%`.
 pub fn all_summaries(output: Str) -> List<Text> {

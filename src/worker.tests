@@ -1,9 +1,9 @@
 import sim
 import ./session_helpers { session_with }
-import ./wire { request }
+import ./wire { short_call }
 
 test "a slice that panics doesn't stop those that share its turn" {
-  var client = session_with([request(1, "power", "[10, 14999]")])
+  var client = session_with([short_call(1)])
   [slice] = client.next_slices() else panic("it's one job")
   is_good = each([true, true, true], [false, true, true], [true, false, false])
 

@@ -1,6 +1,6 @@
-// Draws formulas, and works them out as a client had to before: one plain call at a time.
+// Draws formulas, and works them out one plain call at a time, as a model for the other tests.
 import big { Integer }
-import ./examples { call }
+import ./call_helpers { answer_to, call }
 import ./rpc
 import ./wire { f, list }
 import ./work { Answer }
@@ -95,5 +95,5 @@ fn result_of(method: Str, params: [Text]) -> Text? {
 // Returns none if it's undefined.
 pub fn plain_answer(method: Str, params: [Text]) -> Answer? {
   plain = call(method, list(params)) catch rpc.Error { kind: :undefined, .. } { return none }
-  examples.answer_to(plain)
+  answer_to(plain)
 }

@@ -1,6 +1,6 @@
 import big { Nat }
+import ./call_helpers { answer_to, call, random_digits }
 import ./drawn_formulas { Drawn, plain_answer }
-import ./examples { answer_to, call, random_digits }
 import ./wire { f, list }
 import ./work
 

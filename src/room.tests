@@ -1,4 +1,4 @@
-import ./examples { random_digits }
+import ./call_helpers { random_digits }
 import ./session_helpers { full_replies, receive, run_turns, said, session_with }
 import ./wire { batch, f, list, request, short_call }
 

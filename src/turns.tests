@@ -1,4 +1,4 @@
-import ./examples { random_digits }
+import ./call_helpers { random_digits }
 import ./session_helpers { receive, run_turns, said, session_with }
 import ./wire { batch, long_call, medium_call, request, short_call }
 

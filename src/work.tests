@@ -1,6 +1,6 @@
+import ./call_helpers { answer_to, call }
 import ./drawn_formulas { Drawn, plain_answer }
 import ./estimates
-import ./examples { answer_to, call }
 import ./wire { f, list }
 
 fn answer(method: Str, params: Str) -> Text { answer_to(call(method, params)).digits }

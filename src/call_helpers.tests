@@ -1,4 +1,4 @@
-// Helpers that build calls, for the other tests.
+// Helpers that read a call and work it out, with no session, for the other tests.
 import json
 import random
 import ./calls { Call }

@@ -3,29 +3,20 @@
 import socket
 import time
 from concurrent.futures import ThreadPoolExecutor
-from decimal import MAX_EMAX, MAX_PREC, Context, Decimal
 
-from harness import PORT, Client, packed, request, server
+from exact import product
+from harness import FULL, PORT, Client, error_code, f, packed, request, server
+from samples import sum_of_factorials
 
-FULL = -32000
-EXACT = Context(prec=MAX_PREC, Emax=MAX_EMAX)
-
-
-def sum_of_factorials(numbers):
-    terms = [{"method": "factorial", "params": [n]} for n in numbers]
-    return {**request(1, "sum"), "params": [terms]}
-
-
-LONG_SUM = sum_of_factorials(range(190_001, 200_001))
-HUGE_POWER = {"method": "power", "params": [{"method": "power", "params": [7, 47_000_000]}, 0]}
+LONG_SUM = sum_of_factorials(1, range(190_001, 200_001))
+HUGE_POWER = f("power", f("power", 7, 47_000_000), 0)
 
 
 def is_let_in(port):
     client = Client(port)
-    client.send(request(0, "add", 1, 2))
-    reply = client.reply()
+    reply = client.ask(f("add", 1, 2))
     client.close()
-    assert reply.get("result") == "3" or reply["error"]["code"] == FULL
+    assert reply.get("result") == "3" or error_code(reply) == FULL
     return "result" in reply
 
 
@@ -55,28 +46,21 @@ def gone_at_any_point():
         for call in calls:
             list(pool.map(gone_after, [call + end for end in endings], range(PORT, PORT + 4)))
 
-    longest_steps = packed({**request(1, "sum"), "params": [[HUGE_POWER] * 1000]})
+    longest_steps = packed(request(1, "sum", [HUGE_POWER] * 1000))
     gone_after(longest_steps, digits=10_000_000, memory="3G")
-
-
-def product(low, high):
-    if low == high:
-        return Decimal(low)
-    middle = (low + high) // 2
-    return EXACT.multiply(product(low, middle), product(middle + 1, high))
 
 
 def still_reading_during_a_long_sum():
     with server(PORT):
         client, started, percents = Client(), time.monotonic(), []
-        client.send(sum_of_factorials([200_000] * 300))
+        client.send(sum_of_factorials(1, [200_000] * 300))
         client.socket.shutdown(socket.SHUT_WR)
         while "method" in (message := client.message()):
             percents.append(message["params"]["percent"])
         seconds = time.monotonic() - started
         assert client.lines.read() == b""
 
-    assert message["result"] == str(EXACT.multiply(product(1, 200_000), 300))
+    assert message["result"] == str(product(1, 200_000) * 300)
     assert percents == sorted(percents) and percents[-1] < 100
     assert len(percents) - len(set(percents)) <= seconds
 

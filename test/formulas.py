@@ -1,34 +1,18 @@
 #!/usr/bin/env python3
 """Checks the built server's formulas against Python's own fractions, and at their largest."""
-import json
 import random
 import re
-import sys
 import time
 from collections import Counter
 from decimal import Decimal
 from fractions import Fraction
 from math import comb, factorial, prod
 
-from harness import PORT, Client, packed, request, server
-
-UNDEFINED, TOO_LARGE, BUSY, INVALID_PARAMS = 1, 2, -32001, -32602
-
-if hasattr(sys, "set_int_max_str_digits"):
-    sys.set_int_max_str_digits(0)
-
-
-def f(method, *params):
-    return {"method": method, "params": list(params)}
-
-
-def outer(id, call):
-    return {"jsonrpc": "2.0", "id": id, **call}
-
-
-def ask(client, call):
-    client.send(outer(0, call))
-    return client.reply()
+from harness import (
+    BUSY, INVALID_PARAMS, PORT, TOO_LARGE, UNDEFINED,
+    Client, error_code, f, packed, request, server,
+)
+from samples import wide_batch
 
 
 def value(operand):
@@ -113,8 +97,8 @@ def drawn_formulas(client, limit):
     for _ in range(6000):
         least = rng.randint(0, 1)
         call, places = drawn_call(rng, 4, least), rng.randrange(limit)
-        reply, as_decimal = ask(client, call), ask(client, f("root", call, 1, places))
-        code = reply.get("error", {}).get("code")
+        reply, as_decimal = client.ask(call), client.ask(f("root", call, 1, places))
+        code = error_code(reply)
         counts[code] += 1
         if code == TOO_LARGE:
             # A zero factor is estimated as a 1, as it is in a plain call.
@@ -133,30 +117,30 @@ def drawn_formulas(client, limit):
             assert int(digits) == int(scaled) and len(digits.lstrip("-")) <= limit, call
             assert as_decimal["result"]["exact"] == (int(scaled) == scaled), call
         else:
-            assert as_decimal["error"]["code"] in (UNDEFINED, TOO_LARGE)
+            assert error_code(as_decimal) in (UNDEFINED, TOO_LARGE)
 
     assert all(counts[kind] > 100 for kind in (None, UNDEFINED, TOO_LARGE, "root")), counts
 
 
 def largest_formulas(client):
     choose_half = f("divide", f("factorial", 200_000), f("power", f("factorial", 100_000), 2))
-    assert ask(client, choose_half)["result"] == str(comb(200_000, 100_000))
+    assert client.ask(choose_half)["result"] == str(comb(200_000, 100_000))
 
     telescope = f("sum", [f"1/{n * (n + 1)}" for n in range(1, 100_001)])
-    assert ask(client, telescope)["result"] == "100000/100001"
-    assert ask(client, f("product", [f("factorial", 1)] * 100_000))["result"] == "1"
+    assert client.ask(telescope)["result"] == "100000/100001"
+    assert client.call("product", [f("factorial", 1)] * 100_000) == "1"
 
     deep_and_wide = 1
     for _ in range(100):
         deep_and_wide = f("sum", [1] * 999 + [deep_and_wide])
-    assert ask(client, deep_and_wide)["result"] == "99901"
+    assert client.ask(deep_and_wide)["result"] == "99901"
 
 
 def a_long_series_in_several_calls(client):
     terms = [f("power", "1/2", k) for k in range(1, 3001)]
-    assert ask(client, f("sum", terms))["error"]["code"] == TOO_LARGE
-    parts = [ask(client, f("sum", terms[at:at + 300]))["result"] for at in range(0, 3000, 300)]
-    assert ask(client, f("sum", parts))["result"] == str(1 - Fraction(1, 2**3000))
+    assert error_code(client.ask(f("sum", terms))) == TOO_LARGE
+    parts = [client.call("sum", terms[at:at + 300]) for at in range(0, 3000, 300)]
+    assert client.call("sum", parts) == str(1 - Fraction(1, 2**3000))
 
 
 def faster_than_one_at_a_time(client):
@@ -168,7 +152,7 @@ def faster_than_one_at_a_time(client):
         for term in terms[1:]:
             so_far = client.call(step, so_far, term)
         halfway = time.monotonic()
-        assert ask(client, f(method, terms))["result"] == so_far
+        assert client.call(method, terms) == so_far
         assert time.monotonic() - halfway < halfway - started
 
 
@@ -177,25 +161,24 @@ def heaviest_formulas(client, limit):
     deep = 1
     for _ in range(98):
         deep = f("subtract", f("power", 10, 4 * limit - 3), deep)
-    assert ask(client, f("power", deep, 0))["result"] == "1"
+    assert client.call("power", deep, 0) == "1"
 
     for term, count, copies in [(1, 100_000, 5), (10**19, 80_000, 1), (f("add", 1, 1), 24_000, 2)]:
-        batch = [outer(1, f("sum", [term] * count))] * copies + [request(2, "add", 2, 3)]
+        batch = [request(1, "sum", [term] * count)] * copies + [request(2, "add", 2, 3)]
         client.send(*[batch] * 4)
         replies = [reply for _ in range(4) for reply in client.reply()]
-        results = Counter(reply.get("result") or reply["error"]["code"] for reply in replies)
+        results = Counter(reply.get("result") or error_code(reply) for reply in replies)
         total = str(value(term) * count)
         assert results["5"] == 4 and results[total] >= 1 and set(results) <= {"5", total, BUSY}
 
 
 def longest_lines(client):
     """Each line is as long as it may be, and has as many operands as will fit in it."""
-    ones = outer(1, f("sum", [1] * 100_000))
-    too_wide = outer(1, f("add", f("factorial", 1), f("sum", [1] * 2_500_000)))
-    for batch in [ones] * 25, [ones] * 25, [too_wide]:
+    too_wide = request(1, "add", f("factorial", 1), f("sum", [1] * 2_500_000))
+    for batch in wide_batch(1), wide_batch(1), [too_wide]:
         client.socket.sendall(packed(batch))
     replies = [reply for _ in range(3) for reply in client.reply()]
-    results = Counter(reply.get("result") or reply["error"]["code"] for reply in replies)
+    results = Counter(reply.get("result") or error_code(reply) for reply in replies)
     assert results["100000"] >= 25 and results["100000"] + results[BUSY] == 50, results
     assert results[INVALID_PARAMS] == 1, results
 

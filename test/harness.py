@@ -4,13 +4,31 @@ import json
 import os
 import socket
 import subprocess
+import sys
 from contextlib import contextmanager
 
 PORT = int(os.environ["PORT"])
 
+UNDEFINED, TOO_LARGE, CANCELED = 1, 2, 3
+INVALID_REQUEST, INVALID_PARAMS = -32600, -32602
+FULL, BUSY, SHUTTING_DOWN = -32000, -32001, -32002
+
+if hasattr(sys, "set_int_max_str_digits"):
+    sys.set_int_max_str_digits(0)
+
+
+def f(method, *params):
+    """A call with no id, which can be an operand."""
+    return {"method": method, "params": list(params)}
+
 
 def request(id, method, *params):
-    return {"jsonrpc": "2.0", "id": id, "method": method, "params": [str(p) for p in params]}
+    return {"jsonrpc": "2.0", "id": id, **f(method, *params)}
+
+
+def error_code(reply):
+    """Returns None if it has a result."""
+    return reply.get("error", {}).get("code")
 
 
 def packed(message):
@@ -24,7 +42,8 @@ class Client:
         self.lines = self.socket.makefile("rb")
 
     def send(self, *messages):
-        self.socket.sendall("".join(json.dumps(m) + "\n" for m in messages).encode())
+        """A Fraction or a Decimal is sent as a string."""
+        self.socket.sendall("".join(json.dumps(m, default=str) + "\n" for m in messages).encode())
 
     def message(self):
         return json.loads(self.lines.readline())
@@ -38,9 +57,13 @@ class Client:
         self.lines.close()
         self.socket.close()
 
+    def ask(self, call):
+        """Sends what `f` made, and returns the whole reply."""
+        self.send(request(0, call["method"], *call["params"]))
+        return self.reply()
+
     def call(self, method, *params):
-        self.send(request(0, method, *params))
-        return self.reply()["result"]
+        return self.ask(f(method, *params))["result"]
 
 
 @contextmanager

@@ -3,15 +3,15 @@
 import time
 from concurrent.futures import ThreadPoolExecutor
 
-from harness import PORT, Client, packed, request, server
+from harness import BUSY, FULL, PORT, Client, error_code, f, packed, request, server
+from samples import ones
 
 LIMIT = 200_000
-FULL, BUSY = -32000, -32001
 
 
 def check_answered(replies):
     assert "result" in replies[0]
-    assert all("result" in reply or reply["error"]["code"] == BUSY for reply in replies)
+    assert all("result" in reply or error_code(reply) == BUSY for reply in replies)
 
 
 def batch_of_the_largest_fractions():
@@ -26,8 +26,7 @@ def all_the_clients_that_fit():
     clients = []
     while True:
         client = Client(address=f"127.0.0.{len(clients) + 1}")
-        client.send(request(0, "add", 2, 3))
-        if client.reply().get("error", {}).get("code") == FULL:
+        if error_code(client.ask(f("add", 2, 3))) == FULL:
             return clients
         clients.append(client)
 
@@ -56,8 +55,7 @@ def too_little_memory_for_a_connection():
 
 def every_connection_reading(memory, count):
     """With the least memory that lets them in, each sends the costliest lines until it's full."""
-    ones = {**request(1, "sum"), "params": [[1] * 12_000]}
-    line = packed([ones] * 43 + [request(2, "add", 2, 3)])
+    line = packed([ones(1, 12_000)] * 43 + [request(2, "add", 2, 3)])
 
     def ask(client):
         client.socket.sendall(line * 4)
@@ -70,7 +68,7 @@ def every_connection_reading(memory, count):
             for batches in pool.map(ask, clients):
                 assert all(len(batch) == 44 and batch[-1]["result"] == "5" for batch in batches)
                 sums = [reply for batch in batches for reply in batch[:-1]]
-                assert {sum.get("result") or sum["error"]["code"] for sum in sums} == {"12000", BUSY}
+                assert {sum.get("result") or error_code(sum) for sum in sums} == {"12000", BUSY}
 
 
 def long_id(number):

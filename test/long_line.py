@@ -3,13 +3,14 @@
 import time
 from concurrent.futures import ThreadPoolExecutor
 
-from harness import PORT, Client, packed, request, server
+from harness import PORT, Client, packed, server
+from samples import wide_batch
 
 
 def quick_calls_during_a_long_line():
     """The line takes about 0.5 s to read. The best of three allows for a busy machine."""
     sender, other = Client(), Client()
-    line = packed([{**request(1, "sum"), "params": [[1] * 100_000]}] * 25)
+    line = packed(wide_batch(1))
 
     def send_line():
         started = time.monotonic()

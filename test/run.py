@@ -1,27 +1,20 @@
 #!/usr/bin/env python3
 """Checks the built server over real sockets, against Python's own arithmetic and at full size."""
-import decimal
 import json
 import random
 import socket
-import sys
 from concurrent.futures import ThreadPoolExecutor
 from decimal import Decimal
 from fractions import Fraction
 from math import factorial, log10
 
-from harness import PORT, Client, request, server
+from exact import power, product
+from harness import (
+    CANCELED, INVALID_REQUEST, PORT, SHUTTING_DOWN, TOO_LARGE,
+    Client, error_code, f, request, server,
+)
 
 LIMIT = 1_000_000
-
-if hasattr(sys, "set_int_max_str_digits"):
-    sys.set_int_max_str_digits(0)
-
-# Python's ints take too long to convert at full size. These Decimals are exact, or else they raise.
-decimal.DefaultContext.prec = decimal.MAX_PREC
-decimal.DefaultContext.Emax = decimal.MAX_EMAX
-decimal.DefaultContext.traps[decimal.Inexact] = True
-decimal.setcontext(decimal.Context())
 
 
 def check_root(result, numerator, denominator, degree, places):
@@ -70,31 +63,23 @@ def random_calls(seed):
         check_root(result, top, bottom, degree, places)
 
 
-def product(low, high):
-    if low == high:
-        return Decimal(low)
-    middle = (low + high) // 2
-    return product(low, middle) * product(middle + 1, high)
-
-
 def largest_calls():
     client = Client()
-    a, b = Decimal(7) ** 1_183_294, Decimal(3) ** 2_095_902
+    a, b = power(7, 1_183_294), power(3, 2_095_902)
     assert len(str(a)) == len(str(b)) == LIMIT
-    half_a, half_b, common = Decimal(7) ** 591_000, Decimal(3) ** 1_047_000, Decimal(11) ** 480_000
+    half_a, half_b, common = power(7, 591_000), power(3, 1_047_000), power(11, 480_000)
 
     assert client.call("add", a, b) == str(a + b)
     assert client.call("subtract", b, a) == str(b - a)
     assert client.call("multiply", half_a, half_b) == str(half_a * half_b)
     assert client.call("divide", a, b) == f"{a}/{b}"
     assert client.call("divide", half_a * common, half_b * common) == f"{half_a}/{half_b}"
-    assert client.call("power", "7/3", 1_183_294) == f"{a}/{Decimal(3) ** 1_183_294}"
+    assert client.call("power", "7/3", 1_183_294) == f"{a}/{power(3, 1_183_294)}"
     assert client.call("factorial", 205_022) == str(product(1, 205_022))
     for degree, places in [(2, LIMIT - 1), (4, LIMIT - 1), (100_000, 39)]:
         check_root(client.call("root", 2, degree, places), 2, 1, degree, places)
 
-    client.send(request(1, "factorial", 205_023))
-    assert client.reply()["error"]["code"] == 2
+    assert error_code(client.ask(f("factorial", 205_023))) == TOO_LARGE
 
 
 def calls_around_the_limit(port, limit):
@@ -118,11 +103,11 @@ def calls_around_the_limit(port, limit):
             ("power", [base, rng.choice([1, -1]) * exponent], base**exponent),
             ("root", [radicand, degree, size - part], 10 ** (size - 1)),
         ])
-        client.send(request(0, method, *params))
-        reply = client.reply()
+        reply = client.ask(f(method, *map(str, params)))
         counts["error" if "error" in reply else "result"] += 1
         if "error" in reply:
-            assert reply["error"]["code"] == 2 and longest >= 10 ** (limit - 1), (method, params)
+            assert error_code(reply) == TOO_LARGE, (method, params)
+            assert longest >= 10 ** (limit - 1), (method, params)
         else:
             text = reply["result"]["root"] if method == "root" else reply["result"]
             parts = text.lstrip("-").replace(".", "").split("/")
@@ -135,9 +120,9 @@ def overtaking_and_canceling():
     client = Client()
     client.send(request("slow", "root", 2, 4, LIMIT - 1))
     assert client.message()["params"]["id"] == "slow"
-    client.send(request("sum", "add", 2, 3), {**request("stop", "cancel"), "params": ["slow"]})
+    client.send(request("sum", "add", 2, 3), request("stop", "cancel", "slow"))
     assert client.reply() == {"jsonrpc": "2.0", "id": "sum", "result": "5"}
-    assert client.reply()["error"]["code"] == 3
+    assert error_code(client.reply()) == CANCELED
     assert client.reply() == {"jsonrpc": "2.0", "id": "stop", "result": True}
 
 
@@ -178,7 +163,7 @@ def half_close_in_overlong_line():
     client.socket.sendall(b" " * (6 * LIMIT) + json.dumps(request(2, "add", 2, 3)).encode())
     client.socket.shutdown(socket.SHUT_WR)
     replies = {reply["id"]: reply for reply in [client.reply(), client.reply()]}
-    assert replies[None]["error"]["code"] == -32600
+    assert error_code(replies[None]) == INVALID_REQUEST
     assert replies[1]["result"] == str(product(1, 100_000))
     assert client.lines.read() == b""
 
@@ -194,7 +179,7 @@ def shutdown_during_long_steps(process):
     process.terminate()
     for client in clients:
         replies = client.reply()
-        assert replies[0]["result"] == "5" and replies[-1]["error"]["code"] == -32002
+        assert replies[0]["result"] == "5" and error_code(replies[-1]) == SHUTTING_DOWN
 
 
 def main():

@@ -4,20 +4,15 @@ import json
 import time
 from concurrent.futures import ThreadPoolExecutor
 
-from harness import PORT, Client, packed, request, server
+from harness import PORT, SHUTTING_DOWN, Client, error_code, packed, request, server
+from samples import ones, sum_of_factorials, wide_batch
 
-SHUTTING_DOWN = -32002
 MAX_DELAY = 0.6  # NOTES.md says about 0.5 s.
-
-LONG_SUM = {**request(1, "sum"), "params": [[{"method": "factorial", "params": [200_000]}] * 100]}
-
-
-def ones(count):
-    return {**request(2, "sum"), "params": [[1] * count]}
+LONG_SUM = sum_of_factorials(1, [200_000] * 100)
 
 
 def is_shutdown_error(reply):
-    return reply.get("error", {}).get("code") == SHUTTING_DOWN
+    return error_code(reply) == SHUTTING_DOWN
 
 
 def replies_until_closed(client):
@@ -57,11 +52,11 @@ def stop_during(batch, result, connections, copies=1, delay=0.3):
             assert all(is_shutdown_error(reply) or reply["result"] == result for reply in replies)
 
 
-stop_during([ones(100_000)] * 25, "100000", 12)
+stop_during(wide_batch(2), "100000", 12)
 
 # Lines may also be waiting behind a long line, for a permit, or for their quick calls.
 two = {"root": "2." + "0" * 200, "exact": True}
 for delay in 0, 0.2:
-    stop_during([ones(100_000)] * 3, "100000", 12, 3, delay)
-    stop_during([ones(100_000)], "100000", 40, 4, delay)
+    stop_during([ones(2, 100_000)] * 3, "100000", 12, 3, delay)
+    stop_during([ones(2, 100_000)], "100000", 40, 4, delay)
     stop_during([request(2, "root", 8, 3, 200)] * 1000, two, 40, 4, delay)

@@ -1,19 +1,15 @@
 #!/usr/bin/env python3
 """Checks that the built server has the memory for the batches that it keeps waiting."""
 import random
-import sys
 from collections import Counter
 from concurrent.futures import ThreadPoolExecutor
 from math import isqrt
 
-from harness import PORT, Client, packed, request, server
+from harness import BUSY, PORT, Client, error_code, f, packed, request, server
+from samples import ones, wide_batch
 
-BUSY = -32001
 NOTIFICATION = {"jsonrpc": "2.0", "method": "add", "params": [1, 2]}
-WIDE_BATCH = [{**request("wide", "sum"), "params": [[1] * 100_000]}] * 25
-
-if hasattr(sys, "set_int_max_str_digits"):
-    sys.set_int_max_str_digits(0)
+FRACTION = request(1, "divide", f("power", 3, 15_000), f("power", 2, 24_000))
 
 
 def exchange(client, lines):
@@ -24,15 +20,11 @@ def exchange(client, lines):
 
 
 def is_busy(reply):
-    return reply.get("error", {}).get("code") == BUSY
-
-
-def fraction(*powers):
-    return {**request(1, "divide"), "params": [{"method": "power", "params": p} for p in powers]}
+    return error_code(reply) == BUSY
 
 
 def notifications_beside_a_fraction():
-    line = packed([fraction([3, 15_000], [2, 24_000])] + [NOTIFICATION] * 999)
+    line = packed([FRACTION] + [NOTIFICATION] * 999)
     right = f"{3**15_000}/{2**24_000}"
 
     with server(PORT, "--max-digits", "100000", STET_MEMORY="88M"):
@@ -45,7 +37,7 @@ def notifications_beside_a_fraction():
 def notifications_and_then_the_longest_lines():
     lines = [packed(request("long", "root", 2, 4, 999_999))] * 2
     lines += [packed([request("short", "root", 2, 2, 10_000)] + [NOTIFICATION] * 999)] * 950
-    lines += [packed(WIDE_BATCH)] * 5
+    lines += [packed(wide_batch("wide"))] * 5
     short = {"root": f"1.{str(isqrt(2 * 10**20_000))[1:]}", "exact": False}
 
     with server(PORT, STET_MEMORY="344M"):
@@ -63,13 +55,13 @@ def notifications_and_then_the_longest_lines():
 # The kinds of message that a batch can hold beside its long call.
 NOTIFICATIONS = [NOTIFICATION, {"jsonrpc": "2.0", "method": "cancel", "params": ["nothing"]}]
 QUICK_CALLS = [request(2, "add", 1, 2), request(2, "power", 10, 50), request(2, "cancel", "none")]
-BAD_CALLS = [request(2, "factorial", 10**15), {**request(2, "add"), "params": [1, {"method": "f"}]}]
+BAD_CALLS = [request(2, "factorial", 10**15), request(2, "add", 1, {"method": "f"})]
 
 
 def any_mix_and_then_the_longest_lines(mix):
     """With the least memory that lets it in, a connection fills its room, and then reads on."""
-    lines = [packed([fraction([3, 15_000], [2, 24_000])] + mix)] * 600
-    lines += [packed(WIDE_BATCH[:7])] * 2 + [packed([{**request("stop", "cancel"), "params": [1]}])]
+    lines = [packed([FRACTION] + mix)] * 600
+    lines += [packed([ones("wide", 100_000)] * 7)] * 2 + [packed([request("stop", "cancel", 1)])]
 
     with server(PORT, "--max-digits", "100000", STET_MEMORY="88M"):
         answers = exchange(Client(), lines)

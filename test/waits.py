@@ -7,15 +7,12 @@ from concurrent.futures import ThreadPoolExecutor
 from contextlib import contextmanager
 
 from harness import PORT, Client, packed, request, server
+from samples import ones, wide_batch
 
 MAX_WAIT = 0.15  # NOTES.md says about 0.1 s.
 ADD = request(1, "add", 1, 2)
 
 processes = multiprocessing.get_context("fork")
-
-
-def ones(count):
-    return {**request(1, "sum"), "params": [[1] * count]}
 
 
 def results(reply):
@@ -69,14 +66,14 @@ def send_from_all(clients, message, copies=1):
 def forty_formulas_and_forty_batches():
     with server(PORT, is_timed=True, STET_MEMORY="16G"), timing():
         clients = [Client() for _ in range(40)]
-        for reply in send_from_all(clients, ones(100_000)):
+        for reply in send_from_all(clients, ones(1, 100_000)):
             assert reply["result"] == "100000"
         for reply in send_from_all(clients, [request(1, "root", "1.05", 12, 100)] * 1000):
             assert [result["root"][:12] for result in results(reply)] == ["1.0040741237"] * 1000
 
 
 def wide_batches_and_new_connections():
-    line = packed([ones(100_000)] * 25)
+    line = packed(wide_batch(1))
     with server(PORT, is_timed=True), timing(reconnects=True):
         for _ in range(6):
             client = Client()
@@ -87,9 +84,9 @@ def wide_batches_and_new_connections():
 
 # Each way that a line can take time, with how many copies of it a connection sends in a row.
 LOADS = {
-    "short formulas": (ones(5000), 3),
-    "wide formulas": (ones(60_000), 1),
-    "lines that are read with pauses": ([ones(70_000)] * 2, 1),
+    "short formulas": (ones(1, 5000), 3),
+    "wide formulas": (ones(1, 60_000), 1),
+    "lines that are read with pauses": ([ones(1, 70_000)] * 2, 1),
     "the slowest quick calls": (request(1, "power", "7/3", 3000), 20),
     "batches of quick calls": ([request(1, "root", 2, 3, 200)] * 1000, 1),
     "long batches of quick calls": ([request("i" * 300, "root", 2, 3, 200)] * 1000, 1),

@@ -72,12 +72,14 @@ def forty_formulas_and_forty_batches():
             assert [result["root"][:12] for result in results(reply)] == ["1.0040741237"] * 1000
 
 
-def wide_batches_and_new_connections():
+def wide_batches_beside_old_and_new_connections():
+    """Each takes about 0.5 s to read. Its sender's next call then passes it too."""
     line = packed(wide_batch(1))
-    with server(PORT, is_timed=True), timing(reconnects=True):
+    with server(PORT, is_timed=True), timing(), timing(reconnects=True):
         for _ in range(6):
             client = Client()
             client.socket.sendall(line)
+            assert client.call("add", 1, 2) == "3"
             assert results(client.reply()) == ["100000"] * 25
             client.close()
 
@@ -109,6 +111,6 @@ def quick_calls_of_any_size_under(name):
 
 
 forty_formulas_and_forty_batches()
-wide_batches_and_new_connections()
+wide_batches_beside_old_and_new_connections()
 for name in LOADS:
     quick_calls_of_any_size_under(name)

@@ -40,7 +40,9 @@ pub fn Session.reject_line(edit self, error: rpc.Error) {
   @act_on(actions.unreadable(error))
 }
 
+// The line's quick calls have been worked out, so none of them can wait or be refused as busy.
 pub fn Session.act_on(edit self, take line: Line) {
+  proved require line.has_only_long_calls_left()
   spec asked = (old line).actions()
   claim every id: rpc.Id {
     @calls_with(id) == (old self).calls_with(id) + asked.count(action => action.id() == id)

@@ -5,7 +5,7 @@
 2. A call or a formula whose estimated result exceeds the size limit is refused before any part of it is worked on. One that has started is never refused for its size, and no answer is larger than the limit.
 3. One bad call in a batch never spoils the others. No formula, however deep, wide or bad, spoils another call or ends its connection.
 4. Every call that has an id gets exactly one answer, which carries that id, and no notice about it comes afterward. Only the end of its connection, in the ways that are given below and in README.md, can keep that answer from arriving.
-5. A quick call never waits for a long one, and a long one is never held back forever. A small call such as `add(1, 2)` waits about 0.1 s at most for other connections' lines, however new its own connection is. A larger quick call may wait about 0.3 s behind 250 senders of smaller lines, and one inside a line of over 256 KiB waits as that line does.
+5. A quick call, as README.md defines it, never waits for a long one, and a long one is never held back forever. A small call such as `add(1, 2)` waits about 0.1 s at most for other connections' lines, however new its own connection is. A larger quick call may wait about 0.3 s behind 250 senders of smaller lines, and one inside a line of over 256 KiB waits as that line does.
 6. A cancel stops only the calls with that id on that connection.
 7. The server has the memory for each connection that it lets in, whatever mix of calls and notifications is waiting.
 
@@ -39,7 +39,6 @@
 - A client may reuse an id. Each of those calls is answered, and a cancel stops them all. Ids are compared as JSON text, so `1`, `1.0` and `"1"` differ.
 
 ### Waiting
-- A call is quick if it's estimated at up to 1 ms, or 0.1 ms in a batch. It's answered as its line is taken in, and is never refused for lack of room.
 - Each connection's long calls run one turn at a time, of about 5 ms. That's a slice of one call, or as many short calls as fit. One operation on the longest numbers can't be split, and takes up to about 0.3 s at the default limit.
 - Only quick calls pass long ones on other connections. The rest share the helper threads by connection, so with 40 busy ones on four cores a 2 ms call can wait about a second.
 - Connections take turns at having their lines read and their quick calls worked out. Three turns of every four go to the least work, and the fourth to the longest wait. A turn is about 5 ms, or the reading of one line of up to 256 KiB. A connection's long calls pause while it waits for one.

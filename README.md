@@ -1,28 +1,32 @@
 # Big Number Calls
 
-A JSON-RPC 2.0 server, over TCP, for exact arithmetic on big numbers. It estimates each call's cost from its operands and runs long calls in slices, so a quick sum overtakes a huge factorial on the same connection.
+This is a server for programs that need exact arithmetic on numbers too large for their own tools. They send it JSON-RPC 2.0 calls over TCP, asking for powers, factorials, roots and fractions. It estimates each call's cost from its operands and runs long calls in slices, so a quick sum overtakes a huge factorial on the same connection.
 
 ## Running it
+
+Build the server and start it:
 
     stet build
     tmp/main --listen 127.0.0.1:9000
 
-`--max-digits N` sets the size limit, from 1 to 10,000,000. The default is 1,000,000. There's no sign-in, so listen only where you trust the callers.
-
-At the default limit, the server lets in one connection for each 344 MB of memory, and none if it has less. A lower limit lets in more.
-
-Each message is one line of JSON, in both directions. To try it, in bash:
+It prints a line when it's listening, and keeps running until you stop it with Ctrl-C. So leave it there, and send the calls from a second shell, which has to be bash. Each message is one line of JSON, in both directions:
 
     exec 3<>/dev/tcp/127.0.0.1/9000
     echo '{"jsonrpc":"2.0","id":1,"method":"factorial","params":[200000]}' >&3
     echo '{"jsonrpc":"2.0","id":2,"method":"add","params":["1/2","1/3"]}' >&3
     sed '/"id":1,"result"/q' <&3 | cut -c1-72
 
-The sum is answered first, and then come the factorial's progress notices and its 973,351 digits:
+The sum is answered first. Then come the factorial's progress notices, and the start of its 973,351 digits:
 
     {"jsonrpc":"2.0","id":2,"result":"5/6"}
     {"jsonrpc":"2.0","method":"progress","params":{"id":1,"percent":6}}
     …
+
+There's no sign-in, so listen only where you trust the callers.
+
+The size limit is the most digits that a number in an answer may have. It's 1,000,000, unless `--max-digits N` sets it to another number from 1 to 10,000,000. At the default limit, the server lets in one connection for each 344 MB of memory, and none if it has less. A lower limit lets in more.
+
+The program exits with code 2 if an option is missing or wrong, and with code 1 if it can't listen.
 
 ## Calls
 
@@ -87,34 +91,49 @@ A sum is estimated as if its terms' denominators were multiplied together, so a 
 
 When an inner call is at fault, the error's `data` begins with the path to it, as in `b.terms[2]: division by zero`. The path uses the params' names, and counts terms from 0.
 
-## What's proved, and what's tested
+## What's proved
 
-The proofs start after a line has been parsed as JSON, and stop before a reply is written as JSON. They say nothing of a batch that's empty or too long, of a line that a shutdown turns away, of work that panics or never ends, or of memory. A connection that runs out of memory is ended, and loses its answers. The proofs rely on the claims of Stet's big-number library.
+`stet prove` proves these, within the bounds that follow the list. src/asked.stet and src/meaning.stet define what a right answer is.
 
-Proved:
-- **Exact digits.** Every digit of an answer is right for the params that the client wrote, however often the work was paused. That covers reading the operands, each method, lowest terms, a root's `exact` flag, and printing. The answer has the id of the call that asked for it. src/asked.stet and src/meaning.stet define what's right.
+- **Every digit is exact.** An answer is right for the params that the client wrote, however often the work was paused, and it has the id of the call that asked for it. That covers reading the operands, each method, lowest terms, a root's `exact` flag, and printing.
 - **A decimal is never rounded.** It's read with exactly the value of its digits, point and exponent, or refused if it stands for over 10^15 zeros. Its call still has to pass the size check.
 - **A formula gives what its calls would,** made one at a time with no size limit. If any part is undefined it gives no number, and once started it's called undefined only if a part is. One that's accepted has no inner `root`, and is within the limits on depth and operands.
-- **Valid calls are accepted.** A well-formed call with a defined result, within the limits on a formula, can be refused only for its size, as busy (error -32001), or for an extra param or member. One that's estimated at up to 0.1 ms is never refused as busy.
-- **The size check comes first.** No work is done on a call whose result is estimated over the limit, or whose last intermediate number is estimated over four times the limit. The check refuses no other plain call. The estimates aren't proved, and they assume that nothing cancels. So a call with a short answer can be refused, as a `sum` of 62,500 copies of `0.3333333333333333` is.
-- **A bad call spoils no others.** Each message of a batch is judged alone. In a line with no valid `cancel`, each bad call gets an error, each good one is answered, started or refused as busy, and earlier calls are left as they were. The line has to be JSON, though: one bare `NaN` fails all of it.
-- **One answer for each call.** Each call with an id is either still being worked on or has exactly one answer. Once a connection has no work left, each of its answers has been handed over for sending, once.
-- **Canceling** an id stops the calls from earlier lines that have that id, answers each of them as canceled, and leaves the other waiting calls as they were.
-- **Short calls go first,** within a connection. A call that's estimated at up to 0.1 ms is worked out as it's received. Among the calls that wait, three turns of every four go to those with the least work left, and the fourth goes to the oldest. Calls share a turn only if they have 5 ms of estimated work or less between them.
+- **Valid calls are accepted.** A well-formed call with a defined result, within the limits on a formula, can be refused only for its size, as busy (error -32001), or for an extra param or member.
+- **The size check comes first.** No work is done on a call whose result is estimated over the limit, or whose last intermediate number is estimated over four times the limit. The check refuses no other plain call. A plain call has all of its operands written out, and isn't a `sum` or a `product`.
+- **A bad call spoils no others.** Each message of a batch is judged alone. In a line with no valid `cancel`, each bad call gets an error, each good one is answered, started or refused as busy, and earlier calls are left as they were.
+- **Each call gets one answer.** A call with an id is either still being worked on or has exactly one answer. Once a connection has no work left, each of its answers has been handed over for sending, once.
+- **A cancel stops the right calls.** It stops the calls from earlier lines that have its target's id, answers each of them as canceled, and leaves the other waiting calls as they were.
+- **A quick call is worked out as its line is taken in,** and is never refused as busy. A call is quick if it's estimated at up to 1 ms, or 0.1 ms in a batch.
+- **Short calls go first within a connection.** Among the calls that wait, three turns of every four go to those with the least work left, and the fourth goes to the oldest. Calls share a turn only if they have 5 ms of estimated work or less between them.
 
-Only tested:
-- Reading and writing JSON: that a number's characters are kept as they're written, that the deepest formula is read in full, and finding a request's id, method and params, any extra ones, and a cancel's target.
-- Which error code a bad call gets, and the path in its error.
-- The estimates: that no answer is larger than its estimate, which is tried up to the highest size limit, that each of a formula's inner results is held to four times the limit, and that the estimated work, and how much of it is left, are about right.
-- That a call on its own line is answered at once if it's estimated at up to 1 ms, and that a turn takes as many short calls as fit.
-- The memory that a formula or a connection takes, and that a call is refused as busy only when its connection's room has run out.
-- Canceling a call in the cancel's own batch, and the `true` or `false` that a cancel sends back.
-- That the work finishes without a panic.
-- The order of what's sent: that a batch's replies keep their order, and that no progress notice follows its answer.
-- Everything that touches a socket or a thread: overtaking on a real connection, keeping connections apart, carrying a slice to the helper thread and back, the turns that connections take at having their lines read, how long a quick call waits, reading a long line in turns, overlong lines, finding that a client has gone, the time limits and shutdown.
+### Where the proofs stop
 
-Drawn batches with every kind of bad call are compared with the replies that their calls get alone. test/run.py compares the built server's answers with Python's, for every method, at up to a million digits. Drawn formulas are compared with their calls made one at a time. Drawn decimals are compared with the fractions that they spell out, and test/decimals.py sends the largest. test/formulas.py compares formulas with Python's fractions, times a long sum and product against single calls, and sends the widest and deepest formulas under a memory limit. test/long_line.py times quick calls while a 5 MB line is read. test/load.py fills every connection under a memory limit, has them all read the longest lines at once, and checks that waiting calls don't slow the reading of a line. test/waiting_batches.py fills a connection with mixes of calls and notifications under a memory limit. test/waits.py times quick calls, on old and new connections, while up to 60 others send each kind of slow line. test/closing.py has clients leave, or close only their sending side. test/shutdown.py stops the server while lines are being taken in.
+- They start after a line has been parsed as JSON, and stop before a reply is written as JSON. A line that isn't JSON fails as a whole, so one bare `NaN` spoils its batch.
+- They take the estimates as given. An estimate assumes that nothing cancels, so a call with a short answer can be refused, as a `sum` of 62,500 copies of `0.3333333333333333` is.
+- They say nothing of a batch that's empty or too long, of a line that a shutdown turns away, or of work that panics or never ends.
+- They say nothing of memory. A connection that runs out of it is ended, and loses its answers.
+- They rely on the claims of Stet's big-number library.
 
-Checked at run time:
+## What's only tested
+
+`stet test` runs the tests in src/. Among them, drawn formulas are compared with their calls made one at a time, drawn decimals with the fractions that they spell out, and drawn batches with the replies that their calls get alone.
+
+`stet test --scripts` also runs the scripts in test/ against the built server. They compare its answers with Python's, for every method and at up to a million digits. They also time it, and fill it under a memory limit. Each says at its top what it checks.
+
+These rest on the tests alone:
+
+- **JSON.** A number's characters are kept as they're written, and the deepest formula is read in full. A request's id, method and params are found, and so are any extra params and a cancel's target.
+- **Errors.** A bad call gets the right code and the right path.
+- **Estimates.** No answer is larger than its estimate, which is tried up to the highest size limit. Each of a formula's inner results is held to four times the limit. The estimated work, and how much of it is left, are about right.
+- **Work.** It finishes without a panic, and a turn takes as many short calls as fit.
+- **Canceling.** A cancel stops a call in its own batch, and sends back the right `true` or `false`.
+- **Order.** A batch's replies keep their order, and no progress notice follows its answer.
+- **Memory.** Formulas and connections fit in the memory that's allowed for them. A call is refused as busy only when its connection's room has run out.
+- **Sockets and threads.** A quick call overtakes on a real connection, and connections are kept apart. A slice gets to its helper thread and back.
+- **Waiting.** Connections take turns at having their lines read, and a quick call waits no longer than NOTES.md allows. A line of over 256 KiB is read with pauses, and gets the replies that a shorter one would.
+- **Limits and shutdown.** An overlong line is refused, and a client that has gone is found. The time limits are kept, and a shutdown answers the unfinished calls.
+
+## What's checked at run time
+
 - A slice that panics or runs out of memory fails only its own call, with error -32603. A quick call isn't run in a slice, so a panic there would end its connection.
 - Work that comes back from the helper thread has the id of the call that it's taken for. If it didn't, the connection would end.

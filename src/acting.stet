@@ -25,7 +25,10 @@ spec fn Session.has_served(self, action: Action, before: Session) -> Bool {
         i >= before.jobs.size and identical(job.calculation.value, calculation)
       })
         or any i, reply in @outbox.posted {
-          i >= before.outbox.posted.size and reply == :error(calculation.id, busy_error())
+          i >= before.outbox.posted.size
+            and reply is :error(id, error)
+            and id == calculation.id
+            and error.kind is :busy
         }
     }
   }
